@@ -1,0 +1,90 @@
+// What's known before any model is built: the photographs, their digging stages and their overlaps.
+import csv
+
+// A photograph's position in the list of photographs.
+pub type Photo = Size
+
+pub data Overlap { other: Photo, matches: u32 }
+
+pub type Survey {
+  names: Set<Text> = Set(),
+  // Each photograph's stage, which is empty if it wasn't recorded.
+  pub readonly stages: List<Text> = [],
+  // Only overlaps within a stage are kept, so nothing that follows them can leave its stage.
+  overlaps: List<List<Overlap>> = [],
+  pub readonly overlaps_across_stages: Int = 0,
+}
+
+pub data InvalidRow { line: Int, problem: Text }
+
+InvalidRow is Shown {
+  fn text(self) -> Text { "line {@line}: {@problem}" }
+}
+
+data PhotoRow { photo: Text, stage: Text }
+data OverlapRow { first: Text, second: Text, matches: u32 }
+PhotoRow is csv.Csv
+OverlapRow is csv.Csv
+
+const trimmed = csv.RecordOptions { trim_cells: true }
+
+// Reads a CSV file with the columns `photo` and `stage`.
+pub fn Survey.of_photos(text: Str) -> Survey {
+  var survey = Survey {}, reader = csv.named_reader(text, ',')
+  while reader.next() {
+    PhotoRow { photo, stage } = reader.decode<PhotoRow>(trimmed)
+    line = reader.line
+    if photo.is_empty() {
+      fail InvalidRow { line, problem: "the photograph has no name" }
+    }
+
+    // The tool is given names one to a line, and stages are printed.
+    if has_control_char(photo) or has_control_char(stage) {
+      fail InvalidRow { line, problem: "a name can't have a control character" }
+    }
+
+    if not survey.names.add(photo) { fail InvalidRow { line, problem: "{photo} is listed twice" } }
+    survey.stages.push(stage)
+    survey.overlaps.push([])
+  }
+
+  survey
+}
+
+fn has_control_char(text: Str) -> Bool { text.chars.any(char => char.is_unsafe_to_print()) }
+
+// Reads a CSV file with the columns `first`, `second` and `matches`. A pair that's listed more than
+// once, in either order, counts once with its highest number.
+pub fn Survey.with_overlaps(take self, text: Str) -> Survey {
+  var strongest = Map<(Photo, Photo), u32>(), reader = csv.named_reader(text, ',')
+  while reader.next() {
+    row = reader.decode<OverlapRow>(trimmed)
+    first = @listed(row.first, reader.line)
+    second = @listed(row.second, reader.line)
+    if first == second or row.matches == 0 { continue }
+    edit matches = strongest.get_or_insert((min(first, second), max(first, second)), 0)
+    matches = max(matches, row.matches)
+  }
+
+  for (first, second), matches in strongest {
+    if not @has_stage(first) or not @has_stage(second) { continue }
+    if @stages[first] == @stages[second] {
+      @overlaps[first].push(Overlap { other: second, matches })
+      @overlaps[second].push(Overlap { other: first, matches })
+    } else {
+      @overlaps_across_stages += 1
+    }
+  }
+
+  self
+}
+
+fn Survey.listed(self, name: Str, line: Int) -> Photo {
+  @find(name) else fail InvalidRow { line, problem: "{name} isn't in the list of photographs" }
+}
+
+pub fn Survey.size(self) -> Size { @stages.size }
+pub fn Survey.find(self, name: Str) -> Photo? { Photo(try @names.position(name)) }
+pub fn Survey.name(self, photo: Photo) -> Str { @names.key_at(photo) }
+pub fn Survey.has_stage(self, photo: Photo) -> Bool { not @stages[photo].is_empty() }
+pub fn Survey.overlaps_of(self, photo: Photo) -> [Overlap] { @overlaps[photo] }
