@@ -1,0 +1,108 @@
+// Decides which job to run next, from how the earlier ones went. It uses no files or processes.
+import ./groups
+import ./ledger { Id, Job, Join, Ledger, Rules }
+import ./policy { Policy }
+import ./seams { Seams }
+import ./survey { Photo, Survey }
+
+// How a run of the tool ended.
+pub type Outcome = placed(Set<Photo>) | failed(Setback)
+
+pub table Setback | description: Str {
+  bad_fit         | "the tool found no good fit"
+  crashed         | "the tool crashed"
+  timed_out       | "the tool ran out of time"
+  unusable        | "the tool's model was unusable"
+  lost_photos     | "the joined model lost photographs"
+}
+
+pub type Planner {
+  pub readonly policy: Policy,
+  pub readonly record: Ledger,
+  pub readonly seams: Seams = Seams.new(),
+  waiting: Deque<Set<Photo>> = Deque(),
+}
+
+pub fn Planner.new(site: Survey, policy: Policy) -> Planner {
+  require policy.is_workable()
+
+  Policy { min_shared, memory_limit, max_jobs, .. } = policy
+  record = Ledger.new(Rules { min_shared, memory_limit, max_jobs }, site.stages)
+  var planner = Planner { policy, record }
+  for group in take groups.divide(site, policy.group_size(), policy.anchor_size()) {
+    planner.waiting.push_back(group)
+  }
+
+  planner
+}
+
+// Starts a job, if there's one to do and room for it. If there's none while nothing is running, the
+// work is finished. A join that's waiting for memory isn't overtaken by builds.
+pub fn Planner.start_next(edit self) -> (Id, Job)? {
+  job = try (@next_join() else @next_build())
+  if not @record.has_room(job.memory) { return none }
+  if job.work is :build(_) { _ = @waiting.pop_front() }
+  id = @record.start(job) else panic("the planner proposed a job that breaks a rule")
+  (id, job)
+}
+
+fn Planner.next_build(self) -> Job? {
+  group = try @waiting.first()
+  memory = @policy.build_memory(group.size) else panic("groups are sized to fit")
+  Job { stage: @record.stages[group.key_at(0)], work: :build(group), memory }
+}
+
+// The smallest join goes first, so that pieces merge upward like a tournament.
+fn Planner.next_join(self) -> Job? {
+  ready = @seams.between.keys().filter(((left, right)) => @is_ready_to_join(left, right))
+  (left, right) = try ready.min_by(((left, right)) => @size_of(left) + @size_of(right))
+  bridge = @seams.choose_bridge(left, right, @policy.min_shared)
+  memory = @join_memory(left, right) else panic("a join that's ready fits")
+  Job { stage: @record.pieces[left].stage, work: :join(Join { left, right, bridge }), memory }
+}
+
+fn Planner.is_ready_to_join(self, left: Id, right: Id) -> Bool {
+  // A large piece waits for its neighbors to grow. Otherwise it would be joined again for every
+  // group that's built.
+  sizes = (@size_of(left), @size_of(right))
+  is_lopsided = max(sizes.0, sizes.1) > 2 * min(sizes.0, sizes.1)
+  if is_lopsided and not @waiting.is_empty() { return false }
+
+  @seams.is_worth_trying(left, right, @policy.min_shared)
+    and @join_memory(left, right) is not none
+    and not @record.is_busy(left)
+    and not @record.is_busy(right)
+}
+
+fn Planner.size_of(self, piece: Id) -> Size { @record.pieces[piece].photos.size }
+
+fn Planner.join_memory(self, left: Id, right: Id) -> Size? {
+  @policy.join_memory(@size_of(left) + @size_of(right))
+}
+
+// Ends a running job. Returns what went wrong, or none if the job made a piece.
+pub fn Planner.finish(edit self, id: Id, outcome: Outcome) -> Setback? {
+  work = copy @record.running[id].work
+  setback = @enter_in_ledger(id, outcome)
+  if setback is none {
+    @seams.add_piece(@record.pieces, id)
+  } else if work is :join(join) {
+    @seams.record_failure(join.left, join.right)
+  }
+
+  setback
+}
+
+fn Planner.enter_in_ledger(edit self, id: Id, outcome: Outcome) -> Setback? {
+  match outcome {
+    :placed(photos) => match try @record.complete(id, photos) {
+      :foreign_photo => :unusable
+      :too_few_placed => :bad_fit
+      :lost_photos => :lost_photos
+    }
+    :failed(setback) => {
+      @record.abandon(id)
+      setback
+    }
+  }
+}

@@ -1,0 +1,60 @@
+import graph
+import random
+import ./rehearsal { misbehave, rehearse, usual }
+import ./sites { RoughSite }
+
+fn piece_sizes(planner: Planner) -> List<Size> {
+  planner.record.pieces.map((_, piece) => Size(piece.photos.size)).sorted().reversed()
+}
+
+test "a perfect tool gives one model for each connected area" (rough: RoughSite, seed: u64) {
+  site = rough.survey()
+  planner = rehearse(site, usual, seed, (_, _, given) => :placed(given))
+  for photo in 0..site.size() {
+    area = graph.reachable([Photo(photo)], at => site.overlaps_of(at).map(overlap => overlap.other))
+    holders = planner.record.pieces.filter_map((_, piece) => if piece.photos.has(photo) {
+      piece.photos
+    } else {
+      none
+    })
+
+    expect if area.size == 1 { holders.is_empty() } else { holders.has(area) }
+  }
+}
+
+test "the rules hold whatever the tool does" (rough: RoughSite, seed: u64, is_memory_short: Bool) {
+  site = rough.survey()
+  policy = if is_memory_short {
+    Policy { ..usual, memory_limit: 130, join_memory_per_photo: 4 }
+  } else {
+    usual
+  }
+
+  var chance = random.new(seed)
+  _ = rehearse(site, policy, seed, (_, _, given) => misbehave(edit chance, site, given))
+}
+
+test "joins begin before the builds end, and merge upward evenly" {
+  var kinds = "", photos_joined = 0
+  planner = rehearse(
+    sites.trench(1000),
+    Policy { ..usual, max_jobs: 1, memory_limit: 2000 },
+    0,
+    (_, job, given) => {
+      kinds.add(if job.work is :join(_) { "j" } else { "b" })
+      if job.work is :join(_) { photos_joined += given.size }
+      :placed(given)
+    },
+  )
+
+  expect piece_sizes(planner) == [1000] and kinds.starts_with("bbj")
+
+  // Adding each of the 125 groups to one growing piece would come to over 60,000.
+  expect photos_joined < 12_000
+}
+
+test "a join that wouldn't fit in memory isn't tried" {
+  policy = Policy { ..usual, memory_limit: 250, join_memory_per_photo: 6 }
+  planner = rehearse(sites.trench(60), policy, 0, (_, _, given) => :placed(given))
+  expect piece_sizes(planner).size >= 2 and piece_sizes(planner)[0] <= 40
+}

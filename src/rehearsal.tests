@@ -1,0 +1,85 @@
+// Runs a planner to its end against a pretend tool, and checks the rules at every step. It keeps
+// its own account of what the tool has made, and doesn't rely on the ledger's.
+import random
+import ./ledger { Id, Job }
+import ./planner { Outcome, Planner }
+import ./policy { Policy }
+import ./survey { Photo, Survey }
+
+pub const usual = Policy {
+  memory_limit: 1000,
+  max_jobs: 3,
+  max_group_size: 12,
+  min_shared: 2,
+  base_memory: 10,
+  build_memory_per_photo: 20,
+  join_memory_per_photo: 1,
+}
+
+// `tool` is given each job with all of the photographs that go into it. `seed` decides the order in
+// which jobs end.
+pub fn rehearse(
+  site: Survey,
+  policy: Policy,
+  seed: u64,
+  tool: fn(Id, Job, Set<Photo>) -> Outcome,
+) -> Planner {
+  var planner = Planner.new(site, policy), order = random.new(seed)
+  var running = List<(Id, Job)>(), made = Map<Id, Set<Photo>>()
+  loop {
+    while planner.start_next() is some(started) { running.push(started) }
+    expect running.size <= policy.max_jobs
+    expect running.sum(((_, job)) => job.memory) <= policy.memory_limit
+    if running.is_empty() { return planner }
+
+    (id, job) = running.remove(order.below(running.size))
+    expect id <= 40 * site.size()  // The run ends.
+    given = photos_given(job, made, policy)
+    expect given.all(photo => site.stages[photo] == job.stage and site.has_stage(photo))
+
+    outcome = tool(id, job, given)
+    if planner.finish(id, outcome) is none {
+      :placed(photos) = outcome else panic("a failed job made a piece")
+      expect given.has_all(photos)
+      made[id] = photos
+      if job.work is :join(join) {
+        expect photos == given
+        _ = made.swap_remove(join.left)
+        _ = made.swap_remove(join.right)
+      }
+    }
+
+    expect planner.record.pieces.size == made.size
+    expect made.all((piece, photos) => planner.record.pieces[piece].photos == photos)
+  }
+}
+
+fn photos_given(job: Job, made: Map<Id, Set<Photo>>, policy: Policy) -> Set<Photo> {
+  match job.work {
+    :build(group) => {
+      expect 2 <= group.size <= policy.max_group_size
+      expect job.memory >= policy.base_memory + group.size * policy.build_memory_per_photo
+      group
+    }
+    :join(join) => {
+      (left, right) = (made[join.left], made[join.right])
+      expect join.bridge.size >= policy.min_shared
+      expect left.has_all(join.bridge) and right.has_all(join.bridge)
+      expect job.memory
+        >= policy.base_memory + (left.size + right.size) * policy.join_memory_per_photo
+      left.union(right)
+    }
+  }
+}
+
+// A tool that goes wrong in every way, in about half of its runs.
+pub fn misbehave(edit chance: random.Rng, site: Survey, given: Set<Photo>) -> Outcome {
+  match chance.below(12) {
+    0 | 1 => :failed(:bad_fit)
+    2 => :failed(:crashed)
+    3 => :failed(:timed_out)
+    4 => :placed(given.filter(_ => chance.below(4) > 0))
+    5 => :placed(given.union(Set.of([Photo(chance.below(site.size()))])))
+    else => :placed(given)
+  }
+}
