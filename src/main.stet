@@ -1,19 +1,86 @@
-// excavate PHOTOS OVERLAPS
+// excavate PHOTOS OVERLAPS --tool PROGRAM --out FOLDER --memory SIZE
 import cli
+import exec
 import io
+import settings
 import system
+import ./planner { Planner }
+import ./policy { Count, Memory, Policy }
 import ./survey { Survey }
+import ./tool { Tool }
+import ./workshop
 
 // Builds models of an excavation from overlapping photographs.
 data Options {
-  photos: cli.File,    // a CSV file with the columns photo and stage
+  photos: cli.File,  // a CSV file with the columns photo and stage
   overlaps: cli.File,  // a CSV file with the columns first, second and matches
+  tool: cli.Setting,  // the program that builds and joins models
+  out: cli.File,  // a new or empty folder for the models and the report
+  memory: ByteSize,  // the memory for all jobs together, such as 16G
+  jobs: Count = 4,  // the most jobs to run at once
+  group_size: Count = 40,  // the most photographs in one build
+  min_shared: Count = 4,  // how many placed photographs two pieces must share to be joined
+  base_memory: ByteSize = ByteSize { bytes: 512 << 20 },  // what every job needs
+  build_memory: ByteSize = ByteSize { bytes: 64 << 20 },  // what a build needs for each photograph
+  join_memory: ByteSize = ByteSize { bytes: 2 << 20 },  // what a join needs for each photograph
+  timeout: Timeout?,  // the time limit for each job
 }
 
-Options is cli.Cli { photos as "PHOTOS", overlaps as "OVERLAPS" }
+Options is cli.Cli {
+  photos as "PHOTOS"
+  overlaps as "OVERLAPS"
+  tool as "--tool PROGRAM"
+  out as "--out FOLDER"
+  memory as "--memory SIZE"
+  base_memory as "--base-memory SIZE"
+  build_memory as "--build-memory SIZE"
+  join_memory as "--join-memory SIZE"
+  timeout as "--timeout DURATION"
+}
+
+type Timeout = Duration where it > 0s, "has to be more than 0s"
+
+data ByteSize { bytes: Memory }
+
+ByteSize is Shown {
+  fn text(self) -> Text {
+    if @bytes % (1 << 20) == 0 { "{@bytes >> 20}M" } else { "{@bytes}" }
+  }
+}
+
+ByteSize is FromText {
+  misfit = "has to be a size, such as 512M or 16G"
+
+  fn read(text: Str) -> ByteSize? {
+    ByteSize { bytes: try Memory.of(try settings.SizeBase.binary.parse_size(text)) }
+  }
+}
 
 // Something that the user has to mend before any work can begin.
 data CannotStart { message: Text }
+
+fn choose_policy(options: Options) -> Policy {
+  chosen = Policy {
+    memory_limit: options.memory.bytes,
+    max_jobs: options.jobs,
+    max_group_size: options.group_size,
+    min_shared: options.min_shared,
+    base_memory: options.base_memory.bytes,
+    build_memory_per_photo: options.build_memory.bytes,
+    join_memory_per_photo: options.join_memory.bytes,
+  }
+
+  if chosen.is_workable() { return chosen }
+  option = if options.group_size < chosen.smallest_group_size() {
+    "--group-size"
+  } else {
+    "--memory"
+  }
+
+  fail CannotStart {
+    message: "{option} has to allow a group of {chosen.smallest_group_size()}, twice --min-shared",
+  }
+}
 
 fn read_survey(photos: Path, overlaps: Path) -> Survey {
   photo_rows = read_input(photos)
@@ -26,16 +93,42 @@ fn read_input(path: Path) -> Text {
   io.read_text(path) catch e { fail CannotStart { message: "{e.unquoted()}" } }
 }
 
+// Takes the output folder for this run alone, until the lock is dropped.
+fn claim_folder(out: Path) -> io.Lock {
+  {
+    io.make_folders(out)
+    lock = io.lock("{out}/", 0s)
+    if not io.list_names(out).is_empty() { fail io.error(out, :not_empty) }
+    lock
+  } catch e {
+    fail CannotStart { message: "{e.unquoted()}" }
+  }
+}
+
+fn run(options: Options) -> u8 {
+  chosen = choose_policy(options)
+  site = read_survey(options.photos.path(), options.overlaps.path())
+  exec.check_exists("{options.tool.setting()}") catch e {
+    fail CannotStart { message: "can't run {options.tool.text()}: {e}" }
+  }
+
+  out = options.out.path()
+  _lock = claim_folder(out)
+  modeler = Tool { program: options.tool, out, time_limit: options.timeout else forever }
+  var plan = Planner.new(site, chosen)
+  workshop.work(edit plan, site, modeler) catch e { return complain(1, "{e}") }
+  for id, piece in plan.record.pieces {
+    Console.print("{tool.model_folder(id)}: {piece.photos.size} photographs")
+  }
+
+  0
+}
+
 fn complain(exit_code: u8, message: Str) -> u8 {
   io.report(exit_code, "excavate: {system.unquoted_line(message)}")
 }
 
 fn main() -> u8 {
   options = cli.read<Options>("excavate") catch e { return cli.report(e) }
-  site = read_survey(options.photos.path(), options.overlaps.path()) catch e {
-    return complain(2, e.message)
-  }
-
-  Console.print(site.size().with_noun("photograph", "photographs"))
-  0
+  run(options) catch e { complain(2, e.message) }
 }

@@ -1,15 +1,156 @@
-// These tests run the real main on a simulated machine.
-import server/scenarios { CommandResult, run_command, write_file }
+// These tests run the real main on a simulated machine, with a pretend tool.
+import io
+import system
+import tasks
+import server/scenarios { CommandResult, read_file, run_command, write_file }
+import ./sites
+
+// What the pretend tool does, besides its work.
+type Quirk = none_at_all | wrecks_joins | hangs_in_joins | says(Text) | says_nothing
+
+shared port Bench = BenchState { quirk, set_quirk, enter, leave, peak }
+
+type BenchState { chosen: Quirk = :none_at_all, memory: Int = 0, most_memory: Int = 0 }
+
+fn BenchState.quirk(self) -> Quirk { @chosen }
+fn BenchState.set_quirk(edit self, take quirk: Quirk) { @chosen = quirk }
+fn BenchState.leave(edit self, memory: Int) { @memory -= memory }
+fn BenchState.peak(self) -> Int { @most_memory }
+
+fn BenchState.enter(edit self, memory: Int) {
+  @memory += memory
+  @most_memory = max(@most_memory, @memory)
+}
+
+with Bench = BenchState {}
+
+fn pretend_tool() -> u8 {
+  [action, folder, allowance] = Env.args() else panic("the tool takes three arguments")
+  memory = allowance.to_int() else panic("the third is a number")
+  Bench.enter(memory)
+  _ = tasks.sleep(1m)
+  Bench.leave(memory)
+  (if action == "build" { pretend_build("{folder}") } else { pretend_join("{folder}") }) catch _ {
+    1
+  }
+}
+
+fn pretend_build(folder: Path) -> u8 {
+  io.make_folders("{folder}/model/mesh")
+  io.save("{folder}/model/mesh/points", "points")
+  match Bench.quirk() {
+    :says_nothing => {}
+    :says(text) => io.save("{folder}/model/placed.txt", text)
+    else => io.copy_file("{folder}/photos.txt", "{folder}/model/placed.txt")
+  }
+
+  0
+}
+
+fn pretend_join(folder: Path) -> u8 {
+  match Bench.quirk() {
+    :wrecks_joins => {
+      io.save("{folder}/left/placed.txt", "")
+      io.remove_tree("{folder}/right/mesh")
+      return 3
+    }
+    :hangs_in_joins => _ = tasks.sleep(24h)
+    else => {}
+  }
+
+  left = io.read_text("{folder}/left/placed.txt")
+  right = io.read_text("{folder}/right/placed.txt")
+  for name in io.read_text("{folder}/bridge.txt").lines() {
+    expect left.lines().has(name) and right.lines().has(name)
+  }
+
+  io.make_folders("{folder}/model/mesh")
+  io.copy_file("{folder}/right/mesh/points", "{folder}/model/mesh/points")
+  io.save("{folder}/model/placed.txt", left + right)
+  0
+}
+
+// Runs a scene with the files of a trench of this many photographs.
+fn with_trench(size: Size, scene: fn()) {
+  photos = sites.photos_csv(List<Text>.filled(size, "I"))
+  overlaps = sites.overlaps_csv(sites.walk(size))
+  scenarios.run(
+    main,
+    autostart: false,
+    files: [("photos", photos), ("overlaps", overlaps)],
+    other_programs: _ => pretend_tool(),
+    scene,
+  )
+}
+
+// A full group is 12 photographs, and needs 130 bytes.
+const usual = "photos overlaps --tool modeler --out out --group-size 12 --min-shared 2 --base-memory 10 --build-memory 10 --join-memory 1"
+
+fn excavate(options: Str = "--memory 1000") -> CommandResult { run_command("{usual} {options}") }
+
+test "a trench becomes one model, and the copies for joins are removed" with scenarios {
+  with_trench(20, () => {
+    result = excavate()
+    expect result.exit_code == 0 and result.stdout == "jobs/3/model: 20 photographs\n"
+    expect read_file("out/jobs/3/model/mesh/points") == "points"
+    expect read_file("out/jobs/3/left/placed.txt") is none
+  })
+}
+
+test "jobs run side by side, as far as memory and --jobs allow" with scenarios {
+  (options, peak) =
+    each(("--memory 389", 260), ("--memory 390", 390), ("--memory 999 --jobs 2", 260))
+  with_trench(28, () => {
+    expect excavate(options).exit_code == 0
+    expect Bench.peak() == peak
+    expect Exec.start_settings.any(start => start.limits.any(limit => limit.hard == 130))
+  })
+}
+
+test "a join that wrecks its input or hangs leaves both pieces intact" with scenarios {
+  Bench.set_quirk(each(Quirk.wrecks_joins, Quirk.hangs_in_joins))
+  with_trench(20, () => {
+    expect excavate("--memory 1000 --timeout 5m").exit_code == 0
+    for id in 1..=2 {
+      expect read_file("out/jobs/{id}/model/mesh/points") == "points"
+      expect read_file("out/jobs/{id}/model/placed.txt") == read_file("out/jobs/{id}/photos.txt")
+    }
+  })
+}
+
+test "a model is unusable if it doesn't list known photographs" with scenarios {
+  Bench.set_quirk(each(Quirk.says_nothing, Quirk.says("p0\np1\nstranger\n")))
+  with_trench(3, () => {
+    expect excavate().stderr.contains("job 1: the tool's model was unusable")
+  })
+}
+
+fn refusal(message: Str) -> CommandResult {
+  CommandResult { exit_code: 2, stderr: "excavate: {message}\n" }
+}
 
 test "a mistake in the input is reported with its file and line" with scenarios {
-  scenarios.run(main, autostart: false, files: [("photos", "photo,stage\na,I\nb,I\n")], () => {
-    expect run_command("photos overlaps")
-      == CommandResult { exit_code: 2, stderr: "excavate: overlaps: no such file or folder\n" }
+  with_trench(2, () => {
+    write_file("overlaps", "first,second,matches\np0,p1,9\np1,p2,9\n")
+    expect excavate() == refusal("overlaps: line 3: p2 isn't in the list of photographs")
+    scenarios.remove_file("overlaps")
+    expect excavate() == refusal("overlaps: no such file or folder")
+  })
+}
 
-    write_file("overlaps", "first,second,matches\na,b,9\nb,c,9\n")
-    expect run_command("photos overlaps") == CommandResult {
-      exit_code: 2,
-      stderr: "excavate: overlaps: line 3: c isn't in the list of photographs\n",
-    }
+test "a run that can't work is refused before it begins" with scenarios {
+  with_trench(2, () => {
+    expect excavate("--memory 49")
+      == refusal("--memory has to allow a group of 4, twice --min-shared")
+    expect excavate("--memory lots").exit_code == 2
+    Exec.only_scripts = true
+    expect excavate() == refusal("can't run modeler: no such file or folder")
+  })
+}
+
+test "two runs never share a folder" with scenarios {
+  with_trench(3, () => {
+    expect tasks.map_index(2, _ => excavate().exit_code).sorted() == [0, 2]
+    expect excavate() == refusal("out: the folder isn't empty")
   })
 }

@@ -1,0 +1,124 @@
+// Runs the outside tool for one job, in a folder of that job's own. README.md has the protocol.
+import cli
+import cores
+import exec
+import io
+import ./ledger { Id, Job }
+import ./planner { Outcome }
+import ./survey { Photo, Survey }
+
+const bad_fit_code = 3
+
+// How long the tool has to clean up before it's killed.
+pub const grace = 3s
+
+pub data Tool { program: cli.Setting, out: Path, time_limit: Duration }
+
+// Where a job's files are, below the output folder.
+pub fn job_folder(id: Id) -> Text { "jobs/{id}" }
+pub fn model_folder(id: Id) -> Text { "{job_folder(id)}/model" }
+
+// Fails only for trouble that isn't this job's fault, such as a full disk or a missing tool.
+pub fn Tool.run(self, site: Survey, id: Id, job: Job) -> Outcome {
+  // Models can be large, and copying one mustn't hold up the other jobs' time limits.
+  out = @out
+  cores.without_blocking(() => prepare(io.Folder.open_to_edit(out), site, id, job))
+  status = @call(id, job)
+  if job.work is :join(_) {
+    for side in ["left", "right"] { io.remove_tree("{out}/jobs/{id}/{side}", durable: false) }
+  }
+
+  match status {
+    :exited(0) => {
+      placed = read_placed(io.Folder.open_to_read(out), site, id) else return :failed(:unusable)
+      :placed(placed)
+    }
+    :exited(code) if code == bad_fit_code => :failed(:bad_fit)
+    :timed_out => :failed(:timed_out)
+    else => :failed(:crashed)
+  }
+}
+
+fn prepare(out: io.Folder, site: Survey, id: Id, job: Job) {
+  folder = job_folder(id)
+  out.make_folders(model_folder(id), durable: false)
+  match job.work {
+    :build(group) => out.save("{folder}/photos.txt", name_lines(site, group), durable: false)
+    :join(join) => {
+      out.save("{folder}/bridge.txt", name_lines(site, join.bridge), durable: false)
+
+      // The tool gets copies, so a join that fails halfway can't damage the pieces.
+      copy_model(out, join.left, "{folder}/left")
+      copy_model(out, join.right, "{folder}/right")
+    }
+  }
+}
+
+fn name_lines(site: Survey, photos: Set<Photo>) -> Text {
+  photos.keys().sorted().map(photo => "{site.name(photo)}\n").join("")
+}
+
+fn copy_model(out: io.Folder, piece: Id, target: Str) {
+  source = model_folder(piece)
+  out.make_folders(target, durable: false)
+  for entry in out.walk(source, _ => true) {
+    if entry.stat.kind is :folder {
+      out.make_folders("{target}/{entry.name}", durable: false)
+    } else {
+      out.copy_file("{source}/{entry.name}", "{target}/{entry.name}", durable: false)
+    }
+  }
+}
+
+fn Tool.call(self, id: Id, job: Job) -> exec.ExitStatus {
+  folder: Path = "{@out}/jobs/{id}"
+  options = exec.Start {
+    output: :file("{folder}/log.txt", :append),
+    error: :same_as_output,
+    // Nothing that the tool starts outlives the job, whose memory then goes to others.
+    group: :tree(grace),
+    // This counts the memory that a process allocates, and not the addresses that it reserves.
+    limits: [exec.ResourceLimit { resource: :heap, soft: job.memory, hard: job.memory }],
+  }
+
+  program = @program.setting()
+  command: Command = match job.work {
+    :build(_) => "{program} build {exec.any_argument(folder)} {job.memory}"
+    :join(_) => "{program} join {exec.any_argument(folder)} {job.memory}"
+  }
+
+  stop = exec.StopOptions { grace }
+  exec.run(command, options, timeout: @time_limit, stop: stop).status catch e {
+    match e.result.status {
+      :not_runnable | :failed(_) | :canceled => fail e
+      // Something that it started had to be killed, and may not have finished writing the model.
+      :exited(0) => :killed(9)
+      else => e.result.status
+    }
+  }
+}
+
+// Returns none unless the model says which known photographs it placed, and is made of plain files.
+// A link could lead into a join's copies, which are removed, or let a later join change this piece.
+fn read_placed(out: io.Folder, site: Survey, id: Id) -> Set<Photo>? {
+  model = model_folder(id)
+  text = {
+    if not out.walk(model, _ => true).all(entry => entry.stat.kind is :file | :folder) {
+      return none
+    }
+
+    out.read_text("{model}/placed.txt")
+  } catch io.Error {
+    reason: :missing | :link | :is_folder | :not_folder | :not_utf8 | :denied,
+    ..,
+  } {
+    return none
+  }
+
+  var placed = Set<Photo>()
+  for name in text.lines() {
+    if not name.is_blank() { placed.add(try site.find(name)) }
+  }
+
+  placed
+}

@@ -1,0 +1,59 @@
+// Carries out a planner's jobs side by side. One task owns the planner, and hears from the workers.
+import queue
+import system
+import tasks
+import ./ledger { Id, Job }
+import ./planner { Outcome, Planner }
+import ./survey { Survey }
+import ./tool { Tool }
+
+// Works until the planner has nothing left. A failure stops the jobs that are running.
+pub fn work(edit plan: Planner, site: Survey, modeler: Tool) {
+  // Each worker is a task, and more of them than there are photographs would be idle.
+  workers = Size(min(plan.policy.max_jobs, site.size()))
+  room = Size(plan.policy.max_jobs)
+  queue.Queue<(Id, Job)>.new(room).with_handle(orders => {
+    queue.Queue<(Id, Outcome)>.new(room).with_handle(results => {
+      _ = tasks.all(
+        () => {
+          direct(edit plan, order => queue.put(orders, order), () => queue.pop(results))
+          queue.close(orders)
+        },
+        () => tasks.each_index(workers, _ => {
+          while queue.pop(orders) is :ok((id, job)) {
+            _ = queue.put(results, (id, modeler.run(site, id, job)))
+          }
+        }),
+      )
+    })
+  })
+}
+
+// Returns early if the task is canceled.
+fn direct(
+  edit plan: Planner,
+  hand_out: fn(take (Id, Job)) -> Bool,
+  next_result: fn() -> tasks.Next<(Id, Outcome)>,
+) {
+  loop {
+    while plan.start_next() is some((id, job)) {
+      Log.line("job {id}: {describe(job)}")
+      if not hand_out((id, job)) { return }
+    }
+
+    if plan.record.running.is_empty() { return }
+    :ok((id, outcome)) = next_result() else return
+    if plan.finish(id, outcome) is some(setback) {
+      Log.line("job {id}: {system.unquoted_line(setback.description)}")
+    } else {
+      Log.line("job {id}: placed {plan.record.pieces[id].photos.size} photographs")
+    }
+  }
+}
+
+fn describe(job: Job) -> LogLine {
+  match job.work {
+    :build(group) => "building {group.size} photographs of stage {job.stage}"
+    :join(join) => "joining pieces {join.left} and {join.right}"
+  }
+}
