@@ -6,6 +6,7 @@ import settings
 import system
 import ./planner { Planner }
 import ./policy { Count, Memory, Policy }
+import ./report { Report }
 import ./survey { Survey }
 import ./tool { Tool }
 import ./workshop
@@ -117,11 +118,15 @@ fn run(options: Options) -> u8 {
   modeler = Tool { program: options.tool, out, time_limit: options.timeout else forever }
   var plan = Planner.new(site, chosen)
   workshop.work(edit plan, site, modeler) catch e { return complain(1, "{e}") }
-  for id, piece in plan.record.pieces {
-    Console.print("{tool.model_folder(id)}: {piece.photos.size} photographs")
-  }
+  results = report.write(site, plan)
+  publish(results, out) catch e { return complain(1, e.unquoted()) }
+  if results.model_count == 0 { complain(1, "no model could be built") } else { 0 }
+}
 
-  0
+fn publish(results: Report, out: Path) {
+  io.save("{out}/photographs.csv", results.photographs_csv)
+  io.save("{out}/report.txt", results.summary)
+  io.write_stdout(results.summary)
 }
 
 fn complain(exit_code: u8, message: Str) -> u8 {

@@ -91,7 +91,15 @@ fn excavate(options: Str = "--memory 1000") -> CommandResult { run_command("{usu
 test "a trench becomes one model, and the copies for joins are removed" with scenarios {
   with_trench(20, () => {
     result = excavate()
-    expect result.exit_code == 0 and result.stdout == "jobs/3/model: 20 photographs\n"
+    expect result.exit_code == 0 and read_file("out/report.txt") == result.stdout
+    expect result.stdout == """
+      Placed 20 of 20 photographs in 1 model.
+
+      Model  Stage  Photographs  Folder
+          1  I               20  jobs/3/model
+
+      """
+    expect read_file("out/photographs.csv") is some(rows) and rows.count(",placed,1,,3\n") == 20
     expect read_file("out/jobs/3/model/mesh/points") == "points"
     expect read_file("out/jobs/3/left/placed.txt") is none
   })

@@ -1,4 +1,5 @@
 // Decides which job to run next, from how the earlier ones went. It uses no files or processes.
+import ./fates { Fate, Reason }
 import ./groups
 import ./ledger { Id, Job, Join, Ledger, Rules }
 import ./policy { Policy }
@@ -21,6 +22,8 @@ pub type Planner {
   pub readonly record: Ledger,
   pub readonly seams: Seams = Seams.new(),
   waiting: Deque<Set<Photo>> = Deque(),
+  // For each photograph that a build has left out, the latest reason.
+  misses: Map<Photo, Reason> = Map(),
 }
 
 pub fn Planner.new(site: Survey, policy: Policy) -> Planner {
@@ -84,13 +87,23 @@ fn Planner.join_memory(self, left: Id, right: Id) -> Size? {
 pub fn Planner.finish(edit self, id: Id, outcome: Outcome) -> Setback? {
   work = copy @record.running[id].work
   setback = @enter_in_ledger(id, outcome)
-  if setback is none {
-    @seams.add_piece(@record.pieces, id)
-  } else if work is :join(join) {
-    @seams.record_failure(join.left, join.right)
+  if setback is none { @seams.add_piece(@record.pieces, id) }
+  match work {
+    :build(group) => @note_misses(id, group, setback)
+    :join(join) => if setback is not none { @seams.record_failure(join.left, join.right) }
   }
 
   setback
+}
+
+fn Planner.note_misses(edit self, id: Id, group: Set<Photo>, setback: Setback?) {
+  for photo in group {
+    if setback is some(cause) {
+      @misses[photo] = :build_failed(job: id, setback: cause)
+    } else if not @record.pieces[id].photos.has(photo) {
+      @misses[photo] = :not_placed(job: id)
+    }
+  }
 }
 
 fn Planner.enter_in_ledger(edit self, id: Id, outcome: Outcome) -> Setback? {
@@ -106,3 +119,5 @@ fn Planner.enter_in_ledger(edit self, id: Id, outcome: Outcome) -> Setback? {
     }
   }
 }
+
+pub fn Planner.fates(self, site: Survey) -> List<Fate> { fates.list(site, @record.pieces, @misses) }

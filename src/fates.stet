@@ -1,0 +1,62 @@
+// What has become of each photograph.
+import ./ledger { Id, Piece }
+import ./planner { Setback }
+import ./survey { Photo, Survey }
+
+pub type Fate = placed(Id) | left_out(Reason)
+
+pub type Reason =
+  | no_stage
+  | no_overlap
+  | not_placed(job: Id)
+  | build_failed(job: Id, setback: Setback)
+  | not_reached
+
+pub fn Reason.description(self) -> Text {
+  match self {
+    :no_stage => "its digging stage isn't recorded"
+    :no_overlap => "it overlaps no other photograph of its stage"
+    :not_placed(_) => "the tool couldn't place it"
+    :build_failed(_, setback) => "its build failed: {setback.description}"
+    :not_reached => "the run stopped before it was built"
+  }
+}
+
+// The latest job that tried the photograph, whose log may say more.
+pub fn Reason.job(self) -> Id? {
+  match self {
+    :not_placed(job) | :build_failed(job, _) => job
+    :no_stage | :no_overlap | :not_reached => none
+  }
+}
+
+// Returns a fate for each photograph, in the survey's order. `misses` says why builds left
+// photographs out.
+pub fn list(site: Survey, pieces: Map<Id, Piece>, misses: Map<Photo, Reason>) -> List<Fate> {
+  claim result.size == site.size()
+  claim every photo, fate in result {
+    match fate {
+      :placed(id) => is_largest_with(pieces, id, photo)
+      :left_out(_) => every _, piece in pieces { not piece.photos.has(photo) }
+    }
+  }
+
+  List<Fate>.filled_by(site.size(), photo => {
+    if home(pieces, photo) is some(id) { return :placed(id) }
+    if not site.has_stage(photo) { return :left_out(:no_stage) }
+    if site.overlaps_of(photo).is_empty() { return :left_out(:no_overlap) }
+    :left_out(misses.get(photo) else :not_reached)
+  })
+}
+
+spec fn is_largest_with(pieces: Map<Id, Piece>, id: Id, photo: Int) -> Bool {
+  pieces.get(id) is some(piece) and piece.photos.has(photo) and every _, other in pieces {
+    if other.photos.has(photo) { other.photos.size <= piece.photos.size }
+  }
+}
+
+// A photograph's home is the largest piece that has placed it, or the newest of those that tie.
+fn home(pieces: Map<Id, Piece>, photo: Photo) -> Id? {
+  holders = pieces.keys().filter(id => pieces[id].photos.has(photo))
+  holders.max_by(id => (pieces[id].photos.size, id))
+}

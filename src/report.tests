@@ -1,0 +1,63 @@
+import random
+import ./rehearsal { misbehave, rehearse, usual }
+import ./sites { RoughSite }
+
+test "models are listed largest first, and each photograph with its fate" {
+  site = sites.survey_of(
+    ["I", "I", "II", "II", "II", "II", "", "II", "I", "I"],
+    [(0, 1, 9), (1, 2, 9), (2, 3, 9), (3, 4, 9), (4, 5, 9), (5, 6, 9), (8, 9, 9)],
+  )
+  plan = rehearse(site, usual, 0, (_, _, given) => {
+    if given.has(8) { :failed(:timed_out) } else { :placed(given.filter(photo => photo != 5)) }
+  })
+
+  report = write(site, plan)
+  expect report.summary == """
+    Placed 5 of 10 photographs in 2 models.
+    Ignored 1 overlap between different stages.
+
+    Model  Stage  Photographs  Folder
+        1  II               3  jobs/2/model
+        2  I                2  jobs/1/model
+
+    Left out  Reason
+           1  the tool couldn't place it
+           1  its digging stage isn't recorded
+           1  it overlaps no other photograph of its stage
+           2  its build failed: the tool ran out of time
+
+    """
+  expect report.photographs_csv == """
+    photo,stage,status,model,reason,job
+    p0,I,placed,2,,1
+    p1,I,placed,2,,1
+    p2,II,placed,1,,2
+    p3,II,placed,1,,2
+    p4,II,placed,1,,2
+    p5,II,left out,,the tool couldn't place it,2
+    p6,,left out,,its digging stage isn't recorded,
+    p7,II,left out,,it overlaps no other photograph of its stage,
+    p8,I,left out,,its build failed: the tool ran out of time,3
+    p9,I,left out,,its build failed: the tool ran out of time,3
+
+    """
+}
+
+test "every photograph has one true row, whatever the tool does" (rough: RoughSite, seed: u64) {
+  site = rough.survey()
+  var chance = random.new(seed)
+  plan = rehearse(site, usual, seed, (_, _, given) => misbehave(edit chance, site, given))
+  rows = csv.rows(write(site, plan).photographs_csv, ',')
+  expect rows.size == 1 + site.size()
+  for photo, row in rows[1..] {
+    [name, stage, status, model, reason, job] = row else panic("a row has six cells")
+    expect name == "p{photo}" and stage == site.stages[photo]
+    if plan.record.pieces.any((_, piece) => piece.photos.has(photo)) {
+      expect status == "placed" and model != "" and reason == ""
+      expect plan.record.pieces.any((id, piece) => job == "{id}" and piece.photos.has(photo))
+    } else {
+      expect status == "left out" and model == "" and reason != ""
+      expect not reason.contains("the run stopped")
+    }
+  }
+}
