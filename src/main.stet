@@ -21,6 +21,7 @@ data Options {
   jobs: Count = 4,  // the most jobs to run at once
   group_size: Count = 40,  // the most photographs in one build
   min_shared: Count = 4,  // how many placed photographs two pieces must share to be joined
+  retries: u8 = 3,  // how many other bridges to try between two pieces
   base_memory: ByteSize = ByteSize { bytes: 512 << 20 },  // what every job needs
   build_memory: ByteSize = ByteSize { bytes: 64 << 20 },  // what a build needs for each photograph
   join_memory: ByteSize = ByteSize { bytes: 2 << 20 },  // what a join needs for each photograph
@@ -66,6 +67,7 @@ fn choose_policy(options: Options) -> Policy {
     max_jobs: options.jobs,
     max_group_size: options.group_size,
     min_shared: options.min_shared,
+    retries: options.retries,
     base_memory: options.base_memory.bytes,
     build_memory_per_photo: options.build_memory.bytes,
     join_memory_per_photo: options.join_memory.bytes,

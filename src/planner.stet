@@ -3,7 +3,7 @@ import ./fates { Fate, Reason }
 import ./groups
 import ./ledger { Id, Job, Join, Ledger, Rules }
 import ./policy { Policy }
-import ./seams { Seams }
+import ./seams { FailedJoin, Seams }
 import ./survey { Photo, Survey }
 
 // How a run of the tool ended.
@@ -20,7 +20,7 @@ pub table Setback | description: Str {
 pub type Planner {
   pub readonly policy: Policy,
   pub readonly record: Ledger,
-  pub readonly seams: Seams = Seams.new(),
+  pub readonly seams: Seams,
   waiting: Deque<Set<Photo>> = Deque(),
   // For each photograph that a build has left out, the latest reason.
   misses: Map<Photo, Reason> = Map(),
@@ -31,7 +31,7 @@ pub fn Planner.new(site: Survey, policy: Policy) -> Planner {
 
   Policy { min_shared, memory_limit, max_jobs, .. } = policy
   record = Ledger.new(Rules { min_shared, memory_limit, max_jobs }, site.stages)
-  var planner = Planner { policy, record }
+  var planner = Planner { policy, record, seams: Seams.new(min_shared, 1 + Int(policy.retries)) }
   for group in take groups.divide(site, policy.group_size(), policy.anchor_size()) {
     planner.waiting.push_back(group)
   }
@@ -59,7 +59,7 @@ fn Planner.next_build(self) -> Job? {
 fn Planner.next_join(self) -> Job? {
   ready = @seams.between.keys().filter(((left, right)) => @is_ready_to_join(left, right))
   (left, right) = try ready.min_by(((left, right)) => @size_of(left) + @size_of(right))
-  bridge = @seams.choose_bridge(left, right, @policy.min_shared)
+  bridge = @seams.choose_bridge(left, right)
   memory = @join_memory(left, right) else panic("a join that's ready fits")
   Job { stage: @record.pieces[left].stage, work: :join(Join { left, right, bridge }), memory }
 }
@@ -71,7 +71,7 @@ fn Planner.is_ready_to_join(self, left: Id, right: Id) -> Bool {
   is_lopsided = max(sizes.0, sizes.1) > 2 * min(sizes.0, sizes.1)
   if is_lopsided and not @waiting.is_empty() { return false }
 
-  @seams.is_worth_trying(left, right, @policy.min_shared)
+  @seams.is_worth_trying(left, right)
     and @join_memory(left, right) is not none
     and not @record.is_busy(left)
     and not @record.is_busy(right)
@@ -87,10 +87,16 @@ fn Planner.join_memory(self, left: Id, right: Id) -> Size? {
 pub fn Planner.finish(edit self, id: Id, outcome: Outcome) -> Setback? {
   work = copy @record.running[id].work
   setback = @enter_in_ledger(id, outcome)
-  if setback is none { @seams.add_piece(@record.pieces, id) }
   match work {
-    :build(group) => @note_misses(id, group, setback)
-    :join(join) => if setback is not none { @seams.record_failure(join.left, join.right) }
+    :build(group) => {
+      @note_misses(id, group, setback)
+      if setback is none { @seams.add_piece(@record.pieces, id, []) }
+    }
+    :join(join) => if setback is some(cause) {
+      @seams.record_failure(join, FailedJoin { job: id, setback: cause })
+    } else {
+      @seams.add_piece(@record.pieces, id, [join.left, join.right])
+    }
   }
 
   setback

@@ -58,3 +58,29 @@ test "a join that wouldn't fit in memory isn't tried" {
   planner = rehearse(sites.trench(60), policy, 0, (_, _, given) => :placed(given))
   expect piece_sizes(planner).size >= 2 and piece_sizes(planner)[0] <= 40
 }
+
+test "after a bad fit, the same two pieces are tried by another bridge" {
+  var bridges = List<List<Photo>>()
+  planner = rehearse(sites.trench(20), usual, 0, (_, job, given) => {
+    :join(join) = job.work else return :placed(given)
+    bridges.push(join.bridge.keys())
+    if join.bridge.has(9) { :failed(:bad_fit) } else { :placed(given) }
+  })
+
+  expect bridges == [[8, 9], [10, 11]] and piece_sizes(planner) == [20]
+}
+
+test "a bridge that failed isn't tried again when its pieces have grown" (seed: u64) {
+  var failed = List<Set<Photo>>()
+  planner = rehearse(sites.trench(60), Policy { ..usual, retries: 0 }, seed, (_, job, given) => {
+    if job.work is :join(join) and join.bridge.any(photo => 24 <= photo < 28) {
+      expect not failed.any(earlier => earlier.has_any(join.bridge))
+      failed.push(join.bridge)
+      return :failed(:bad_fit)
+    }
+
+    :placed(given)
+  })
+
+  expect piece_sizes(planner) == [36, 28]
+}

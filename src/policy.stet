@@ -8,6 +8,7 @@ pub data Policy {
   max_jobs: Count,
   max_group_size: Count,
   min_shared: Count,
+  retries: u8,
   base_memory: Memory,
   build_memory_per_photo: Memory,
   join_memory_per_photo: Memory,

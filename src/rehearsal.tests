@@ -11,6 +11,7 @@ pub const usual = Policy {
   max_jobs: 3,
   max_group_size: 12,
   min_shared: 2,
+  retries: 3,
   base_memory: 10,
   build_memory_per_photo: 20,
   join_memory_per_photo: 1,

@@ -1,55 +1,86 @@
 // Where pieces meet: the photographs that each two have in common, and how joining them has gone.
-import ./ledger { Id, Piece }
+import ./ledger { Id, Join, Piece }
+import ./planner { Setback }
 import ./survey { Photo }
 
-pub data Seam { shared: Set<Photo>, has_failed: Bool = false }
+pub data FailedJoin { job: Id, setback: Setback }
+
+// `tried` and `failures` include those of the pieces that these two were joined from, since a
+// bridge that didn't fit them is no likelier to fit now. `tries` counts only for these two.
+pub data Seam {
+  shared: Set<Photo>,
+  tried: Set<Photo> = Set(),
+  failures: List<FailedJoin> = [],
+  tries: Int = 0,
+}
 
 pub type Seams {
+  bridge_size: Size,
+  max_tries: Int,
   // There's an entry, with the earlier piece first, for each two that share a photograph.
   pub readonly between: Map<(Id, Id), Seam> = Map(),
   // The pieces that lie wholly inside another, so that joining them would add nothing.
   spares: Set<Id> = Set(),
+  // How many failed joins, on any seam, have had each photograph in their bridge.
+  blame: Map<Photo, Int> = Map(),
 }
 
-pub fn Seams.new() -> Seams { Seams {} }
+pub fn Seams.new(bridge_size: Size, max_tries: Int) -> Seams { Seams { bridge_size, max_tries } }
 
-// Finds the seams of the new piece `id`, and forgets those of any that it was joined from.
-pub fn Seams.add_piece(edit self, pieces: Map<Id, Piece>, id: Id) {
-  @between.retain(((first, second), _) => pieces.has(first) and pieces.has(second))
+// Finds the seams of the new piece `id`. They take over from those of the pieces in `parts`, which
+// it was joined from.
+pub fn Seams.add_piece(edit self, pieces: Map<Id, Piece>, id: Id, parts: [Id]) {
   photos = pieces[id].photos
   for other_id, other in pieces {
     if other_id == id { continue }
-    shared = in_both(photos, other.photos)
-    if shared.is_empty() { continue }
+    var seam = Seam { shared: in_both(photos, other.photos) }
+    if seam.shared.is_empty() { continue }
 
     // Of two pieces with the same photographs, the newer is kept, since it may fit better.
-    if shared.size == other.photos.size {
+    if seam.shared.size == other.photos.size {
       @spares.add(other_id)
-    } else if shared.size == photos.size {
+    } else if seam.shared.size == photos.size {
       @spares.add(id)
     }
 
-    @between[pair(id, other_id)] = Seam { shared }
+    for part in parts {
+      earlier = @between.get(pair(part, other_id)) else continue
+      seam.tried.add_all(earlier.tried)
+      seam.failures.extend(earlier.failures)
+    }
+
+    @between[pair(id, other_id)] = seam
   }
+
+  @between.retain(((first, second), _) => not parts.has(first) and not parts.has(second))
 }
 
-fn pair(a: Id, b: Id) -> (Id, Id) { (min(a, b), max(a, b)) }
+pub fn pair(a: Id, b: Id) -> (Id, Id) { (min(a, b), max(a, b)) }
 
 fn in_both(a: Set<Photo>, b: Set<Photo>) -> Set<Photo> {
   if a.size <= b.size { a.intersection(b) } else { b.intersection(a) }
 }
 
-pub fn Seams.is_worth_trying(self, a: Id, b: Id, bridge_size: Size) -> Bool {
+pub fn Seams.is_worth_trying(self, a: Id, b: Id) -> Bool {
+  if @spares.has(a) or @spares.has(b) { return false }
   seam = @between.get(pair(a, b)) else return false
-  not @spares.has(a)
-    and not @spares.has(b)
-    and not seam.has_failed
-    and seam.shared.size >= bridge_size
+
+  // A piece never loses a photograph, so all that were tried are still shared.
+  seam.tries < @max_tries and seam.shared.size - seam.tried.size >= @bridge_size
 }
 
-// Chooses the photographs by which to join two pieces that are worth trying.
-pub fn Seams.choose_bridge(self, a: Id, b: Id, bridge_size: Size) -> Set<Photo> {
-  Set.of(@between[pair(a, b)].shared.keys().sorted()[..bridge_size])
+// Chooses the photographs by which to join two pieces that are worth trying. None has failed on
+// this seam, and those that have failed least elsewhere come first.
+pub fn Seams.choose_bridge(self, a: Id, b: Id) -> Set<Photo> {
+  seam = @between[pair(a, b)]
+  untried = seam.shared.difference(seam.tried).keys()
+  Set.of(untried.sorted_by(photo => (@blame.get(photo) else 0, photo))[..@bridge_size])
 }
 
-pub fn Seams.record_failure(edit self, a: Id, b: Id) { @between[pair(a, b)].has_failed = true }
+pub fn Seams.record_failure(edit self, join: Join, failure: FailedJoin) {
+  edit seam = @between[pair(join.left, join.right)]
+  seam.tried.add_all(join.bridge)
+  seam.failures.push(failure)
+  seam.tries += 1
+  for photo in join.bridge { @blame.increment(photo) }
+}
