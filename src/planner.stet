@@ -3,6 +3,7 @@ import ./fates { Fate, Reason }
 import ./groups
 import ./ledger { Id, Job, Join, Ledger, Rules }
 import ./policy { Policy }
+import ./regroup { Regrouper }
 import ./seams { FailedJoin, Seams }
 import ./survey { Photo, Survey }
 
@@ -21,6 +22,7 @@ pub type Planner {
   pub readonly policy: Policy,
   pub readonly record: Ledger,
   pub readonly seams: Seams,
+  regrouper: Regrouper,
   waiting: Deque<Set<Photo>> = Deque(),
   // For each photograph that a build has left out, the latest reason.
   misses: Map<Photo, Reason> = Map(),
@@ -31,23 +33,38 @@ pub fn Planner.new(site: Survey, policy: Policy) -> Planner {
 
   Policy { min_shared, memory_limit, max_jobs, .. } = policy
   record = Ledger.new(Rules { min_shared, memory_limit, max_jobs }, site.stages)
-  var planner = Planner { policy, record, seams: Seams.new(min_shared, 1 + Int(policy.retries)) }
-  for group in take groups.divide(site, policy.group_size(), policy.anchor_size()) {
-    planner.waiting.push_back(group)
+  first_groups = groups.divide(site, policy.group_size(), policy.anchor_size())
+  var planner = Planner {
+    policy,
+    record,
+    seams: Seams.new(min_shared, 1 + Int(policy.retries)),
+    regrouper: Regrouper.new(policy, first_groups),
   }
 
+  planner.queue_builds(first_groups)
   planner
+}
+
+fn Planner.queue_builds(edit self, take new_groups: List<Set<Photo>>) {
+  for group in take new_groups { @waiting.push_back(group) }
 }
 
 // Starts a job, if there's one to do and room for it. If there's none while nothing is running, the
 // work is finished. A join that's waiting for memory isn't overtaken by builds.
-pub fn Planner.start_next(edit self) -> (Id, Job)? {
-  job = try (@next_join() else @next_build())
+pub fn Planner.start_next(edit self, site: Survey) -> (Id, Job)? {
+  // Regrouping waits until all else is done, as two pieces may yet be joined by way of a third.
+  if @record.running.is_empty() and @propose() is none {
+    @queue_builds(@regrouper.next_round(site, @record.pieces, @fates(site)))
+  }
+
+  job = try @propose()
   if not @record.has_room(job.memory) { return none }
   if job.work is :build(_) { _ = @waiting.pop_front() }
   id = @record.start(job) else panic("the planner proposed a job that breaks a rule")
   (id, job)
 }
+
+fn Planner.propose(self) -> Job? { @next_join() else @next_build() }
 
 fn Planner.next_build(self) -> Job? {
   group = try @waiting.first()
@@ -96,6 +113,7 @@ pub fn Planner.finish(edit self, id: Id, outcome: Outcome) -> Setback? {
       @seams.record_failure(join, FailedJoin { job: id, setback: cause })
     } else {
       @seams.add_piece(@record.pieces, id, [join.left, join.right])
+      @regrouper.note_join([join.left, join.right], id)
     }
   }
 

@@ -28,7 +28,7 @@ pub fn rehearse(
   var planner = Planner.new(site, policy), order = random.new(seed)
   var running = List<(Id, Job)>(), made = Map<Id, Set<Photo>>()
   loop {
-    while planner.start_next() is some(started) { running.push(started) }
+    while planner.start_next(site) is some(started) { running.push(started) }
     expect running.size <= policy.max_jobs
     expect running.sum(((_, job)) => job.memory) <= policy.memory_limit
     if running.is_empty() { return planner }

@@ -9,6 +9,8 @@ pub data FailedJoin { job: Id, setback: Setback }
 // bridge that didn't fit them is no likelier to fit now. `tries` counts only for these two.
 pub data Seam {
   shared: Set<Photo>,
+  // One piece lies wholly inside the other, so joining them would add nothing.
+  is_nested: Bool,
   tried: Set<Photo> = Set(),
   failures: List<FailedJoin> = [],
   tries: Int = 0,
@@ -19,8 +21,6 @@ pub type Seams {
   max_tries: Int,
   // There's an entry, with the earlier piece first, for each two that share a photograph.
   pub readonly between: Map<(Id, Id), Seam> = Map(),
-  // The pieces that lie wholly inside another, so that joining them would add nothing.
-  spares: Set<Id> = Set(),
   // How many failed joins, on any seam, have had each photograph in their bridge.
   blame: Map<Photo, Int> = Map(),
 }
@@ -33,15 +33,9 @@ pub fn Seams.add_piece(edit self, pieces: Map<Id, Piece>, id: Id, parts: [Id]) {
   photos = pieces[id].photos
   for other_id, other in pieces {
     if other_id == id { continue }
-    var seam = Seam { shared: in_both(photos, other.photos) }
-    if seam.shared.is_empty() { continue }
-
-    // Of two pieces with the same photographs, the newer is kept, since it may fit better.
-    if seam.shared.size == other.photos.size {
-      @spares.add(other_id)
-    } else if seam.shared.size == photos.size {
-      @spares.add(id)
-    }
+    shared = in_both(photos, other.photos)
+    if shared.is_empty() { continue }
+    var seam = Seam { is_nested: shared.size == min(photos.size, other.photos.size), shared }
 
     for part in parts {
       earlier = @between.get(pair(part, other_id)) else continue
@@ -62,8 +56,8 @@ fn in_both(a: Set<Photo>, b: Set<Photo>) -> Set<Photo> {
 }
 
 pub fn Seams.is_worth_trying(self, a: Id, b: Id) -> Bool {
-  if @spares.has(a) or @spares.has(b) { return false }
   seam = @between.get(pair(a, b)) else return false
+  if seam.is_nested { return false }
 
   // A piece never loses a photograph, so all that were tried are still shared.
   seam.tries < @max_tries and seam.shared.size - seam.tried.size >= @bridge_size

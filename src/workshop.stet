@@ -16,7 +16,7 @@ pub fn work(edit plan: Planner, site: Survey, modeler: Tool) {
     queue.Queue<(Id, Outcome)>.new(room).with_handle(results => {
       _ = tasks.all(
         () => {
-          direct(edit plan, order => queue.put(orders, order), () => queue.pop(results))
+          direct(edit plan, site, order => queue.put(orders, order), () => queue.pop(results))
           queue.close(orders)
         },
         () => tasks.each_index(workers, _ => {
@@ -32,11 +32,12 @@ pub fn work(edit plan: Planner, site: Survey, modeler: Tool) {
 // Returns early if the task is canceled.
 fn direct(
   edit plan: Planner,
+  site: Survey,
   hand_out: fn(take (Id, Job)) -> Bool,
   next_result: fn() -> tasks.Next<(Id, Outcome)>,
 ) {
   loop {
-    while plan.start_next() is some((id, job)) {
+    while plan.start_next(site) is some((id, job)) {
       Log.line("job {id}: {describe(job)}")
       if not hand_out((id, job)) { return }
     }

@@ -1,0 +1,64 @@
+import ./planner { Planner }
+import ./rehearsal { rehearse, usual }
+import ./sites
+
+fn largest(plan: Planner) -> Int {
+  plan.record.pieces.map((_, piece) => piece.photos.size).max() else 0
+}
+
+// The first groups of a trench are 0..12, 8..20, 16..28 and so on.
+test "when every bridge on a seam is bad, a new group crosses it" (seed: u64) {
+  plan = rehearse(sites.trench(60), usual, seed, (_, job, given) => {
+    is_bad = job.work is :join(join) and join.bridge.any(photo => 24 <= photo < 28)
+    if is_bad { :failed(:bad_fit) } else { :placed(given) }
+  })
+
+  expect largest(plan) == 60
+}
+
+test "pieces that placed too few of their shared photographs get a bridge" (seed: u64) {
+  plan = rehearse(sites.trench(20), usual, seed, (id, _, given) => {
+    :placed(given.filter(photo => not (id == 2 and 8 <= photo < 11)))
+  })
+
+  expect largest(plan) == 20
+}
+
+test "the photographs of a piece that fits nothing are rebuilt in other groups" (seed: u64) {
+  var warped: Id? = none
+  plan = rehearse(sites.trench(60), usual, seed, (id, job, given) => {
+    if warped is none and job.work is :build(_) and given.has(30) { warped = id }
+    if warped is some(piece) and job.takes(piece) { :failed(:bad_fit) } else { :placed(given) }
+  })
+
+  expect largest(plan) == 60
+}
+
+test "a large piece that fits nothing is only regrouped a few times" {
+  var builds = 0, warped: Id? = none
+  plan = rehearse(sites.trench(404), Policy { ..usual, max_jobs: 1 }, 0, (id, job, given) => {
+    if job.work is :build(_) { builds += 1 }
+    if warped is none and given.size == 68 { warped = id }
+    if warped is some(piece) and job.takes(piece) { :failed(:bad_fit) } else { :placed(given) }
+  })
+
+  // The rest of the trench is 340 photographs, and each new group takes over 6 more.
+  expect builds == 50 + usual.retries and largest(plan) == 358
+}
+
+test "the very same group is never built twice" (seed: u64) {
+  var built = Set<List<Photo>>()
+  _ = rehearse(sites.trench(100), usual, seed, (_, job, given) => {
+    if job.work is :build(_) { expect built.put(given.keys().sorted()) }
+    if given.has(30) and given.has(70) { :failed(:bad_fit) } else { :placed(given) }
+  })
+}
+
+test "the run ends, with nothing lost, if no join ever works" (seed: u64) {
+  site = sites.trench(60)
+  plan = rehearse(site, usual, seed, (_, job, given) => {
+    if job.work is :join(_) { :failed(:bad_fit) } else { :placed(given) }
+  })
+
+  expect plan.fates(site).all(fate => fate is :placed(_))
+}
