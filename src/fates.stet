@@ -58,5 +58,9 @@ spec fn is_largest_with(pieces: Map<Id, Piece>, id: Id, photo: Int) -> Bool {
 // A photograph's home is the largest piece that has placed it, or the newest of those that tie.
 fn home(pieces: Map<Id, Piece>, photo: Photo) -> Id? {
   holders = pieces.keys().filter(id => pieces[id].photos.has(photo))
-  holders.max_by(id => (pieces[id].photos.size, id))
+  holders.max_by(id => rank(pieces, id))
 }
+
+fn rank(pieces: Map<Id, Piece>, id: Id) -> (Int, Id) { (pieces[id].photos.size, id) }
+
+pub fn outranks(pieces: Map<Id, Piece>, a: Id, b: Id) -> Bool { rank(pieces, a) > rank(pieces, b) }

@@ -1,6 +1,5 @@
-// Makes new groups once the builds and joins have gone as far as they can. Each group is anchored
-// in a model, and reaches from there into a smaller one. So it either bridges the two, or takes
-// photographs over from a piece that fits nothing.
+// Makes new groups once the builds and joins have gone as far as they can. A group is anchored in a
+// model, and reaches from there into a smaller one, or to strays: photographs that were left out.
 import ./fates { Fate }
 import ./groups { Group }
 import ./ledger { Id, Piece }
@@ -8,17 +7,26 @@ import ./policy { Policy }
 import ./seams
 import ./survey { Photo, Survey }
 
+// Every new group uses up one of its seed's tries, and that's why a run ends. The two kinds are
+// counted apart, so that a photograph that was hard to place can still begin a bridge.
 pub type Regrouper {
   policy: Policy,
-  // How often each photograph has been regrouped. Every new group adds to its seed's count, which
-  // is limited, and that's why a run ends.
-  times: Map<Photo, Int> = Map(),
+  seam_tries: Tries = Tries {},
+  stray_tries: Tries = Tries {},
   // For each group that has been made across a seam, the two pieces on its sides.
   crossings: List<(Id, Id)> = [],
   built: Set<List<Photo>> = Set(),
 }
 
-// A place to begin a group: `seed` isn't in the piece `base`, but overlaps a photograph that is.
+type Tries { counts: Map<Photo, Int> = Map() }
+
+fn Tries.of(self, photo: Photo) -> Int { @counts.get(photo) else 0 }
+
+fn Tries.use_one(edit self, group: Set<Photo>, base: Set<Photo>) {
+  for photo in group.difference(base) { @counts.increment(photo) }
+}
+
+// A place to begin a group: `seed` overlaps a photograph whose home is the piece `base`.
 data Lead { seed: Photo, base: Id, matches: u32 }
 
 pub fn Regrouper.new(policy: Policy, first_groups: [Set<Photo>]) -> Regrouper {
@@ -31,47 +39,64 @@ pub fn Regrouper.note_join(edit self, parts: [Id], joined: Id) {
   })
 }
 
-// Returns groups that have never been built, with at most one for each seam.
+// Returns groups that have never been built.
 pub fn Regrouper.next_round(
   edit self,
   site: Survey,
   pieces: Map<Id, Piece>,
   all_fates: [Fate],
 ) -> List<Set<Photo>> {
-  var round = List<Set<Photo>>(), crossed = Set<(Id, Id)>()
-  for lead in @leads(site, pieces, all_fates) {
-    :placed(home) = all_fates[lead.seed] else continue
-    seam = seams.pair(lead.base, home)
-    if crossed.has(seam) or not @is_worth_crossing(pieces, seam) { continue }
-    base = pieces[lead.base].photos
-    group = @across_seam(site, lead.seed, base, all_fates)
-    if not @adopt(group, base) { continue }
-    crossed.add(seam)
-    @crossings.push(seam)
-    round.push(group)
-  }
-
-  round
+  @cross_seams(site, pieces, all_fates) + @rescue_strays(site, pieces, all_fates)
 }
 
-// The least tried photographs come first, so that the next group crosses somewhere else.
-fn Regrouper.leads(self, site: Survey, pieces: Map<Id, Piece>, all_fates: [Fate]) -> List<Lead> {
+// The least tried photographs come first, so that the next group is somewhere else.
+fn Regrouper.leads(self, site: Survey, all_fates: [Fate], tries: Tries) -> List<Lead> {
   var leads = List<Lead>()
   for seed, fate in all_fates {
-    if @times_regrouped(seed) >= @policy.retries { continue }
-    :placed(home) = fate else continue
+    if tries.of(seed) >= @policy.retries { continue }
     for overlap in site.overlaps_of(seed) {
-      :placed(base) = all_fates[overlap.other] else continue
-      if (pieces[base].photos.size, base) > (pieces[home].photos.size, home) {
+      if all_fates[overlap.other] is :placed(base) and fate != :placed(base) {
         leads.push(Lead { seed, base, matches: overlap.matches })
       }
     }
   }
 
-  leads.sorted_by(lead => (@times_regrouped(lead.seed), -Int(lead.matches)))
+  leads.sorted_by(lead => (tries.of(lead.seed), -Int(lead.matches)))
 }
 
-fn Regrouper.times_regrouped(self, photo: Photo) -> Int { @times.get(photo) else 0 }
+// Returns false if the very same group has been built, since the tool would do the same again.
+fn Regrouper.note_if_new(edit self, group: Set<Photo>) -> Bool { @built.put(group.keys().sorted()) }
+
+// Makes at most one group for each seam. It either bridges the two models, or takes photographs
+// over from a smaller one that fits nothing.
+fn Regrouper.cross_seams(
+  edit self,
+  site: Survey,
+  pieces: Map<Id, Piece>,
+  all_fates: [Fate],
+) -> List<Set<Photo>> {
+  var round = Map<(Id, Id), Set<Photo>>()
+  for lead in @leads(site, all_fates, @seam_tries) {
+    :placed(home) = all_fates[lead.seed] else continue
+    seam = seams.pair(lead.base, home)
+    if fates.outranks(pieces, home, lead.base) or round.has(seam) { continue }
+    if not @is_worth_crossing(pieces, seam) { continue }
+
+    // Half of the group is anchor, so that it reaches past the photographs whose bridges failed.
+    base = pieces[lead.base].photos
+    size = @policy.group_size()
+    var group = Group.around(site, lead.seed)
+    group.grow_to(site, 1 + size / 2, photo => base.has(photo))
+    group.grow_to(site, size, photo => all_fates[photo] is :placed(_) and not base.has(photo))
+    if not @note_if_new(group.photos) { continue }
+
+    @seam_tries.use_one(group.photos, base)
+    @crossings.push(seam)
+    round[seam] = group.photos
+  }
+
+  round.values()
+}
 
 fn Regrouper.is_worth_crossing(self, pieces: Map<Id, Piece>, seam: (Id, Id)) -> Bool {
   size = pieces[seam.0].photos.size + pieces[seam.1].photos.size
@@ -79,27 +104,63 @@ fn Regrouper.is_worth_crossing(self, pieces: Map<Id, Piece>, seam: (Id, Id)) -> 
     and @crossings.count(other => other == seam) < @policy.retries
 }
 
-// Half of the group is anchor, so that it reaches past the photographs whose bridges have failed.
-fn Regrouper.across_seam(
-  self,
+// Puts each stray that has tries left in at most one group.
+fn Regrouper.rescue_strays(
+  edit self,
+  site: Survey,
+  pieces: Map<Id, Piece>,
+  all_fates: [Fate],
+) -> List<Set<Photo>> {
+  var round = List<Set<Photo>>(), strays = Set<Photo>()
+  for photo, fate in all_fates {
+    if fate is :left_out(_) and @stray_tries.of(photo) < @policy.retries { strays.add(photo) }
+  }
+
+  for lead in @leads(site, all_fates, @stray_tries) {
+    base = pieces[lead.base].photos
+    if @gather(site, lead.seed, base, edit strays) is some(group) { round.push(group) }
+  }
+
+  // Where no model is near, the strays have to make do with each other.
+  for seed in strays.keys() {
+    if site.overlaps_of(seed).any(overlap => all_fates[overlap.other] is :placed(_)) { continue }
+    if @gather(site, seed, Set(), edit strays) is some(group) { round.push(group) }
+  }
+
+  round
+}
+
+// Makes a group of `seed` and the strays around it, and removes those from `strays`. One damaged
+// photograph can make a whole build fail, so each try takes fewer, and the last takes only its
+// seed.
+fn Regrouper.gather(
+  edit self,
   site: Survey,
   seed: Photo,
   base: Set<Photo>,
-  all_fates: [Fate],
-) -> Set<Photo> {
-  size = @policy.group_size()
-  var group = Group.around(site, seed)
-  group.grow_to(site, 1 + size / 2, photo => base.has(photo))
-  group.grow_to(site, size, photo => all_fates[photo] is :placed(_) and not base.has(photo))
-  group.photos
-}
+  edit strays: Set<Photo>,
+) -> Set<Photo>? {
+  if not strays.has(seed) { return none }
+  tries = @stray_tries.of(seed)
+  is_last_try = tries + 1 == @policy.retries
+  var room = if is_last_try { 1 } else { max(1, @policy.group_size() / (2 * (tries + 1))) }
+  while room > 0 {
+    var group = Group.around(site, seed)
+    group.grow_to(site, 1 + @policy.anchor_size(), photo => base.has(photo))
+    anchors = group.photos.size - 1
+    group.grow_to(
+      site,
+      anchors + room,
+      photo => strays.has(photo) and @stray_tries.of(photo) <= tries,
+    )
+    if group.photos.size >= 2 and @note_if_new(group.photos) {
+      @stray_tries.use_one(group.photos, base)
+      strays.remove_all(group.photos)
+      return group.photos
+    }
 
-// Counts a group as made, or returns false if the very same one has been.
-fn Regrouper.adopt(edit self, group: Set<Photo>, base: Set<Photo>) -> Bool {
-  if not @built.put(group.keys().sorted()) { return false }
-  for photo in group {
-    if not base.has(photo) { @times.increment(photo) }
+    room = (group.photos.size - anchors) / 2
   }
 
-  true
+  none
 }

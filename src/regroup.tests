@@ -1,6 +1,6 @@
 import ./planner { Planner }
 import ./rehearsal { rehearse, usual }
-import ./sites
+import ./sites { RoughSite }
 
 fn largest(plan: Planner) -> Int {
   plan.record.pieces.map((_, piece) => piece.photos.size).max() else 0
@@ -61,4 +61,44 @@ test "the run ends, with nothing lost, if no join ever works" (seed: u64) {
   })
 
   expect plan.fates(site).all(fate => fate is :placed(_))
+}
+
+fn left_out(site: Survey, plan: Planner) -> List<Photo> {
+  all_fates = plan.fates(site)
+  List<Photo>
+    .filled_by(site.size(), photo => photo)
+    .filter(photo => all_fates[photo] is :left_out(_))
+}
+
+test "a photograph that crashes the tool takes no others with it" {
+  (site, damaged) = (sites.trench(44), Photo(each(0..44)))
+  plan = rehearse(site, usual, 0, (_, _, given) => {
+    if given.has(damaged) { :failed(:crashed) } else { :placed(given) }
+  })
+
+  expect left_out(site, plan) == [damaged] and largest(plan) == 43
+}
+
+test "an area whose only group failed is tried in smaller ones" {
+  (site, damaged) = (sites.trench(10), Photo(each(0..10)))
+  plan = rehearse(site, usual, 0, (_, _, given) => {
+    if given.has(damaged) { :failed(:bad_fit) } else { :placed(given) }
+  })
+
+  expect left_out(site, plan) == [damaged] and largest(plan) == 9
+}
+
+test "a photograph that wasn't placed gets another chance, unless retries are off" (seed: u64) {
+  (site, retries) = (sites.trench(20), u8(each(0, 1)))
+  plan = rehearse(site, Policy { ..usual, retries }, seed, (id, _, given) => {
+    :placed(given.filter(photo => not (id == 1 and photo == 3)))
+  })
+
+  expect largest(plan) == 19 + retries
+}
+
+test "the run ends if no build ever works" (rough: RoughSite, seed: u64) {
+  site = rough.survey()
+  expect left_out(site, rehearse(site, usual, seed, (_, _, _) => :failed(:crashed))).size
+    == site.size()
 }
