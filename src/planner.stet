@@ -94,9 +94,9 @@ fn Planner.is_ready_to_join(self, left: Id, right: Id) -> Bool {
     and not @record.is_busy(right)
 }
 
-fn Planner.size_of(self, piece: Id) -> Size { @record.pieces[piece].photos.size }
+pub fn Planner.size_of(self, piece: Id) -> Size { @record.pieces[piece].photos.size }
 
-fn Planner.join_memory(self, left: Id, right: Id) -> Size? {
+pub fn Planner.join_memory(self, left: Id, right: Id) -> Size? {
   @policy.join_memory(@size_of(left) + @size_of(right))
 }
 

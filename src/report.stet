@@ -3,6 +3,7 @@ import csv
 import unicode
 import ./fates { Fate }
 import ./ledger { Id }
+import ./links { Obstacle, WeakLink }
 import ./planner { Planner }
 import ./survey { Survey }
 import ./tool
@@ -12,7 +13,12 @@ pub data Report { summary: Text, photographs_csv: Text, model_count: Size }
 pub fn write(site: Survey, plan: Planner) -> Report {
   all_fates = plan.fates(site)
   models = rank_models(plan, all_fates)
-  sections = [totals(site, all_fates, models.size), model_table(plan, models), left_out(all_fates)]
+  sections = [
+    totals(site, all_fates, models.size),
+    model_table(plan, models),
+    link_table(site, links.find(site, plan, all_fates), models),
+    left_out(all_fates),
+  ]
   Report {
     summary: sections.filter(section => not section.is_empty()).join("\n"),
     photographs_csv: photograph_table(site, all_fates, models),
@@ -23,7 +29,7 @@ pub fn write(site: Survey, plan: Planner) -> Report {
 // The pieces that are some photograph's home, largest first. Any other adds nothing to these.
 fn rank_models(plan: Planner, all_fates: [Fate]) -> Set<Id> {
   homes = Set.of(all_fates.filter_map(fate => if fate is :placed(id) { id } else { none }))
-  Set.of(homes.keys().sorted_by(id => -plan.record.pieces[id].photos.size))
+  Set.of(homes.keys().sorted_by(id => -plan.size_of(id)))
 }
 
 fn model_number(models: Set<Id>, id: Id) -> Int {
@@ -56,6 +62,38 @@ fn model_table(plan: Planner, models: Set<Id>) -> Text {
   }
 
   unicode.format_table(rows, [:right, :left, :right])
+}
+
+fn link_table(site: Survey, weak_links: [WeakLink], models: Set<Id>) -> Text {
+  if weak_links.is_empty() { return "" }
+  var rows: List<List<Text>> = [["Weak link", "Shared", "Near", "Why they aren't joined"]]
+  for link in weak_links.sorted_by(link => model_numbers(models, link)) {
+    (first, second) = model_numbers(models, link)
+    rows.push([
+      "{first} and {second}",
+      "{link.shared}",
+      site.name(link.near),
+      describe(link.obstacle),
+    ])
+  }
+
+  unicode.format_table(rows, [:left, :right])
+}
+
+fn model_numbers(models: Set<Id>, link: WeakLink) -> (Int, Int) {
+  (a, b) = (model_number(models, link.models.0), model_number(models, link.models.1))
+  (min(a, b), max(a, b))
+}
+
+fn describe(obstacle: Obstacle) -> Text {
+  match obstacle {
+    :too_large => "the join wouldn't fit in the memory limit"
+    :joins_failed(count, last) =>
+      "{count.with_noun("join", "joins")} failed, and in job {last.job} {last.setback.description}"
+    :too_few_shared => "they share too few placed photographs"
+    :only_through_left_out => "the photographs between them were left out"
+    :not_reached => "the run stopped before their join"
+  }
 }
 
 fn left_out(all_fates: [Fate]) -> Text {

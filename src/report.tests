@@ -1,4 +1,5 @@
 import random
+import ./policy { Policy }
 import ./rehearsal { misbehave, rehearse, usual }
 import ./sites { RoughSite }
 
@@ -60,4 +61,17 @@ test "every photograph has one true row, whatever the tool does" (rough: RoughSi
       expect not reason.contains("the run stopped")
     }
   }
+}
+
+test "a weak link names its models, its place and its last failure" {
+  site = sites.trench(18)
+  plan = rehearse(site, Policy { ..usual, retries: 0 }, 0, (_, job, given) => {
+    if job.work is :join(_) { :failed(:bad_fit) } else { :placed(given) }
+  })
+
+  expect write(site, plan).summary.ends_with("""
+    Weak link  Shared  Near  Why they aren't joined
+    1 and 2         4  p11   1 join failed, and in job 3 the tool found no good fit
+
+    """)
 }

@@ -1,0 +1,100 @@
+// Finds the weak links: places where two models of one stage touch, but weren't joined.
+import graph
+import ./fates { Fate }
+import ./ledger { Id }
+import ./planner { Planner }
+import ./seams { FailedJoin }
+import ./survey { Photo, Survey }
+
+// `near` is a photograph at the place where the two models come closest to being one.
+pub data WeakLink { models: (Id, Id), shared: Int, near: Photo, obstacle: Obstacle }
+
+pub type Obstacle =
+  | too_large
+  | joins_failed(count: Int, last: FailedJoin)
+  | too_few_shared
+  | only_through_left_out
+  | not_reached
+
+pub fn find(site: Survey, plan: Planner, all_fates: [Fate]) -> List<WeakLink> {
+  var found = Map<(Id, Id), WeakLink>()
+  for models, near in direct_contacts(site, all_fates) {
+    found[models] = explain(plan, models, near, is_direct: true)
+  }
+
+  for models, near in contacts_through_left_out(site, plan, all_fates) {
+    if not found.has(models) {
+      found[models] = explain(plan, models, near, is_direct: false)
+    }
+  }
+
+  found.values()
+}
+
+// For each two models whose photographs overlap, returns one from their strongest overlap.
+fn direct_contacts(site: Survey, all_fates: [Fate]) -> Map<(Id, Id), Photo> {
+  var contacts = Map<(Id, Id), Photo>(), most_matches = Map<(Id, Id), u32>()
+  for photo, fate in all_fates {
+    :placed(home) = fate else continue
+    for overlap in site.overlaps_of(photo) {
+      :placed(other) = all_fates[overlap.other] else continue
+      models = seams.pair(home, other)
+      if home == other or overlap.matches <= (most_matches.get(models) else 0) { continue }
+      most_matches[models] = overlap.matches
+      contacts[models] = photo
+    }
+  }
+
+  contacts
+}
+
+// Each patch of photographs that were left out links the models around it to the largest of them.
+fn contacts_through_left_out(
+  site: Survey,
+  plan: Planner,
+  all_fates: [Fate],
+) -> Map<(Id, Id), Photo> {
+  var contacts = Map<(Id, Id), Photo>(), seen = Set<Photo>()
+  for start, fate in all_fates {
+    if fate is :placed(_) or seen.has(start) { continue }
+    patch = graph.reachable([Photo(start)], photo => {
+      site.overlaps_of(photo)
+        .map(overlap => overlap.other)
+        .filter(other => all_fates[other] is :left_out(_))
+    })
+
+    seen.add_all(patch)
+
+    var around = Map<Id, Photo>()
+    for photo in patch {
+      for overlap in site.overlaps_of(photo) {
+        if all_fates[overlap.other] is :placed(model) { around[model] = photo }
+      }
+    }
+
+    largest = around.keys().max_by(model => plan.size_of(model)) else continue
+    for model, near in around {
+      if model != largest { contacts[seams.pair(model, largest)] = near }
+    }
+  }
+
+  contacts
+}
+
+fn explain(plan: Planner, models: (Id, Id), near: Photo, is_direct: Bool) -> WeakLink {
+  seam = plan.seams.between.get(models)
+  shared = seam?.shared.size else 0
+  obstacle: Obstacle = if shared == 0 and not is_direct {
+    :only_through_left_out
+  } else if plan.join_memory(models.0, models.1) is none {
+    :too_large
+  } else if seam is some(tried) and tried.failures.max_by(failure => failure.job) is some(last) {
+    :joins_failed(count: tried.failures.size, last: last)
+  } else if shared < plan.policy.min_shared {
+    :too_few_shared
+  } else {
+    :not_reached
+  }
+
+  WeakLink { models, shared, near, obstacle }
+}

@@ -1,0 +1,54 @@
+import random
+import ./policy { Policy }
+import ./rehearsal { misbehave, rehearse, usual }
+import ./sites { RoughSite }
+
+const no_retries = Policy { ..usual, retries: 0, max_jobs: 1 }
+
+// The trench's two groups are 0..12 and 8..20.
+fn only_link(policy: Policy, unplaceable: [Photo]) -> WeakLink {
+  site = sites.trench(20)
+  plan = rehearse(site, policy, 0, (_, job, given) => {
+    if job.work is :join(_) { return :failed(:bad_fit) }
+    :placed(given.filter(photo => not unplaceable.has(photo)))
+  })
+
+  [link] = find(site, plan, plan.fates(site)) else panic("there's one link")
+  link
+}
+
+test "each weak link says what's in the way" {
+  failure = FailedJoin { job: 3, setback: :bad_fit }
+  expect only_link(no_retries, []) == WeakLink {
+    models: (1, 2),
+    shared: 4,
+    near: 7,
+    obstacle: :joins_failed(count: 1, last: failure),
+  }
+
+  expect only_link(Policy { ..no_retries, join_memory_per_photo: 50 }, []).obstacle == :too_large
+  expect only_link(no_retries, [8, 9, 10])
+    == WeakLink { models: (1, 2), shared: 1, near: 10, obstacle: :too_few_shared }
+  expect only_link(no_retries, [8, 9, 10, 11]).obstacle == :only_through_left_out
+}
+
+test "links connect two models exactly if overlaps do" (rough: RoughSite, seed: u64) {
+  site = rough.survey()
+  var chance = random.new(seed)
+  plan = rehearse(site, no_retries, seed, (_, _, given) => misbehave(edit chance, site, given))
+  all_fates = plan.fates(site)
+  found = find(site, plan, all_fates)
+  expect found.all(link => link.obstacle != :not_reached)
+
+  for photo, fate in all_fates {
+    :placed(home) = fate else continue
+    area = graph.reachable([Photo(photo)], at => site.overlaps_of(at).map(overlap => overlap.other))
+    linked = graph.reachable([home], model => found.filter_map(link => {
+      (a, b) = link.models
+      if a == model { b } else if b == model { a } else { none }
+    }))
+
+    expect linked
+      == Set.of(area.filter_map(at => if all_fates[at] is :placed(id) { id } else { none }))
+  }
+}
