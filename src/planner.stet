@@ -24,6 +24,8 @@ pub type Planner {
   pub readonly seams: Seams,
   regrouper: Regrouper,
   waiting: Deque<Set<Photo>> = Deque(),
+  // Jobs to run again with all of the memory. Nothing overtakes them, so their pieces stay free.
+  reruns: Deque<Job> = Deque(),
   // For each photograph that a build has left out, the latest reason.
   misses: Map<Photo, Reason> = Map(),
 }
@@ -59,12 +61,20 @@ pub fn Planner.start_next(edit self, site: Survey) -> (Id, Job)? {
 
   job = try @propose()
   if not @record.has_room(job.memory) { return none }
-  if job.work is :build(_) { _ = @waiting.pop_front() }
+  if not @reruns.is_empty() {
+    _ = @reruns.pop_front()
+  } else if job.work is :build(_) {
+    _ = @waiting.pop_front()
+  }
+
   id = @record.start(job) else panic("the planner proposed a job that breaks a rule")
   (id, job)
 }
 
-fn Planner.propose(self) -> Job? { @next_join() else @next_build() }
+fn Planner.propose(self) -> Job? {
+  if @reruns.first() is some(job) { return job }
+  @next_join() else @next_build()
+}
 
 fn Planner.next_build(self) -> Job? {
   group = try @waiting.first()
@@ -102,9 +112,16 @@ pub fn Planner.join_memory(self, left: Id, right: Id) -> Size? {
 
 // Ends a running job. Returns what went wrong, or none if the job made a piece.
 pub fn Planner.finish(edit self, id: Id, outcome: Outcome) -> Setback? {
-  work = copy @record.running[id].work
+  job = copy @record.running[id]
   setback = @enter_in_ledger(id, outcome)
-  match work {
+
+  // The memory that a job needs is only an estimate, and a tool that runs out of it just crashes.
+  if setback == :crashed and job.memory < @policy.memory_limit {
+    @reruns.push_back(Job { ..job, memory: @policy.memory_limit })
+    return setback
+  }
+
+  match job.work {
     :build(group) => {
       @note_misses(id, group, setback)
       if setback is none { @seams.add_piece(@record.pieces, id, []) }

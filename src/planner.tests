@@ -84,3 +84,26 @@ test "a bridge that failed isn't tried again when its pieces have grown" (seed: 
 
   expect piece_sizes(planner) == [36, 28]
 }
+
+test "a job that runs out of memory is run again with all of it" (seed: u64) {
+  policy = Policy { ..usual, retries: 0 }
+  planner = rehearse(sites.trench(60), policy, seed, (_, job, given) => {
+    if given.has(30) and job.memory < policy.memory_limit {
+      :failed(:crashed)
+    } else {
+      :placed(given)
+    }
+  })
+
+  expect piece_sizes(planner) == [60]
+}
+
+test "a job that crashes with all of the memory isn't run a third time" {
+  var allowances = List<Size>()
+  _ = rehearse(sites.trench(5), Policy { ..usual, retries: 0 }, 0, (_, job, _) => {
+    allowances.push(job.memory)
+    :failed(:crashed)
+  })
+
+  expect allowances == [110, 1000]
+}

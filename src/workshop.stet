@@ -1,4 +1,5 @@
 // Carries out a planner's jobs side by side. One task owns the planner, and hears from the workers.
+import printf
 import queue
 import system
 import tasks
@@ -38,7 +39,9 @@ fn direct(
 ) {
   loop {
     while plan.start_next(site) is some((id, job)) {
-      Log.line("job {id}: {describe(job)}")
+      Log.line(
+        "job {id}: {describe(job)}, with {system.unquoted_line(printf.format_size(job.memory, :binary))}"
+      )
       if not hand_out((id, job)) { return }
     }
 
