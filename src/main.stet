@@ -3,7 +3,9 @@ import cli
 import exec
 import io
 import settings
+import sockets
 import system
+import tasks
 import ./planner { Planner }
 import ./policy { Count, Memory, Policy }
 import ./report { Report }
@@ -119,15 +121,35 @@ fn run(options: Options) -> u8 {
   _lock = claim_folder(out)
   modeler = Tool { program: options.tool, out, time_limit: options.timeout else forever }
   var plan = Planner.new(site, chosen)
-  workshop.work(edit plan, site, modeler) catch e { return complain(1, "{e}") }
+  var exit_code: u8 = 0
+  workshop.work(edit plan, site, modeler) catch e {
+    // A signal also makes calls fail, which isn't worth reporting.
+    if not tasks.is_canceled() { exit_code = complain(1, "{e}") }
+  }
+
+  // What has been achieved is reported, even if the work was cut short.
   results = report.write(site, plan)
-  publish(results, out) catch e { return complain(1, e.unquoted()) }
-  if results.model_count == 0 { complain(1, "no model could be built") } else { 0 }
+  tasks.uncanceled(forever, () => publish(results, out)) catch e {
+    return complain(1, e.unquoted())
+  }
+
+  if plan.is_finished and results.model_count == 0 {
+    complain(1, "no model could be built")
+  } else {
+    exit_code
+  }
 }
 
 fn publish(results: Report, out: Path) {
-  io.save("{out}/photographs.csv", results.photographs_csv)
-  io.save("{out}/report.txt", results.summary)
+  // The summary is printed even if the disk is full, as nothing else says which models are best.
+  {
+    io.save("{out}/photographs.csv", results.photographs_csv)
+    io.save("{out}/report.txt", results.summary)
+  } catch e {
+    io.write_stdout(results.summary)
+    fail e
+  }
+
   io.write_stdout(results.summary)
 }
 
@@ -137,5 +159,12 @@ fn complain(exit_code: u8, message: Str) -> u8 {
 
 fn main() -> u8 {
   options = cli.read<Options>("excavate") catch e { return cli.report(e) }
-  run(options) catch e { complain(2, e.message) }
+
+  // A signal cancels the work, which then needs long enough to stop its tools and to report.
+  (exit_code, received) = sockets.until_signal([:int, :term, :hup], 10 * tool.grace, () => {
+    run(options) catch e { complain(2, e.message) }
+  })
+
+  if received is some(signal) { Signals.exit_with_signal(signal) }
+  exit_code
 }

@@ -2,7 +2,7 @@
 import io
 import system
 import tasks
-import server/scenarios { CommandResult, read_file, run_command, write_file }
+import server/scenarios { CommandResult, read_file, run_command, start_command, wait, write_file }
 import ./sites
 
 // What the pretend tool does, besides its work.
@@ -160,5 +160,53 @@ test "two runs never share a folder" with scenarios {
   with_trench(3, () => {
     expect tasks.map_index(2, _ => excavate().exit_code).sorted() == [0, 2]
     expect excavate() == refusal("out: the folder isn't empty")
+  })
+}
+
+test "Ctrl-C stops the tools, and reports what has been achieved" with scenarios {
+  with_trench(40, () => {
+    process = start_command("{usual} --memory 1000 --jobs 2")
+    wait(90s)
+    process.signal(:int)
+    expect process.wait_for_exit(1m) == 130 and Exec.signals.has(:term)
+    expect read_file("out/report.txt") == process.stdout()
+    expect process.stdout() == """
+      The run was stopped before it finished.
+
+      Placed 20 of 40 photographs in 2 models.
+
+      Model  Stage  Photographs  Folder
+          1  I               12  jobs/1/model
+          2  I               12  jobs/2/model
+
+      Weak link  Shared  Near  Why they aren't joined
+      1 and 2         4  p7    the run stopped before their join
+
+      Left out  Reason
+            20  the run stopped before it was built
+
+      """
+  })
+}
+
+test "whatever fails, a report lists every photograph and names only whole models" with scenarios {
+  with_trench(20, () => {
+    result = simulate(() => excavate("--memory 1000 --retries 0"))
+    rows = read_file("out/photographs.csv") else {
+      expect result.exit_code != 0
+      return
+    }
+
+    expect rows.lines().size == 21
+    for row in rows.lines()[1..] {
+      [name, _, status, _, reason, job] = row.split(',').list() else panic("a row has six cells")
+      if status == "placed" {
+        expect read_file("out/jobs/{job}/model/placed.txt") is some(names)
+          and names.lines().has(name)
+        expect read_file("out/jobs/{job}/model/mesh/points") == "points"
+      } else {
+        expect status == "left out" and reason != ""
+      }
+    }
   })
 }

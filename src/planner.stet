@@ -22,6 +22,7 @@ pub type Planner {
   pub readonly policy: Policy,
   pub readonly record: Ledger,
   pub readonly seams: Seams,
+  pub readonly is_finished: Bool = false,
   regrouper: Regrouper,
   waiting: Deque<Set<Photo>> = Deque(),
   // Jobs to run again with all of the memory. Nothing overtakes them, so their pieces stay free.
@@ -51,12 +52,13 @@ fn Planner.queue_builds(edit self, take new_groups: List<Set<Photo>>) {
   for group in take new_groups { @waiting.push_back(group) }
 }
 
-// Starts a job, if there's one to do and room for it. If there's none while nothing is running, the
-// work is finished. A join that's waiting for memory isn't overtaken by builds.
+// Starts a job, if there's one to do and room for it. A join that's waiting for memory isn't
+// overtaken by builds.
 pub fn Planner.start_next(edit self, site: Survey) -> (Id, Job)? {
   // Regrouping waits until all else is done, as two pieces may yet be joined by way of a third.
   if @record.running.is_empty() and @propose() is none {
     @queue_builds(@regrouper.next_round(site, @record.pieces, @fates(site)))
+    @is_finished = @waiting.is_empty()
   }
 
   job = try @propose()

@@ -31,6 +31,7 @@ pub fn rehearse(
     while planner.start_next(site) is some(started) { running.push(started) }
     expect running.size <= policy.max_jobs
     expect running.sum(((_, job)) => job.memory) <= policy.memory_limit
+    expect planner.is_finished == running.is_empty()
     if running.is_empty() { return planner }
 
     (id, job) = running.remove(order.below(running.size))

@@ -13,7 +13,8 @@ pub data Report { summary: Text, photographs_csv: Text, model_count: Size }
 pub fn write(site: Survey, plan: Planner) -> Report {
   all_fates = plan.fates(site)
   models = rank_models(plan, all_fates)
-  sections = [
+  sections: List<Text> = [
+    if plan.is_finished { "" } else { "The run was stopped before it finished.\n" },
     totals(site, all_fates, models.size),
     model_table(plan, models),
     link_table(site, links.find(site, plan, all_fates), models),

@@ -31,6 +31,9 @@ pub fn Tool.run(self, site: Survey, id: Id, job: Job) -> Outcome {
   match status {
     :exited(0) => {
       placed = read_placed(io.Folder.open_to_read(out), site, id) else return :failed(:unusable)
+
+      // The report mustn't name a model that a power cut could take away.
+      io.sync_tree("{out}/jobs/{id}/model")
       :placed(placed)
     }
     :exited(code) if code == bad_fit_code => :failed(:bad_fit)
@@ -41,7 +44,7 @@ pub fn Tool.run(self, site: Survey, id: Id, job: Job) -> Outcome {
 
 fn prepare(out: io.Folder, site: Survey, id: Id, job: Job) {
   folder = job_folder(id)
-  out.make_folders(model_folder(id), durable: false)
+  out.make_folders(model_folder(id))
   match job.work {
     :build(group) => out.save("{folder}/photos.txt", name_lines(site, group), durable: false)
     :join(join) => {

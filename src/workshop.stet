@@ -45,7 +45,7 @@ fn direct(
       if not hand_out((id, job)) { return }
     }
 
-    if plan.record.running.is_empty() { return }
+    if plan.is_finished { return }
     :ok((id, outcome)) = next_result() else return
     if plan.finish(id, outcome) is some(setback) {
       Log.line("job {id}: {system.unquoted_line(setback.description)}")
