@@ -15,6 +15,8 @@ pub type Regrouper {
   stray_tries: Tries = Tries {},
   // For each group that has been made across a seam, the two pieces on its sides.
   crossings: List<(Id, Id)> = [],
+  // For each stray, a photograph of the model that it was last tried with.
+  last_anchors: Map<Photo, Photo> = Map(),
   built: Set<List<Photo>> = Set(),
 }
 
@@ -26,8 +28,8 @@ fn Tries.use_one(edit self, group: Set<Photo>, base: Set<Photo>) {
   for photo in group.difference(base) { @counts.increment(photo) }
 }
 
-// A place to begin a group: `seed` overlaps a photograph whose home is the piece `base`.
-data Lead { seed: Photo, base: Id, matches: u32 }
+// A place to begin a group: `seed` overlaps `neighbor`, whose home is the piece `base`.
+data Lead { seed: Photo, neighbor: Photo, base: Id, matches: u32 }
 
 pub fn Regrouper.new(policy: Policy, first_groups: [Set<Photo>]) -> Regrouper {
   Regrouper { policy, built: Set.of(first_groups.map(group => group.keys().sorted())) }
@@ -56,7 +58,7 @@ fn Regrouper.leads(self, site: Survey, all_fates: [Fate], tries: Tries) -> List<
     if tries.of(seed) >= @policy.retries { continue }
     for overlap in site.overlaps_of(seed) {
       if all_fates[overlap.other] is :placed(base) and fate != :placed(base) {
-        leads.push(Lead { seed, base, matches: overlap.matches })
+        leads.push(Lead { seed, neighbor: overlap.other, base, matches: overlap.matches })
       }
     }
   }
@@ -116,9 +118,16 @@ fn Regrouper.rescue_strays(
     if fate is :left_out(_) and @stray_tries.of(photo) < @policy.retries { strays.add(photo) }
   }
 
-  for lead in @leads(site, all_fates, @stray_tries) {
+  // A stray that lies between two models may only match one, so it tries the other one next.
+  leads = @leads(site, all_fates, @stray_tries).sorted_by(lead => {
+    @last_anchors.get(lead.seed) is some(anchor) and pieces[lead.base].photos.has(anchor)
+  })
+
+  for lead in leads {
     base = pieces[lead.base].photos
-    if @gather(site, lead.seed, base, edit strays) is some(group) { round.push(group) }
+    group = @gather(site, lead.seed, base, edit strays) else continue
+    for photo in group.difference(base) { @last_anchors[photo] = lead.neighbor }
+    round.push(group)
   }
 
   // Where no model is near, the strays have to make do with each other.

@@ -97,6 +97,19 @@ test "a photograph that wasn't placed gets another chance, unless retries are of
   expect largest(plan) == 19 + retries
 }
 
+test "a photograph between two models is tried with each" {
+  // Photographs 10 and 11 have the most matches with the near half, but only fit the far one.
+  overlaps =
+    sites.walk(24).map(((a, b, matches)) => (a, b, if b is 10 | 11 { 999 } else { matches }))
+  site = sites.survey_of(List<Text>.filled(24, "I"), overlaps)
+  plan = rehearse(site, Policy { ..usual, retries: 2 }, 0, (id, _, given) => {
+    is_near_half = 2 * given.count(photo => photo < 10) > given.size
+    :placed(given.filter(photo => (photo < 10) == is_near_half and not (id == 2 and photo < 12)))
+  })
+
+  expect left_out(site, plan).is_empty()
+}
+
 test "the run ends if no build ever works" (rough: RoughSite, seed: u64) {
   site = rough.survey()
   expect left_out(site, rehearse(site, usual, seed, (_, _, _) => :failed(:crashed))).size
