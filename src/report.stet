@@ -40,7 +40,8 @@ fn model_number(models: Set<Id>, id: Id) -> Int {
 fn totals(site: Survey, all_fates: [Fate], model_count: Size) -> Text {
   placed = all_fates.count(fate => fate is :placed(_))
   photos = site.size().with_noun("photograph", "photographs")
-  var text = "Placed {placed} of {photos} in {model_count.with_noun("model", "models")}.\n"
+  var text =
+    "Placed {placed.with_commas()} of {photos} in {model_count.with_noun("model", "models")}.\n"
   if site.overlaps_across_stages > 0 {
     ignored = site.overlaps_across_stages.with_noun("overlap", "overlaps")
     text.add("Ignored {ignored} between different stages.\n")

@@ -1,0 +1,24 @@
+#!/bin/sh
+# Pieces together 10,000 photographs, and checks the report against the models on the disk.
+set -eu
+demo=$(cd "$(dirname "$0")/../demo" && pwd)
+
+"$demo/survey.sh" 500 10
+"$PROGRAM" photos.csv overlaps.csv --tool "$demo/tool.sh" --out site --memory 64G > out 2> err
+cat out
+grep -q 'of 10,000 photographs in 3 models' out
+
+# Every photograph is listed, and just those that the tool can't use are left out.
+cut -d, -f1,2 site/photographs.csv | cmp - photos.csv
+grep -E 'blurred|damaged' photos.csv > unusable
+grep ',left out,' site/photographs.csv | cut -d, -f1,2 | cmp - unusable
+
+# A photograph that's said to be placed is in that model.
+for job in $(grep ',placed,' site/photographs.csv | cut -d, -f6 | sort -u); do
+  grep ",placed,.*,$job\$" site/photographs.csv | cut -d, -f1 | sort > said
+  test -z "$(sort "site/jobs/$job/model/placed.txt" | comm -23 said -)"
+done
+
+# No model, finished or not, has photographs of both stages.
+awk -F- 'FNR == 1 { stage = $1 } $1 != stage { print FILENAME " mixes stages"; exit 1 }' \
+  site/jobs/*/model/placed.txt
