@@ -13,6 +13,7 @@ pub type Obstacle =
   | too_large
   | joins_failed(count: Int, last: FailedJoin)
   | too_few_shared
+  | given_up
   | only_through_left_out
   | not_reached
 
@@ -92,6 +93,8 @@ fn explain(plan: Planner, models: (Id, Id), near: Photo, is_direct: Bool) -> Wea
     :joins_failed(count: tried.failures.size, last: last)
   } else if shared < plan.policy.min_shared {
     :too_few_shared
+  } else if plan.seams.has_given_up_on(models.0, models.1) {
+    :given_up
   } else {
     :not_reached
   }

@@ -52,3 +52,21 @@ test "links connect two models exactly if overlaps do" (rough: RoughSite, seed: 
       == Set.of(area.filter_map(at => if all_fates[at] is :placed(id) { id } else { none }))
   }
 }
+
+test "pieces that have failed too often aren't tried together" {
+  // Every photograph overlaps every other, so the six groups all borrow the same ones.
+  var overlaps = List<(Int, Int, Int)>()
+  for b in 0..52 {
+    for a in 0..b {
+      overlaps.push((a, b, if a < 4 { 999 } else { 1 }))
+    }
+  }
+
+  site = sites.survey_of(List<Text>.filled(52, "I"), overlaps)
+  plan = rehearse(site, no_retries, 0, (_, job, given) => {
+    if job.work is :join(_) { :failed(:bad_fit) } else { :placed(given) }
+  })
+
+  found = find(site, plan, plan.fates(site))
+  expect found.size == 15 and found.count(link => link.obstacle is :given_up) == 6
+}

@@ -57,7 +57,9 @@ fn Planner.queue_builds(edit self, take new_groups: List<Set<Photo>>) {
 pub fn Planner.start_next(edit self, site: Survey) -> (Id, Job)? {
   // Regrouping waits until all else is done, as two pieces may yet be joined by way of a third.
   if @record.running.is_empty() and @propose() is none {
-    @queue_builds(@regrouper.next_round(site, @record.pieces, @fates(site)))
+    all_fates = @fates(site)
+    @queue_builds(@regrouper.cross_seams(site, @record.pieces, @seams, all_fates))
+    @queue_builds(@regrouper.rescue_strays(site, @record.pieces, all_fates))
     @is_finished = @waiting.is_empty()
   }
 

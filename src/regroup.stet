@@ -4,7 +4,7 @@ import ./fates { Fate }
 import ./groups { Group }
 import ./ledger { Id, Piece }
 import ./policy { Policy }
-import ./seams
+import ./seams { Seams }
 import ./survey { Photo, Survey }
 
 // Every new group uses up one of its seed's tries, and that's why a run ends. The two kinds are
@@ -41,16 +41,6 @@ pub fn Regrouper.note_join(edit self, parts: [Id], joined: Id) {
   })
 }
 
-// Returns groups that have never been built.
-pub fn Regrouper.next_round(
-  edit self,
-  site: Survey,
-  pieces: Map<Id, Piece>,
-  all_fates: [Fate],
-) -> List<Set<Photo>> {
-  @cross_seams(site, pieces, all_fates) + @rescue_strays(site, pieces, all_fates)
-}
-
 // The least tried photographs come first, so that the next group is somewhere else.
 fn Regrouper.leads(self, site: Survey, all_fates: [Fate], tries: Tries) -> List<Lead> {
   var leads = List<Lead>()
@@ -71,10 +61,11 @@ fn Regrouper.note_if_new(edit self, group: Set<Photo>) -> Bool { @built.put(grou
 
 // Makes at most one group for each seam. It either bridges the two models, or takes photographs
 // over from a smaller one that fits nothing.
-fn Regrouper.cross_seams(
+pub fn Regrouper.cross_seams(
   edit self,
   site: Survey,
   pieces: Map<Id, Piece>,
+  history: Seams,
   all_fates: [Fate],
 ) -> List<Set<Photo>> {
   var round = Map<(Id, Id), Set<Photo>>()
@@ -82,7 +73,7 @@ fn Regrouper.cross_seams(
     :placed(home) = all_fates[lead.seed] else continue
     seam = seams.pair(lead.base, home)
     if fates.outranks(pieces, home, lead.base) or round.has(seam) { continue }
-    if not @is_worth_crossing(pieces, seam) { continue }
+    if history.has_given_up_on(home, lead.base) or not @is_worth_crossing(pieces, seam) { continue }
 
     // Half of the group is anchor, so that it reaches past the photographs whose bridges failed.
     base = pieces[lead.base].photos
@@ -107,7 +98,7 @@ fn Regrouper.is_worth_crossing(self, pieces: Map<Id, Piece>, seam: (Id, Id)) -> 
 }
 
 // Puts each stray that has tries left in at most one group.
-fn Regrouper.rescue_strays(
+pub fn Regrouper.rescue_strays(
   edit self,
   site: Survey,
   pieces: Map<Id, Piece>,

@@ -54,13 +54,16 @@ test "the very same group is never built twice" (seed: u64) {
   })
 }
 
-test "the run ends, with nothing lost, if no join ever works" (seed: u64) {
+test "the run ends soon, with nothing lost, if no join ever works" (seed: u64) {
   site = sites.trench(60)
+  var builds = 0, joins = 0
   plan = rehearse(site, usual, seed, (_, job, given) => {
+    if job.work is :join(_) { joins += 1 } else { builds += 1 }
     if job.work is :join(_) { :failed(:bad_fit) } else { :placed(given) }
   })
 
   expect plan.fates(site).all(fate => fate is :placed(_))
+  expect joins <= 8 * builds
 }
 
 fn left_out(site: Survey, plan: Planner) -> List<Photo> {

@@ -93,6 +93,7 @@ fn describe(obstacle: Obstacle) -> Text {
     :joins_failed(count, last) =>
       "{count.with_noun("join", "joins")} failed, and in job {last.job} {last.setback.description}"
     :too_few_shared => "they share too few placed photographs"
+    :given_up => "both have failed too many other joins"
     :only_through_left_out => "the photographs between them were left out"
     :not_reached => "the run stopped before their join"
   }

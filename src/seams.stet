@@ -23,6 +23,8 @@ pub type Seams {
   pub readonly between: Map<(Id, Id), Seam> = Map(),
   // How many failed joins, on any seam, have had each photograph in their bridge.
   blame: Map<Photo, Int> = Map(),
+  // How many joins each piece has failed.
+  misfits: Map<Id, Int> = Map(),
 }
 
 pub fn Seams.new(bridge_size: Size, max_tries: Int) -> Seams { Seams { bridge_size, max_tries } }
@@ -55,9 +57,15 @@ fn in_both(a: Set<Photo>, b: Set<Photo>) -> Set<Photo> {
   if a.size <= b.size { a.intersection(b) } else { b.intersection(a) }
 }
 
+// Two pieces that have both failed again and again are left alone. Otherwise a tool that can join
+// nothing would be given ever more pairs, as regrouping adds pieces.
+pub fn Seams.has_given_up_on(self, a: Id, b: Id) -> Bool {
+  [a, b].all(piece => (@misfits.get(piece) else 0) >= 2 * @max_tries)
+}
+
 pub fn Seams.is_worth_trying(self, a: Id, b: Id) -> Bool {
   seam = @between.get(pair(a, b)) else return false
-  if seam.is_nested { return false }
+  if seam.is_nested or @has_given_up_on(a, b) { return false }
 
   // A piece never loses a photograph, so all that were tried are still shared.
   seam.tries < @max_tries and seam.shared.size - seam.tried.size >= @bridge_size
@@ -76,5 +84,6 @@ pub fn Seams.record_failure(edit self, join: Join, failure: FailedJoin) {
   seam.tried.add_all(join.bridge)
   seam.failures.push(failure)
   seam.tries += 1
+  for piece in [join.left, join.right] { @misfits.increment(piece) }
   for photo in join.bridge { @blame.increment(photo) }
 }
