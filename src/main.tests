@@ -167,8 +167,10 @@ test "Ctrl-C stops the tools, and reports what has been achieved" with scenarios
   with_trench(40, () => {
     process = start_command("{usual} --memory 1000 --jobs 2")
     wait(90s)
+    expect read_file("out/jobs/4/left/placed.txt") is not none
     process.signal(:int)
     expect process.wait_for_exit(1m) == 130 and Exec.signals.has(:term)
+    expect read_file("out/jobs/4/left/placed.txt") is none
     expect read_file("out/report.txt") == process.stdout()
     expect process.stdout() == """
       The run was stopped before it finished.

@@ -20,14 +20,18 @@ pub fn model_folder(id: Id) -> Text { "{job_folder(id)}/model" }
 
 // Fails only for trouble that isn't this job's fault, such as a full disk or a missing tool.
 pub fn Tool.run(self, site: Survey, id: Id, job: Job) -> Outcome {
-  // Models can be large, and copying one mustn't hold up the other jobs' time limits.
   out = @out
-  cores.without_blocking(() => prepare(io.Folder.open_to_edit(out), site, id, job))
-  status = @call(id, job)
-  if job.work is :join(_) {
-    for side in ["left", "right"] { io.remove_tree("{out}/jobs/{id}/{side}", durable: false) }
+  status = {
+    // Models can be large, and copying one mustn't hold up the other jobs' time limits.
+    cores.without_blocking(() => prepare(io.Folder.open_to_edit(out), site, id, job))
+    @call(id, job)
+  } catch e {
+    // If the disk is full, this makes room for the report. `e` is the failure that matters.
+    as_cleanup(() => @remove_copies(id)) catch _ {}
+    fail e
   }
 
+  @remove_copies(id)
   match status {
     :exited(0) => {
       placed = read_placed(io.Folder.open_to_read(out), site, id) else return :failed(:unusable)
@@ -71,6 +75,10 @@ fn copy_model(out: io.Folder, piece: Id, target: Str) {
       out.copy_file("{source}/{entry.name}", "{target}/{entry.name}", durable: false)
     }
   }
+}
+
+fn Tool.remove_copies(self, id: Id) {
+  for side in ["left", "right"] { io.remove_tree("{@out}/jobs/{id}/{side}", durable: false) }
 }
 
 fn Tool.call(self, id: Id, job: Job) -> exec.ExitStatus {
