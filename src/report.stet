@@ -131,5 +131,7 @@ fn photograph_table(site: Survey, all_fates: [Fate], models: Set<Id>) -> Text {
     sheet.end_row()
   }
 
-  sheet.take_text()
+  // Without a byte-order mark, Excel misreads any name that isn't ASCII.
+  text = sheet.take_text()
+  if text.is_ascii() { text } else { "\u{feff}{text}" }
 }

@@ -75,3 +75,11 @@ test "a weak link names its models, its place and its last failure" {
 
     """)
 }
+
+test "a spreadsheet can read names in any script" {
+  site = sites.survey_of(["第1面", "第1面"], [(0, 1, 9)])
+  report = write(site, rehearse(site, usual, 0, (_, _, given) => :placed(given)))
+  expect report.photographs_csv.starts_with(
+    "\u{feff}photo,stage,status,model,reason,job\np0,第1面,"
+  )
+}
