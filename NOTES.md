@@ -17,3 +17,42 @@ SPEC.md is a brief, so these were decided without the owner.
 4. Every photograph is listed once, as placed or as left out with a reason.
 5. The jobs that run at once are never given more memory than the limit.
 6. The run ends, however badly the tool does.
+
+## Other rules
+Input
+- Spaces around a cell and extra columns are ignored. Stages are otherwise compared exactly.
+- A photograph with no stage, or with no overlap within its stage, is left out and never built.
+- A photograph that's listed twice, a name with a control character, or an overlap with an unlisted
+  photograph stops the run before it begins.
+- A pair that's listed twice counts with its higher number. An overlap of 0 matches, or of a
+  photograph with itself, is ignored.
+
+Builds and joins
+- Groups are smaller than `--group-size` if the memory limit needs that. A limit that doesn't allow
+  twice `--min-shared` photographs is refused.
+- Neighboring groups share twice `--min-shared` photographs, or half a group if that's fewer.
+- A bridge is exactly `--min-shared` photographs. One that was in a failed bridge isn't used between
+  those pieces again, even after they've grown.
+- The smallest join goes first. While builds are waiting, a piece isn't joined to one that's less
+  than half its size. A piece is never joined to one that has all of its photographs.
+- A join that wouldn't fit in the memory limit isn't tried, and is reported as a weak link.
+- A job that crashes is run once more, alone, with all of the memory. There's no time limit unless
+  `--timeout` gives one, and a job that reaches it isn't run again.
+- A build that places fewer than two photographs is a bad fit. A model is unusable if it has a link,
+  has no placed.txt, or lists a photograph that its job wasn't given.
+- A job counts as crashed if a process that it started is still running 3 seconds after it exits.
+
+Retries, where N is `--retries`
+- Two pieces are tried by at most N + 1 bridges, and not at all once each has failed 2(N + 1) joins.
+- Regrouping begins when no other job is left. At most N groups are made across a seam.
+- A photograph that was left out is tried in at most N more groups, which get smaller. The last has
+  only that photograph and ones that are already placed, so an area with no model gets N - 1.
+- Regrouping never repeats a group exactly.
+
+Output
+- Models that weren't joined may have photographs in common. Such a photograph counts in each model's
+  size, and is listed under the largest. A piece with no photograph listed under it isn't reported.
+- In photographs.csv, `job` is the job that made the model, or the last that tried the photograph.
+- photographs.csv is meant for a spreadsheet. A cell that could run as a formula gets a ' in front,
+  and the file has a byte-order mark unless it's all ASCII.
+- No model is ever removed, including those that were joined into larger ones.
