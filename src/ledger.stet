@@ -118,6 +118,13 @@ pub fn Ledger.complete(edit self, id: Id, placed: Set<Photo>) -> Flaw? {
   claim if result is not none { identical(@pieces, old @pieces) }
   claim if result is none { @pieces.get(id) is some(made) and made.photos == placed }
 
+  // A join that's accepted has all the photographs of both its pieces.
+  claim every part, piece in old @pieces {
+    if result is none and (old @running)[id].takes(part) {
+      every photo in piece.photos { placed.has(photo) }
+    }
+  }
+
   // Each piece is either untouched, or is wholly inside the new one.
   claim every earlier, piece in old @pieces {
     (@pieces.get(earlier) is some(kept) and identical(kept, piece))
