@@ -16,7 +16,7 @@ SPEC.md is a brief, so these were decided without the owner.
 3. A failed join leaves both pieces intact, and a photograph that was placed stays placed.
 4. Every photograph is listed once, as placed or as left out with a reason.
 5. The jobs that run at once are never given more memory than the limit.
-6. The run ends, however badly the tool does.
+6. The run ends however often the tool fails, as long as each job ends or `--timeout` is set.
 
 ## Other rules
 Input

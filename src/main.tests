@@ -150,6 +150,9 @@ test "a run that can't work is refused before it begins" with scenarios {
   with_trench(2, () => {
     expect excavate("--memory 49")
       == refusal("--memory has to allow a group of 4, twice --min-shared")
+    expect excavate("--memory 9") == excavate("--memory 49")
+    expect run_command("photos overlaps --tool modeler --out out --memory 8G --group-size 7")
+      == refusal("--group-size has to allow a group of 8, twice --min-shared")
     expect excavate("--memory lots").exit_code == 2
     Exec.only_scripts = true
     expect excavate() == refusal("can't run modeler: no such file or folder")

@@ -39,9 +39,8 @@ fn direct(
 ) {
   loop {
     while plan.start_next(site) is some((id, job)) {
-      Log.line(
-        "job {id}: {describe(job)}, with {system.unquoted_line(printf.format_size(job.memory, :binary))}"
-      )
+      allowance = system.unquoted_line(printf.format_size(job.memory, :binary))
+      Log.line("job {id}: {describe(job)}, with {allowance}")
       if not hand_out((id, job)) { return }
     }
 

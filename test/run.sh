@@ -54,6 +54,12 @@ write_tool 'ln -s ../photos.txt "$2/model/link"'
 excavate 1 --memory 512M $small
 expect_text out "30  its build failed: the tool's model was unusable"
 
+# A job that leaves a process running may not have finished its model, so it's run again.
+write_tool 'case $2 in */1) sleep 60 & ;; esac'
+excavate 0 --memory 512M $small
+expect_text err 'job 1: the tool crashed'
+expect_text out '^Placed 30 of 30'
+
 # A tool that can't be started isn't blamed on the photographs.
 printf 'not a program' > tool
 excavate 1 --memory 512M $small
