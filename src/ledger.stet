@@ -1,6 +1,6 @@
 // The record of finished pieces and running jobs. Every job starts and ends here, so the rules hold
 // whatever the planner proposes and whatever the tool answers.
-import ./survey { Photo }
+import ./survey { Photo, all_from }
 
 // A job's number. A piece has the number of the job that made it.
 pub type Id = Size
@@ -25,7 +25,7 @@ pub type Ledger {
   pub readonly running: Map<Id, Job> = Map(),
   next_id: Id = 1,
 }
-  // No model mixes stages.
+  // No model mixes stages, or has a photograph whose stage wasn't recorded.
   claim every _, piece in @pieces { all_from(@stages, piece.photos, piece.stage) }
   claim every _, job in @running { is_sound(job, @stages, @pieces, @rules.min_shared) }
   claim @running.values().sum(job => job.memory) <= @rules.memory_limit
@@ -43,10 +43,6 @@ pub type Ledger {
   // A new piece never takes the place of another.
   claim every id, _ in @pieces { id < @next_id }
   claim every id, _ in @running { id < @next_id and not @pieces.has(id) }
-
-spec fn all_from(stages: [Text], photos: Set<Photo>, stage: Text) -> Bool {
-  every photo in photos { photo < stages.size and stages[photo] == stage }
-}
 
 // A job keeps to one stage, and a join's pieces have both placed enough of the same photographs.
 spec fn is_sound(job: Job, stages: [Text], pieces: Map<Id, Piece>, min_shared: Int) -> Bool {
@@ -77,12 +73,16 @@ pub fn Ledger.is_busy(self, piece: Id) -> Bool { @running.any((_, job) => job.ta
 
 fn Ledger.allows(self, job: Job) -> Bool {
   match job.work {
-    :build(group) => group.all(photo => photo < @stages.size and @stages[photo] == job.stage)
+    :build(group) => group.all(photo => @is_from(photo, job.stage))
     :join(join) => join.left != join.right
       and join.bridge.size >= @rules.min_shared
       and @can_join(join.left, job.stage, join.bridge)
       and @can_join(join.right, job.stage, join.bridge)
   }
+}
+
+fn Ledger.is_from(self, photo: Photo, stage: Str) -> Bool {
+  not stage.is_empty() and photo < @stages.size and @stages[photo] == stage
 }
 
 fn Ledger.can_join(self, id: Id, stage: Str, bridge: Set<Photo>) -> Bool {

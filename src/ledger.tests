@@ -46,6 +46,11 @@ test "a build keeps to its stage and its group, and places at least two" {
   expect ledger.complete(4, Set.of([3])) == :too_few_placed
 }
 
+test "photographs with no stage aren't built, even with each other" {
+  var ledger = Ledger.new(Rules { min_shared: 2, memory_limit: 10, max_jobs: 3 }, ["", ""])
+  expect ledger.start(build("", [0, 1])) is none
+}
+
 test "jobs can use all of the memory, and no more" {
   var ledger = two_pieces()
   expect ledger.start(build("I", [0, 1], 6)) == 3 and ledger.start(build("I", [0, 1], 5)) is none

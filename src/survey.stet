@@ -10,9 +10,25 @@ pub type Survey {
   names: Set<Text> = Set(),
   // Each photograph's stage, which is empty if it wasn't recorded.
   pub readonly stages: List<Text> = [],
-  // Only overlaps within a stage are kept, so nothing that follows them can leave its stage.
   overlaps: List<List<Overlap>> = [],
   pub readonly overlaps_across_stages: Int = 0,
+}
+  claim @names.size == @stages.size and @overlaps.size == @stages.size
+
+  // Only overlaps within a recorded stage are kept, so nothing that follows them can leave it.
+  claim every photo, around in @overlaps {
+    every overlap in around {
+      is_from(@stages, photo, @stages[photo]) and is_from(@stages, overlap.other, @stages[photo])
+    }
+  }
+
+// The photograph is listed, and was recorded as being from this stage.
+pub spec fn is_from(stages: [Text], photo: Int, stage: Text) -> Bool {
+  0 <= photo < stages.size and stages[photo] == stage and not stage.is_empty()
+}
+
+pub spec fn all_from(stages: [Text], photos: Set<Photo>, stage: Text) -> Bool {
+  every photo in photos { is_from(stages, photo, stage) }
 }
 
 pub data InvalidRow { line: Int, problem: Text }
