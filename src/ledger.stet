@@ -33,16 +33,15 @@ pub type Ledger {
 
   // No piece is in two joins at once.
   claim every id, job in @running {
-    every other_id, other in @running {
-      if id != other_id and other.work is :join(join) {
-        not job.takes(join.left) and not job.takes(join.right)
-      }
-    }
+    every other_id, other in @running { id == other_id or are_apart(job, other) }
   }
 
   // A new piece never takes the place of another.
   claim every id, _ in @pieces { id < @next_id }
   claim every id, _ in @running { id < @next_id and not @pieces.has(id) }
+
+  // The rules and the stages are always those that the ledger began with.
+  claim every method { @rules == old @rules and @stages == old @stages }
 
 // A job keeps to one stage, and a join's pieces have both placed enough of the same photographs.
 spec fn is_sound(job: Job, stages: [Text], pieces: Map<Id, Piece>, min_shared: Int) -> Bool {
@@ -58,11 +57,50 @@ spec fn is_sound(job: Job, stages: [Text], pieces: Map<Id, Piece>, min_shared: I
   }
 }
 
+// The job is sound, and no running job has either of its pieces.
+pub spec fn Ledger.is_free_to_run(self, job: Job) -> Bool {
+  is_sound(job, @stages, @pieces, @rules.min_shared)
+    and every _, other in @running { are_apart(job, other) }
+}
+
+pub spec fn are_apart(job: Job, other: Job) -> Bool {
+  if job.work is :join(join) { not other.takes(join.left) and not other.takes(join.right) }
+}
+
+// The photograph goes into the job, as one of its group or in one of its pieces.
+pub spec fn is_given(job: Job, pieces: Map<Id, Piece>, photo: Photo) -> Bool {
+  match job.work {
+    :build(group) => group.has(photo)
+    :join(join) => is_placed_in(pieces, join.left, photo) or is_placed_in(pieces, join.right, photo)
+  }
+}
+
+pub spec fn is_placed_in(pieces: Map<Id, Piece>, id: Id, photo: Photo) -> Bool {
+  pieces.get(id) is some(piece) and piece.photos.has(photo)
+}
+
+// A build has to place two photographs, and a join has to keep all that its pieces had.
+spec fn is_complete(job: Job, pieces: Map<Id, Piece>, placed: Set<Photo>) -> Bool {
+  match job.work {
+    :build(_) => placed.size >= 2
+    :join(_) => every id, piece in pieces {
+      if job.takes(id) {
+        every photo in piece.photos { placed.has(photo) }
+      }
+    }
+  }
+}
+
 pub fn Job.takes(self, piece: Id) -> Bool {
   @work is :join(join) and (join.left == piece or join.right == piece)
 }
 
-pub fn Ledger.new(rules: Rules, take stages: List<Text>) -> Ledger { Ledger { rules, stages } }
+pub fn Ledger.new(rules: Rules, take stages: List<Text>) -> Ledger {
+  claim result.rules == rules and result.stages == old stages
+  claim result.pieces.is_empty() and result.running.is_empty()
+
+  Ledger { rules, stages }
+}
 
 pub fn Ledger.has_room(self, memory: Size) -> Bool {
   @running.size < @rules.max_jobs
@@ -94,8 +132,16 @@ fn Ledger.can_join(self, id: Id, stage: Str, bridge: Set<Photo>) -> Bool {
 pub fn Ledger.start(edit self, job: Job) -> Id? {
   claim identical(@pieces, old @pieces)
   claim if result is some(id) {
-    @running.get(id) is some(started) and identical(started, job)
+    identical(@running.get(id), some(job)) and is_without(old @running, @running, id)
+  } else {
+    identical(@running, old @running)
   }
+
+  // A job is refused only if it would break a rule.
+  claim (result is not none)
+    == ((old self).is_free_to_run(job)
+      and old @running.size < @rules.max_jobs
+      and (old @running).values().sum(other => other.memory) + job.memory <= @rules.memory_limit)
 
   if not @has_room(job.memory) or not @allows(job) { return none }
   id = @next_id
@@ -104,9 +150,16 @@ pub fn Ledger.start(edit self, job: Job) -> Id? {
   id
 }
 
+// `fewer` has the same jobs as `jobs`, but for the one with this number.
+spec fn is_without(fewer: Map<Id, Job>, jobs: Map<Id, Job>, id: Id) -> Bool {
+  not fewer.has(id)
+    and every other: Id { other == id or identical(fewer.get(other), jobs.get(other)) }
+}
+
 // Ends a job that made no model.
 pub fn Ledger.abandon(edit self, id: Id) {
   claim identical(@pieces, old @pieces)
+  claim is_without(@running, old @running, id)
 
   _ = @running.swap_remove(id)
 }
@@ -115,8 +168,27 @@ pub fn Ledger.abandon(edit self, id: Id) {
 // and replaces any that it was joined from.
 pub fn Ledger.complete(edit self, id: Id, placed: Set<Photo>) -> Flaw? {
   require @running.has(id)
+  spec ending = old @running[id]
+  claim is_without(@running, old @running, id)
+
+  // A model is accepted exactly if it's complete, and has only photographs that its job was given.
+  claim (result is none)
+    == (is_complete(ending, old @pieces, placed)
+      and every photo in placed { is_given(ending, old @pieces, photo) })
+
   claim if result is not none { identical(@pieces, old @pieces) }
   claim if result is none { @pieces.get(id) is some(made) and made.photos == placed }
+
+  // No other piece is made, and only those that were joined are removed.
+  claim every other: Id {
+    if result is none and other != id {
+      if ending.takes(other) {
+        not @pieces.has(other)
+      } else {
+        identical(@pieces.get(other), (old @pieces).get(other))
+      }
+    }
+  }
 
   // A join that's accepted has all the photographs of both its pieces.
   claim every part, piece in old @pieces {
