@@ -13,6 +13,8 @@ pub type Reason =
   | not_reached
 
 pub fn Reason.description(self) -> Text {
+  claim not result.is_empty()
+
   match self {
     :no_stage => "its digging stage isn't recorded"
     :no_overlap => "it overlaps no other photograph of its stage"
@@ -33,12 +35,9 @@ pub fn Reason.job(self) -> Id? {
 // Returns a fate for each photograph, in the survey's order. `misses` says why builds left
 // photographs out.
 pub fn list(site: Survey, pieces: Map<Id, Piece>, misses: Map<Photo, Reason>) -> List<Fate> {
-  claim result.size == site.size()
+  claim result.size == site.size() and agree_with(pieces, result)
   claim every photo, fate in result {
-    match fate {
-      :placed(id) => is_largest_with(pieces, id, photo)
-      :left_out(_) => every _, piece in pieces { not piece.photos.has(photo) }
-    }
+    if fate is :left_out(reason) { is_reason_for(site, misses, photo, reason) }
   }
 
   List<Fate>.filled_by(site.size(), photo => {
@@ -49,10 +48,42 @@ pub fn list(site: Survey, pieces: Map<Id, Piece>, misses: Map<Photo, Reason>) ->
   })
 }
 
-spec fn is_largest_with(pieces: Map<Id, Piece>, id: Id, photo: Int) -> Bool {
-  pieces.get(id) is some(piece) and piece.photos.has(photo) and every _, other in pieces {
-    if other.photos.has(photo) { other.photos.size <= piece.photos.size }
+// A photograph is placed in its home, and is left out only if no piece has placed it.
+pub spec fn agree_with(pieces: Map<Id, Piece>, all_fates: [Fate]) -> Bool {
+  every photo, fate in all_fates {
+    match fate {
+      :placed(id) => is_largest_with(pieces, id, photo)
+      :left_out(_) => every _, piece in pieces { not piece.photos.has(photo) }
+    }
   }
+}
+
+spec fn is_largest_with(pieces: Map<Id, Piece>, id: Id, photo: Int) -> Bool {
+  pieces.get(id) is some(piece) and piece.photos.has(photo) and every other_id, other in pieces {
+    if other.photos.has(photo) {
+      other.photos.size < piece.photos.size
+        or (other.photos.size == piece.photos.size and other_id <= id)
+    }
+  }
+}
+
+// What the survey lacks comes first, and then what the latest build did with the photograph.
+pub spec fn is_reason_for(
+  site: Survey,
+  misses: Map<Photo, Reason>,
+  photo: Int,
+  reason: Reason,
+) -> Bool {
+  0 <= photo < site.size()
+    and if site.stages[photo] == "" {
+      reason is :no_stage
+    } else if site.overlaps_of(photo).size == 0 {
+      reason is :no_overlap
+    } else if misses.get(photo) is some(miss) {
+      reason == miss
+    } else {
+      reason is :not_reached
+    }
 }
 
 // A photograph's home is the largest piece that has placed it, or the newest of those that tie.
