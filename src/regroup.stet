@@ -1,7 +1,7 @@
 // Makes new groups once the builds and joins have gone as far as they can. A group is anchored in a
 // model, and reaches from there into a smaller one, or to strays: photographs that were left out.
 import ./fates { Fate }
-import ./groups { Group }
+import ./groups { Group, is_buildable }
 import ./ledger { Id, Piece }
 import ./policy { Policy }
 import ./seams { Seams }
@@ -10,7 +10,7 @@ import ./survey { Photo, Survey }
 // Every new group uses up one of its seed's tries, and that's why a run ends. The two kinds are
 // counted apart, so that a photograph that was hard to place can still begin a bridge.
 pub type Regrouper {
-  policy: Policy,
+  pub readonly policy: Policy,
   seam_tries: Tries = Tries {},
   stray_tries: Tries = Tries {},
   // For each group that has been made across a seam, the two pieces on its sides.
@@ -19,8 +19,11 @@ pub type Regrouper {
   last_anchors: Map<Photo, Photo> = Map(),
   built: Set<List<Photo>> = Set(),
 }
+  claim @policy.is_workable()
+  claim every method { @policy == old @policy }
 
 type Tries { counts: Map<Photo, Int> = Map() }
+  claim every _, count in @counts { count >= 0 }
 
 fn Tries.of(self, photo: Photo) -> Int { @counts.get(photo) else 0 }
 
@@ -32,6 +35,8 @@ fn Tries.use_one(edit self, group: Set<Photo>, base: Set<Photo>) {
 data Lead { seed: Photo, neighbor: Photo, base: Id, matches: u32 }
 
 pub fn Regrouper.new(policy: Policy, first_groups: [Set<Photo>]) -> Regrouper {
+  proved require policy.is_workable()
+
   Regrouper { policy, built: Set.of(first_groups.map(group => group.keys().sorted())) }
 }
 
@@ -43,6 +48,16 @@ pub fn Regrouper.note_join(edit self, parts: [Id], joined: Id) {
 
 // The least tried photographs come first, so that the next group is somewhere else.
 fn Regrouper.leads(self, site: Survey, all_fates: [Fate], tries: Tries) -> List<Lead> {
+  proved require all_fates.size == site.size()
+  claim every lead in result {
+    lead.seed < site.size()
+      and site.has_stage(lead.seed)
+      and tries.of(lead.seed) < @policy.retries
+      and lead.neighbor < site.size()
+      and all_fates[lead.neighbor] == :placed(lead.base)
+      and all_fates[lead.seed] != :placed(lead.base)
+  }
+
   var leads = List<Lead>()
   for seed, fate in all_fates {
     if tries.of(seed) >= @policy.retries { continue }
@@ -68,8 +83,13 @@ pub fn Regrouper.cross_seams(
   history: Seams,
   all_fates: [Fate],
 ) -> List<Set<Photo>> {
+  proved require all_fates.size == site.size() and fates.agree_with(pieces, all_fates)
+  claim every group in result { is_buildable(site.stages, group, @policy.group_size()) }
+
   var round = Map<(Id, Id), Set<Photo>>()
   for lead in @leads(site, all_fates, @seam_tries) {
+    invariant every _, group in round { is_buildable(site.stages, group, @policy.group_size()) }
+
     :placed(home) = all_fates[lead.seed] else continue
     seam = seams.pair(lead.base, home)
     if fates.outranks(pieces, home, lead.base) or round.has(seam) { continue }
@@ -104,9 +124,15 @@ pub fn Regrouper.rescue_strays(
   pieces: Map<Id, Piece>,
   all_fates: [Fate],
 ) -> List<Set<Photo>> {
+  proved require all_fates.size == site.size() and fates.agree_with(pieces, all_fates)
+  claim every group in result { is_buildable(site.stages, group, @policy.group_size()) }
+
   var round = List<Set<Photo>>(), strays = Set<Photo>()
   for photo, fate in all_fates {
-    if fate is :left_out(_) and @stray_tries.of(photo) < @policy.retries { strays.add(photo) }
+    invariant every stray in strays { is_stray(site, pieces, stray) }
+
+    if fate is :placed(_) or site.overlaps_of(photo).is_empty() { continue }
+    if @stray_tries.of(photo) < @policy.retries { strays.add(photo) }
   }
 
   // A stray that lies between two models may only match one, so it tries the other one next.
@@ -115,6 +141,8 @@ pub fn Regrouper.rescue_strays(
   })
 
   for lead in leads {
+    invariant every stray in strays { is_stray(site, pieces, stray) }
+
     base = pieces[lead.base].photos
     group = @gather(site, lead.seed, base, edit strays) else continue
     for photo in group.difference(base) { @last_anchors[photo] = lead.neighbor }
@@ -130,6 +158,12 @@ pub fn Regrouper.rescue_strays(
   round
 }
 
+spec fn is_stray(site: Survey, pieces: Map<Id, Piece>, photo: Photo) -> Bool {
+  photo < site.size()
+    and site.has_stage(photo)
+    and every _, piece in pieces { not piece.photos.has(photo) }
+}
+
 // Makes a group of `seed` and the strays around it, and removes those from `strays`. One damaged
 // photograph can make a whole build fail, so each try takes fewer, and the last takes only its
 // seed.
@@ -140,6 +174,10 @@ fn Regrouper.gather(
   base: Set<Photo>,
   edit strays: Set<Photo>,
 ) -> Set<Photo>? {
+  proved require seed < site.size() and site.has_stage(seed)
+  claim every photo in strays { (old strays).has(photo) }
+  claim if result is some(group) { is_buildable(site.stages, group, @policy.group_size()) }
+
   if not strays.has(seed) { return none }
   tries = @stray_tries.of(seed)
   is_last_try = tries + 1 == @policy.retries
