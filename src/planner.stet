@@ -1,7 +1,7 @@
 // Decides which job to run next, from how the earlier ones went. It uses no files or processes.
 import ./fates { Fate, Reason }
-import ./groups
-import ./ledger { Id, Job, Join, Ledger, Rules }
+import ./groups { is_buildable }
+import ./ledger { Id, Job, Join, Ledger, Piece, Rules, are_apart, is_placed_in }
 import ./policy { Policy }
 import ./regroup { Regrouper }
 import ./seams { FailedJoin, Seams }
@@ -29,10 +29,37 @@ pub type Planner {
   reruns: Deque<Job> = Deque(),
   // For each photograph that a build has left out, the latest reason.
   misses: Map<Photo, Reason> = Map(),
+  pub readonly site: ProofOnly<Survey>,
+}
+  // The ledger goes by the survey's stages and the operator's limits.
+  claim @record.stages == @site.stages
+  claim @record.rules.min_shared == @policy.min_shared
+  claim @record.rules.memory_limit == @policy.memory_limit
+  claim @record.rules.max_jobs == @policy.max_jobs
+  claim every method { @policy == old @policy and identical(@site, old @site) }
+
+  // The ledger will accept any job that's planned from these, once there's room for it.
+  claim @regrouper.policy == @policy and @seams.bridge_size == @policy.min_shared
+  claim every group in @waiting { is_buildable(@record.stages, group, @policy.group_size()) }
+  claim @seams.agree_with(@record.pieces)
+  claim every job in @reruns {
+    @record.is_free_to_run(job) and job.memory == @policy.memory_limit
+  }
+  claim every at, job in @reruns.items() {
+    every other_at, other in @reruns.items() { at == other_at or are_apart(job, other) }
+  }
+
+  // A join that fails has a seam to be noted on.
+  claim every _, job in @record.running { has_seam(@seams, job) }
+  claim every job in @reruns { has_seam(@seams, job) }
+
+spec fn has_seam(history: Seams, job: Job) -> Bool {
+  if job.work is :join(join) { history.between.has(seams.pair(join.left, join.right)) }
 }
 
 pub fn Planner.new(site: Survey, policy: Policy) -> Planner {
   require policy.is_workable()
+  claim result.policy == policy and identical(result.site, site)
 
   Policy { min_shared, memory_limit, max_jobs, .. } = policy
   record = Ledger.new(Rules { min_shared, memory_limit, max_jobs }, site.stages)
@@ -42,6 +69,7 @@ pub fn Planner.new(site: Survey, policy: Policy) -> Planner {
     record,
     seams: Seams.new(min_shared, 1 + Int(policy.retries)),
     regrouper: Regrouper.new(policy, first_groups),
+    site: proof_only(site),
   }
 
   planner.queue_builds(first_groups)
@@ -49,12 +77,26 @@ pub fn Planner.new(site: Survey, policy: Policy) -> Planner {
 }
 
 fn Planner.queue_builds(edit self, take new_groups: List<Set<Photo>>) {
-  for group in take new_groups { @waiting.push_back(group) }
+  proved require every group in new_groups {
+    is_buildable(@record.stages, group, @policy.group_size())
+  }
+
+  claim identical(@waiting.items(), old @waiting.items() + old new_groups)
+
+  for at, group in take new_groups {
+    invariant identical(@waiting.items(), old @waiting.items() + (old new_groups)[..at])
+
+    @waiting.push_back(group)
+  }
 }
 
 // Starts a job, if there's one to do and room for it. A join that's waiting for memory isn't
 // overtaken by builds.
 pub fn Planner.start_next(edit self, site: Survey) -> (Id, Job)? {
+  proved require identical(site, @site)
+  claim identical(@record.pieces, old @record.pieces)
+  claim if result is some((id, job)) { identical(@record.running.get(id), some(job)) }
+
   // Regrouping waits until all else is done, as two pieces may yet be joined by way of a third.
   if @record.running.is_empty() and @propose() is none {
     all_fates = @fates(site)
@@ -71,16 +113,28 @@ pub fn Planner.start_next(edit self, site: Survey) -> (Id, Job)? {
     _ = @waiting.pop_front()
   }
 
-  id = @record.start(job) else panic("the planner proposed a job that breaks a rule")
-  (id, job)
+  id = @record.start(job)
+  prove id is not none  // The ledger never refuses.
+  (id else panic("the planner proposed a job that breaks a rule"), job)
+}
+
+spec fn Planner.is_fit(self, job: Job) -> Bool {
+  @record.is_free_to_run(job) and job.memory <= @policy.memory_limit and has_seam(@seams, job)
 }
 
 fn Planner.propose(self) -> Job? {
+  claim if result is some(job) { @is_fit(job) }
+
   if @reruns.first() is some(job) { return job }
   @next_join() else @next_build()
 }
 
 fn Planner.next_build(self) -> Job? {
+  claim (result is none) == @waiting.is_empty()
+  claim if result is some(job) {
+    @is_fit(job) and job.work is :build(group) and identical(group, @waiting[0])
+  }
+
   group = try @waiting.first()
   memory = @policy.build_memory(group.size) else panic("groups are sized to fit")
   Job { stage: @record.stages[group.key_at(0)], work: :build(group), memory }
@@ -88,9 +142,14 @@ fn Planner.next_build(self) -> Job? {
 
 // The smallest join goes first, so that pieces merge upward like a tournament.
 fn Planner.next_join(self) -> Job? {
+  claim if result is some(job) { @is_fit(job) and job.work is :join(_) }
+
   ready = @seams.between.keys().filter(((left, right)) => @is_ready_to_join(left, right))
   (left, right) = try ready.min_by(((left, right)) => @size_of(left) + @size_of(right))
   bridge = @seams.choose_bridge(left, right)
+  prove is_placed_in(@record.pieces, left, bridge.key_at(0))
+    and is_placed_in(@record.pieces, right, bridge.key_at(0))
+  prove @record.pieces[left].stage == @record.pieces[right].stage
   memory = @join_memory(left, right) else panic("a join that's ready fits")
   Job { stage: @record.pieces[left].stage, work: :join(Join { left, right, bridge }), memory }
 }
@@ -116,8 +175,12 @@ pub fn Planner.join_memory(self, left: Id, right: Id) -> Size? {
 
 // Ends a running job. Returns what went wrong, or none if the job made a piece.
 pub fn Planner.finish(edit self, id: Id, outcome: Outcome) -> Setback? {
+  require @record.running.has(id)
+
   job = copy @record.running[id]
-  setback = @enter_in_ledger(id, outcome)
+  setback = enter_in_ledger(edit @record, id, outcome)
+  prove every _, other in @record.running { are_apart(other, job) and has_seam(@seams, other) }
+  prove every other in @reruns { are_apart(other, job) }
 
   // The memory that a job needs is only an estimate, and a tool that runs out of it just crashes.
   if setback == :crashed and job.memory < @policy.memory_limit {
@@ -127,7 +190,7 @@ pub fn Planner.finish(edit self, id: Id, outcome: Outcome) -> Setback? {
 
   match job.work {
     :build(group) => {
-      @note_misses(id, group, setback)
+      note_misses(edit @misses, @record.pieces, id, group, setback)
       if setback is none { @seams.add_piece(@record.pieces, id, []) }
     }
     :join(join) => if setback is some(cause) {
@@ -141,25 +204,31 @@ pub fn Planner.finish(edit self, id: Id, outcome: Outcome) -> Setback? {
   setback
 }
 
-fn Planner.note_misses(edit self, id: Id, group: Set<Photo>, setback: Setback?) {
+fn note_misses(
+  edit misses: Map<Photo, Reason>,
+  pieces: Map<Id, Piece>,
+  id: Id,
+  group: Set<Photo>,
+  setback: Setback?,
+) {
   for photo in group {
     if setback is some(cause) {
-      @misses[photo] = :build_failed(job: id, setback: cause)
-    } else if not @record.pieces[id].photos.has(photo) {
-      @misses[photo] = :not_placed(job: id)
+      misses[photo] = :build_failed(job: id, setback: cause)
+    } else if not pieces[id].photos.has(photo) {
+      misses[photo] = :not_placed(job: id)
     }
   }
 }
 
-fn Planner.enter_in_ledger(edit self, id: Id, outcome: Outcome) -> Setback? {
+fn enter_in_ledger(edit record: Ledger, id: Id, outcome: Outcome) -> Setback? {
   match outcome {
-    :placed(photos) => match try @record.complete(id, photos) {
+    :placed(photos) => match try record.complete(id, photos) {
       :foreign_photo => :unusable
       :too_few_placed => :bad_fit
       :lost_photos => :lost_photos
     }
     :failed(setback) => {
-      @record.abandon(id)
+      record.abandon(id)
       setback
     }
   }

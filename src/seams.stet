@@ -1,5 +1,5 @@
 // Where pieces meet: the photographs that each two have in common, and how joining them has gone.
-import ./ledger { Id, Join, Piece }
+import ./ledger { Id, Join, Piece, is_placed_in }
 import ./planner { Setback }
 import ./survey { Photo }
 
@@ -17,8 +17,8 @@ pub data Seam {
 }
 
 pub type Seams {
-  bridge_size: Size,
-  max_tries: Int,
+  pub readonly bridge_size: Size,
+  pub readonly max_tries: Size,
   // There's an entry, with the earlier piece first, for each two that share a photograph.
   pub readonly between: Map<(Id, Id), Seam> = Map(),
   // How many failed joins, on any seam, have had each photograph in their bridge.
@@ -26,14 +26,44 @@ pub type Seams {
   // How many joins each piece has failed.
   misfits: Map<Id, Int> = Map(),
 }
+  claim every method {
+    @bridge_size == old @bridge_size and @max_tries == old @max_tries
+  }
 
-pub fn Seams.new(bridge_size: Size, max_tries: Int) -> Seams { Seams { bridge_size, max_tries } }
+// The seam is between two of these pieces, which have both placed what it says they share.
+pub spec fn is_true_of(pieces: Map<Id, Piece>, sides: (Id, Id), seam: Seam) -> Bool {
+  sides.0 < sides.1 and pieces.has(sides.0) and pieces.has(sides.1) and every photo in seam.shared {
+    is_placed_in(pieces, sides.0, photo) and is_placed_in(pieces, sides.1, photo)
+  }
+}
+
+pub spec fn Seams.agree_with(self, pieces: Map<Id, Piece>) -> Bool {
+  every sides, seam in @between { is_true_of(pieces, sides, seam) }
+}
+
+pub fn Seams.new(bridge_size: Size, max_tries: Size) -> Seams { Seams { bridge_size, max_tries } }
 
 // Finds the seams of the new piece `id`. They take over from those of the pieces in `parts`, which
 // it was joined from.
 pub fn Seams.add_piece(edit self, pieces: Map<Id, Piece>, id: Id, parts: [Id]) {
+  proved require pieces.has(id)
+  proved require every sides, seam in @between {
+    parts.has(sides.0) or parts.has(sides.1) or is_true_of(pieces, sides, seam)
+  }
+
+  claim @agree_with(pieces)
+  claim every sides, _ in old @between {
+    parts.has(sides.0) or parts.has(sides.1) or @between.has(sides)
+  }
+
   photos = pieces[id].photos
   for other_id, other in pieces {
+    invariant every sides, seam in @between {
+      parts.has(sides.0) or parts.has(sides.1) or is_true_of(pieces, sides, seam)
+    }
+
+    invariant every sides, _ in old @between { @between.has(sides) }
+
     if other_id == id { continue }
     shared = in_both(photos, other.photos)
     if shared.is_empty() { continue }
@@ -74,12 +104,22 @@ pub fn Seams.is_worth_trying(self, a: Id, b: Id) -> Bool {
 // Chooses the photographs by which to join two pieces that are worth trying. None has failed on
 // this seam, and those that have failed least elsewhere come first.
 pub fn Seams.choose_bridge(self, a: Id, b: Id) -> Set<Photo> {
+  proved require @is_worth_trying(a, b)
+  claim result.size == @bridge_size
+  claim every photo in result { @between[pair(a, b)].shared.has(photo) }
+
   seam = @between[pair(a, b)]
   untried = seam.shared.difference(seam.tried).keys()
   Set.of(untried.sorted_by(photo => (@blame.get(photo) else 0, photo))[..@bridge_size])
 }
 
 pub fn Seams.record_failure(edit self, join: Join, failure: FailedJoin) {
+  proved require @between.has(pair(join.left, join.right))
+  claim every sides, _ in old @between { @between.has(sides) }
+  claim every sides, seam in @between {
+    (old @between).get(sides) is some(earlier) and identical(seam.shared, earlier.shared)
+  }
+
   edit seam = @between[pair(join.left, join.right)]
   seam.tried.add_all(join.bridge)
   seam.failures.push(failure)

@@ -10,6 +10,8 @@ import ./tool { Tool }
 
 // Works until the planner has nothing left. A failure stops the jobs that are running.
 pub fn work(edit plan: Planner, site: Survey, modeler: Tool) {
+  proved require identical(site, plan.site)
+
   // Each worker is a task, and more of them than there are photographs would be idle.
   workers = Size(min(plan.policy.max_jobs, site.size()))
   room = Size(plan.policy.max_jobs)
@@ -37,6 +39,8 @@ fn direct(
   hand_out: fn(take (Id, Job)) -> Bool,
   next_result: fn() -> tasks.Next<(Id, Outcome)>,
 ) {
+  proved require identical(site, plan.site)
+
   loop {
     while plan.start_next(site) is some((id, job)) {
       allowance = system.unquoted_line(printf.format_size(job.memory, :binary))
