@@ -94,4 +94,8 @@ fn home(pieces: Map<Id, Piece>, photo: Photo) -> Id? {
 
 fn rank(pieces: Map<Id, Piece>, id: Id) -> (Int, Id) { (pieces[id].photos.size, id) }
 
-pub fn outranks(pieces: Map<Id, Piece>, a: Id, b: Id) -> Bool { rank(pieces, a) > rank(pieces, b) }
+pub fn outranks(pieces: Map<Id, Piece>, a: Id, b: Id) -> Bool {
+  proved require pieces.has(a) and pieces.has(b)
+
+  rank(pieces, a) > rank(pieces, b)
+}

@@ -1,4 +1,5 @@
 // Divides photographs into groups that are small enough to build, and that overlap.
+import ./counts
 import ./survey { Photo, Survey, all_from, is_from }
 
 // The group isn't empty or too large, and its photographs are all from one recorded stage.
@@ -39,12 +40,14 @@ fn Group.add(edit self, site: Survey, photo: Photo) {
   @photos.add(photo)
   _ = @pull.swap_remove(photo)
   for overlap in site.overlaps_of(photo) {
-    if not @photos.has(overlap.other) { @pull.get_or_insert(overlap.other, 0) += overlap.matches }
+    if @photos.has(overlap.other) { continue }
+    edit total = @pull.get_or_insert(overlap.other, 0)
+    total = total.checked_add(overlap.matches) else counts.overflow()
   }
 }
 
 // Adds eligible photographs until the group has `size`, or until none is next to it.
-pub fn Group.grow_to(edit self, site: Survey, size: Int, is_eligible: fn(Photo) -> Bool) {
+pub inline fn Group.grow_to(edit self, site: Survey, size: Int, is_eligible: fn(Photo) -> Bool) {
   proved require @stages == site.stages
   claim old @photos.size <= @photos.size <= max(size, old @photos.size)
   claim every photo in old @photos { @photos.has(photo) }
@@ -132,6 +135,7 @@ pub fn divide(site: Survey, group_size: Size, anchor_size: Size) -> List<Set<Pho
 
 // Returns the ungrouped photograph that has the strongest overlap with one of `group`.
 fn closest_neighbor(site: Survey, group: Set<Photo>, grouped: Set<Photo>) -> Photo? {
+  proved require every photo in group { photo < site.size() }
   claim if result is some(seed) {
     seed < site.size() and site.has_stage(seed) and not grouped.has(seed)
   }

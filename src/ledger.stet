@@ -1,5 +1,6 @@
 // The record of finished pieces and running jobs. Every job starts and ends here, so the rules hold
 // whatever the planner proposes and whatever the tool answers.
+import ./counts
 import ./survey { Photo, all_from }
 
 // A job's number. A piece has the number of the job that made it.
@@ -145,7 +146,7 @@ pub fn Ledger.start(edit self, job: Job) -> Id? {
 
   if not @has_room(job.memory) or not @allows(job) { return none }
   id = @next_id
-  @next_id += 1
+  @next_id = Id.of(id + 1) else counts.overflow()
   @running[id] = job
   id
 }

@@ -1,4 +1,5 @@
 // Decides which job to run next, from how the earlier ones went. It uses no files or processes.
+import ./counts
 import ./fates { Fate, Reason }
 import ./groups { is_buildable }
 import ./ledger { Id, Job, Join, Ledger, Piece, Rules, are_apart, is_placed_in }
@@ -49,16 +50,21 @@ pub type Planner {
     every other_at, other in @reruns.items() { at == other_at or are_apart(job, other) }
   }
 
-  // A join that fails has a seam to be noted on.
-  claim every _, job in @record.running { has_seam(@seams, job) }
-  claim every job in @reruns { has_seam(@seams, job) }
+  // Every join that hasn't ended is on a seam that has a try left for it.
+  claim every _, job in @record.running { has_try_left(@seams, job) }
+  claim every job in @reruns { has_try_left(@seams, job) }
 
-spec fn has_seam(history: Seams, job: Job) -> Bool {
-  if job.work is :join(join) { history.between.has(seams.pair(join.left, join.right)) }
+spec fn has_try_left(history: Seams, job: Job) -> Bool {
+  if job.work is :join(join) {
+    history.between.get(seams.pair(join.left, join.right)) is some(seam)
+      and seam.tries < history.max_tries
+  }
 }
 
 pub fn Planner.new(site: Survey, policy: Policy) -> Planner {
   require policy.is_workable()
+  claim never panics except [counts.overflow]
+  claim terminates
   claim result.policy == policy and identical(result.site, site)
 
   Policy { min_shared, memory_limit, max_jobs, .. } = policy
@@ -94,6 +100,8 @@ fn Planner.queue_builds(edit self, take new_groups: List<Set<Photo>>) {
 // overtaken by builds.
 pub fn Planner.start_next(edit self, site: Survey) -> (Id, Job)? {
   proved require identical(site, @site)
+  claim never panics except [counts.overflow]
+  claim terminates
   claim identical(@record.pieces, old @record.pieces)
   claim if result is some((id, job)) { identical(@record.running.get(id), some(job)) }
 
@@ -113,13 +121,12 @@ pub fn Planner.start_next(edit self, site: Survey) -> (Id, Job)? {
     _ = @waiting.pop_front()
   }
 
-  id = @record.start(job)
-  prove id is not none  // The ledger never refuses.
-  (id else panic("the planner proposed a job that breaks a rule"), job)
+  id = @record.start(job) else panic("the planner proposed a job that breaks a rule")
+  (id, job)
 }
 
 spec fn Planner.is_fit(self, job: Job) -> Bool {
-  @record.is_free_to_run(job) and job.memory <= @policy.memory_limit and has_seam(@seams, job)
+  @record.is_free_to_run(job) and job.memory <= @policy.memory_limit and has_try_left(@seams, job)
 }
 
 fn Planner.propose(self) -> Job? {
@@ -142,10 +149,18 @@ fn Planner.next_build(self) -> Job? {
 
 // The smallest join goes first, so that pieces merge upward like a tournament.
 fn Planner.next_join(self) -> Job? {
+  claim never panics
+  claim terminates
   claim if result is some(job) { @is_fit(job) and job.work is :join(_) }
 
+  prove every sides in @seams.between.keys() {
+    @record.pieces.has(sides.0) and @record.pieces.has(sides.1)
+  }
+
   ready = @seams.between.keys().filter(((left, right)) => @is_ready_to_join(left, right))
-  (left, right) = try ready.min_by(((left, right)) => @size_of(left) + @size_of(right))
+  prove every sides in ready { @seams.between.has(sides) and @can_try(sides.0, sides.1) }
+  (left, right) = try ready.min_by(((left, right)) => @size_of_both(left, right))
+  prove @seams.between.has((left, right)) and @can_try(left, right)
   bridge = @seams.choose_bridge(left, right)
   prove is_placed_in(@record.pieces, left, bridge.key_at(0))
     and is_placed_in(@record.pieces, right, bridge.key_at(0))
@@ -154,7 +169,24 @@ fn Planner.next_join(self) -> Job? {
   Job { stage: @record.pieces[left].stage, work: :join(Join { left, right, bridge }), memory }
 }
 
+spec fn Planner.can_try(self, left: Id, right: Id) -> Bool {
+  @seams.has_bridge_left(left, right)
+    and @can_afford(left, right)
+    and every _, job in @record.running { not job.takes(left) and not job.takes(right) }
+}
+
+spec fn Planner.can_afford(self, left: Id, right: Id) -> Bool {
+  @record.pieces.get(left) is some(a)
+    and @record.pieces.get(right) is some(b)
+    and @policy.base_memory + (a.photos.size + b.photos.size) * @policy.join_memory_per_photo
+      <= @policy.memory_limit
+}
+
 fn Planner.is_ready_to_join(self, left: Id, right: Id) -> Bool {
+  proved require @record.pieces.has(left) and @record.pieces.has(right)
+  claim never panics
+  claim if result { @can_try(left, right) }
+
   // A large piece waits for its neighbors to grow. Otherwise it would be joined again for every
   // group that's built.
   sizes = (@size_of(left), @size_of(right))
@@ -169,17 +201,30 @@ fn Planner.is_ready_to_join(self, left: Id, right: Id) -> Bool {
 
 pub fn Planner.size_of(self, piece: Id) -> Size { @record.pieces[piece].photos.size }
 
+fn Planner.size_of_both(self, left: Id, right: Id) -> Size {
+  require @record.pieces.has(left) and @record.pieces.has(right)
+  claim never panics
+
+  @size_of(left) + @size_of(right)
+}
+
 pub fn Planner.join_memory(self, left: Id, right: Id) -> Size? {
-  @policy.join_memory(@size_of(left) + @size_of(right))
+  require @record.pieces.has(left) and @record.pieces.has(right)
+  claim never panics
+  claim (result is not none) == @can_afford(left, right)
+
+  @policy.join_memory(@size_of_both(left, right))
 }
 
 // Ends a running job. Returns what went wrong, or none if the job made a piece.
 pub fn Planner.finish(edit self, id: Id, outcome: Outcome) -> Setback? {
   require @record.running.has(id)
+  claim never panics
+  claim terminates
 
   job = copy @record.running[id]
   setback = enter_in_ledger(edit @record, id, outcome)
-  prove every _, other in @record.running { are_apart(other, job) and has_seam(@seams, other) }
+  prove every _, other in @record.running { are_apart(other, job) and has_try_left(@seams, other) }
   prove every other in @reruns { are_apart(other, job) }
 
   // The memory that a job needs is only an estimate, and a tool that runs out of it just crashes.

@@ -18,6 +18,8 @@ pub data Policy {
 pub fn Policy.group_size(self) -> Size {
   claim result <= @max_group_size
   claim result == 0 or @base_memory + result * @build_memory_per_photo <= @memory_limit
+  claim result == @max_group_size
+    or @base_memory + (result + 1) * @build_memory_per_photo > @memory_limit
 
   if @base_memory > @memory_limit { return 0 }
   min(@max_group_size, (@memory_limit - @base_memory) / @build_memory_per_photo)
@@ -35,6 +37,9 @@ pub fn Policy.build_memory(self, photos: Size) -> Size? { @memory(photos, @build
 pub fn Policy.join_memory(self, photos: Size) -> Size? { @memory(photos, @join_memory_per_photo) }
 
 fn Policy.memory(self, photos: Size, per_photo: Memory) -> Size? {
+  claim (result is none) == (@base_memory + photos * per_photo > @memory_limit)
+  claim if result is some(memory) { memory == @base_memory + photos * per_photo }
+
   needed = i128(photos) * per_photo + @base_memory
   if needed > @memory_limit { none } else { Size(needed) }
 }

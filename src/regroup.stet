@@ -28,6 +28,8 @@ type Tries { counts: Map<Photo, Int> = Map() }
 fn Tries.of(self, photo: Photo) -> Int { @counts.get(photo) else 0 }
 
 fn Tries.use_one(edit self, group: Set<Photo>, base: Set<Photo>) {
+  claim every photo: Photo { group.has(photo) or @of(photo) == (old self).of(photo) }
+
   for photo in group.difference(base) { @counts.increment(photo) }
 }
 
@@ -112,6 +114,8 @@ pub fn Regrouper.cross_seams(
 }
 
 fn Regrouper.is_worth_crossing(self, pieces: Map<Id, Piece>, seam: (Id, Id)) -> Bool {
+  proved require pieces.has(seam.0) and pieces.has(seam.1)
+
   size = pieces[seam.0].photos.size + pieces[seam.1].photos.size
   @policy.join_memory(size) is not none
     and @crossings.count(other => other == seam) < @policy.retries
@@ -129,7 +133,7 @@ pub fn Regrouper.rescue_strays(
 
   var round = List<Set<Photo>>(), strays = Set<Photo>()
   for photo, fate in all_fates {
-    invariant every stray in strays { is_stray(site, pieces, stray) }
+    invariant @have_tries_left(strays) and every stray in strays { is_stray(site, pieces, stray) }
 
     if fate is :placed(_) or site.overlaps_of(photo).is_empty() { continue }
     if @stray_tries.of(photo) < @policy.retries { strays.add(photo) }
@@ -141,7 +145,7 @@ pub fn Regrouper.rescue_strays(
   })
 
   for lead in leads {
-    invariant every stray in strays { is_stray(site, pieces, stray) }
+    invariant @have_tries_left(strays) and every stray in strays { is_stray(site, pieces, stray) }
 
     base = pieces[lead.base].photos
     group = @gather(site, lead.seed, base, edit strays) else continue
@@ -156,6 +160,10 @@ pub fn Regrouper.rescue_strays(
   }
 
   round
+}
+
+spec fn Regrouper.have_tries_left(self, strays: Set<Photo>) -> Bool {
+  every stray in strays { @stray_tries.of(stray) < @policy.retries }
 }
 
 spec fn is_stray(site: Survey, pieces: Map<Id, Piece>, photo: Photo) -> Bool {
@@ -175,7 +183,8 @@ fn Regrouper.gather(
   edit strays: Set<Photo>,
 ) -> Set<Photo>? {
   proved require seed < site.size() and site.has_stage(seed)
-  claim every photo in strays { (old strays).has(photo) }
+  proved require @have_tries_left(strays)
+  claim @have_tries_left(strays) and every photo in strays { (old strays).has(photo) }
   claim if result is some(group) { is_buildable(site.stages, group, @policy.group_size()) }
 
   if not strays.has(seed) { return none }

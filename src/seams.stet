@@ -52,8 +52,10 @@ pub fn Seams.add_piece(edit self, pieces: Map<Id, Piece>, id: Id, parts: [Id]) {
   }
 
   claim @agree_with(pieces)
-  claim every sides, _ in old @between {
-    parts.has(sides.0) or parts.has(sides.1) or @between.has(sides)
+  claim every sides, seam in old @between {
+    if not parts.has(sides.0) and not parts.has(sides.1) and sides.0 != id and sides.1 != id {
+      identical(@between.get(sides), some(seam))
+    }
   }
 
   photos = pieces[id].photos
@@ -62,7 +64,9 @@ pub fn Seams.add_piece(edit self, pieces: Map<Id, Piece>, id: Id, parts: [Id]) {
       parts.has(sides.0) or parts.has(sides.1) or is_true_of(pieces, sides, seam)
     }
 
-    invariant every sides, _ in old @between { @between.has(sides) }
+    invariant every sides, seam in old @between {
+      sides.0 == id or sides.1 == id or identical(@between.get(sides), some(seam))
+    }
 
     if other_id == id { continue }
     shared = in_both(photos, other.photos)
@@ -93,7 +97,15 @@ pub fn Seams.has_given_up_on(self, a: Id, b: Id) -> Bool {
   [a, b].all(piece => (@misfits.get(piece) else 0) >= 2 * @max_tries)
 }
 
+pub spec fn Seams.has_bridge_left(self, a: Id, b: Id) -> Bool {
+  @between.get(pair(a, b)) is some(seam)
+    and seam.tries < @max_tries
+    and seam.shared.size - seam.tried.size >= @bridge_size
+}
+
 pub fn Seams.is_worth_trying(self, a: Id, b: Id) -> Bool {
+  claim if result { @has_bridge_left(a, b) }
+
   seam = @between.get(pair(a, b)) else return false
   if seam.is_nested or @has_given_up_on(a, b) { return false }
 
@@ -104,7 +116,7 @@ pub fn Seams.is_worth_trying(self, a: Id, b: Id) -> Bool {
 // Chooses the photographs by which to join two pieces that are worth trying. None has failed on
 // this seam, and those that have failed least elsewhere come first.
 pub fn Seams.choose_bridge(self, a: Id, b: Id) -> Set<Photo> {
-  proved require @is_worth_trying(a, b)
+  proved require @has_bridge_left(a, b)
   claim result.size == @bridge_size
   claim every photo in result { @between[pair(a, b)].shared.has(photo) }
 
@@ -114,8 +126,11 @@ pub fn Seams.choose_bridge(self, a: Id, b: Id) -> Set<Photo> {
 }
 
 pub fn Seams.record_failure(edit self, join: Join, failure: FailedJoin) {
-  proved require @between.has(pair(join.left, join.right))
-  claim every sides, _ in old @between { @between.has(sides) }
+  proved require @between.get(pair(join.left, join.right)) is some(seam) and seam.tries < @max_tries
+  claim every sides, seam in old @between {
+    sides == pair(join.left, join.right) or identical(@between.get(sides), some(seam))
+  }
+
   claim every sides, seam in @between {
     (old @between).get(sides) is some(earlier) and identical(seam.shared, earlier.shared)
   }
