@@ -27,8 +27,39 @@ type Tries { counts: Map<Photo, Int> = Map() }
 
 fn Tries.of(self, photo: Photo) -> Int { @counts.get(photo) else 0 }
 
+// How many tries the first `photos` photographs have left between them, if each may have `limit`.
+spec fn Tries.left(self, photos: Size, limit: Int) -> Int {
+  claim result >= 0
+
+  range_list(0, photos).sum(photo => @left_for(photo, limit))
+}
+
+spec fn Tries.left_for(self, photo: Int, limit: Int) -> Int {
+  if Photo.of(photo) is some(known) { max(0, limit - (@counts.get(known) else 0)) } else { 0 }
+}
+
+pub spec fn Regrouper.tries_left(self, photos: Size) -> Int {
+  claim result >= 0
+
+  @seam_tries.left(photos, @policy.retries) + @stray_tries.left(photos, @policy.retries)
+}
+
+proof fn has_fewer_left(before: Tries, after: Tries, photos: Size, limit: Int, seed: Photo) {
+  require seed < photos
+  require every photo: Photo { after.of(photo) >= before.of(photo) }
+  claim after.left(photos, limit)
+    <= before.left(photos, limit) - (before.left_for(seed, limit) - after.left_for(seed, limit))
+}
+
 fn Tries.use_one(edit self, group: Set<Photo>, base: Set<Photo>) {
-  claim every photo: Photo { group.has(photo) or @of(photo) == (old self).of(photo) }
+  claim every photo: Photo {
+    @of(photo)
+      == if group.has(photo) and not base.has(photo) {
+        min((old self).of(photo) + 1, Int.max_value())
+      } else {
+        (old self).of(photo)
+      }
+  }
 
   for photo in group.difference(base) { @counts.increment(photo) }
 }
@@ -43,6 +74,8 @@ pub fn Regrouper.new(policy: Policy, first_groups: [Set<Photo>]) -> Regrouper {
 }
 
 pub fn Regrouper.note_join(edit self, parts: [Id], joined: Id) {
+  claim every photos: Size { @tries_left(photos) == (old self).tries_left(photos) }
+
   @crossings = @crossings.map(((a, b)) => {
     seams.pair(if parts.has(a) { joined } else { a }, if parts.has(b) { joined } else { b })
   })
@@ -87,10 +120,13 @@ pub fn Regrouper.cross_seams(
 ) -> List<Set<Photo>> {
   proved require all_fates.size == site.size() and fates.agree_with(pieces, all_fates)
   claim every group in result { is_buildable(site.stages, group, @policy.group_size()) }
+  claim @tries_left(site.size()) + min(result.size, 1) <= (old self).tries_left(site.size())
 
   var round = Map<(Id, Id), Set<Photo>>()
   for lead in @leads(site, all_fates, @seam_tries) {
     invariant every _, group in round { is_buildable(site.stages, group, @policy.group_size()) }
+    invariant if round.is_empty() { identical(@seam_tries, old @seam_tries) }
+    invariant @tries_left(site.size()) + min(round.size, 1) <= (old self).tries_left(site.size())
 
     :placed(home) = all_fates[lead.seed] else continue
     seam = seams.pair(lead.base, home)
@@ -105,7 +141,10 @@ pub fn Regrouper.cross_seams(
     group.grow_to(site, size, photo => all_fates[photo] is :placed(_) and not base.has(photo))
     if not @note_if_new(group.photos) { continue }
 
+    prove group.photos.has(lead.seed) and not base.has(lead.seed)
+    spec before = @seam_tries
     @seam_tries.use_one(group.photos, base)
+    proof has_fewer_left(before, @seam_tries, site.size(), @policy.retries, lead.seed)
     @crossings.push(seam)
     round[seam] = group.photos
   }
@@ -130,6 +169,7 @@ pub fn Regrouper.rescue_strays(
 ) -> List<Set<Photo>> {
   proved require all_fates.size == site.size() and fates.agree_with(pieces, all_fates)
   claim every group in result { is_buildable(site.stages, group, @policy.group_size()) }
+  claim @tries_left(site.size()) + min(result.size, 1) <= (old self).tries_left(site.size())
 
   var round = List<Set<Photo>>(), strays = Set<Photo>()
   for photo, fate in all_fates {
@@ -145,6 +185,7 @@ pub fn Regrouper.rescue_strays(
   })
 
   for lead in leads {
+    invariant @tries_left(site.size()) + round.size <= (old self).tries_left(site.size())
     invariant @have_tries_left(strays) and every stray in strays { is_stray(site, pieces, stray) }
 
     base = pieces[lead.base].photos
@@ -155,6 +196,8 @@ pub fn Regrouper.rescue_strays(
 
   // Where no model is near, the strays have to make do with each other.
   for seed in strays.keys() {
+    invariant @tries_left(site.size()) + round.size <= (old self).tries_left(site.size())
+
     if site.overlaps_of(seed).any(overlap => all_fates[overlap.other] is :placed(_)) { continue }
     if @gather(site, seed, Set(), edit strays) is some(group) { round.push(group) }
   }
@@ -183,7 +226,8 @@ fn Regrouper.gather(
   edit strays: Set<Photo>,
 ) -> Set<Photo>? {
   proved require seed < site.size() and site.has_stage(seed)
-  proved require @have_tries_left(strays)
+  proved require @have_tries_left(strays) and every stray in strays { not base.has(stray) }
+  claim @tries_left(site.size()) + Int(result is not none) <= (old self).tries_left(site.size())
   claim @have_tries_left(strays) and every photo in strays { (old strays).has(photo) }
   claim if result is some(group) { is_buildable(site.stages, group, @policy.group_size()) }
 
@@ -201,7 +245,9 @@ fn Regrouper.gather(
       photo => strays.has(photo) and @stray_tries.of(photo) <= tries,
     )
     if group.photos.size >= 2 and @note_if_new(group.photos) {
+      spec before = @stray_tries
       @stray_tries.use_one(group.photos, base)
+      proof has_fewer_left(before, @stray_tries, site.size(), @policy.retries, seed)
       strays.remove_all(group.photos)
       return group.photos
     }

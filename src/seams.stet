@@ -41,6 +41,12 @@ pub spec fn Seams.agree_with(self, pieces: Map<Id, Piece>) -> Bool {
   every sides, seam in @between { is_true_of(pieces, sides, seam) }
 }
 
+pub spec fn Seams.tries_left(self) -> Int {
+  claim result >= 0
+
+  @between.values().sum(seam => max(0, @max_tries - seam.tries))
+}
+
 pub fn Seams.new(bridge_size: Size, max_tries: Size) -> Seams { Seams { bridge_size, max_tries } }
 
 // Finds the seams of the new piece `id`. They take over from those of the pieces in `parts`, which
@@ -127,6 +133,7 @@ pub fn Seams.choose_bridge(self, a: Id, b: Id) -> Set<Photo> {
 
 pub fn Seams.record_failure(edit self, join: Join, failure: FailedJoin) {
   proved require @between.get(pair(join.left, join.right)) is some(seam) and seam.tries < @max_tries
+  claim @tries_left() < (old self).tries_left()
   claim every sides, seam in old @between {
     sides == pair(join.left, join.right) or identical(@between.get(sides), some(seam))
   }
