@@ -50,6 +50,11 @@ pub type Planner {
     every other_at, other in @reruns.items() { at == other_at or are_apart(job, other) }
   }
 
+  claim @record.running.size + @reruns.size <= @policy.max_jobs
+  claim if @is_finished {
+    @record.running.is_empty() and @reruns.is_empty() and @waiting.is_empty()
+  }
+
   // Every join that hasn't ended is on a seam that has a try left for it.
   claim every _, job in @record.running { has_try_left(@seams, job) }
   claim every job in @reruns { has_try_left(@seams, job) }
@@ -59,6 +64,34 @@ spec fn has_try_left(history: Seams, job: Job) -> Bool {
     history.between.get(seams.pair(join.left, join.right)) is some(seam)
       and seam.tries < history.max_tries
   }
+}
+
+// Why a run ends. Whenever a job starts or ends, one of these numbers falls while those before it
+// don't rise, and that can't go on forever.
+pub spec fn Planner.work_left(self) -> (Int, Int, Int, Int, Int) {
+  claim result.0 >= 0 and result.1 >= 0 and result.2 >= 0 and result.3 >= 0 and result.4 >= 0
+
+  (
+    @regrouper.tries_left(@site.size()),
+    @builds_left(),
+    @record.pieces.size,
+    @seams.tries_left(),
+    3 * @policy.max_jobs - @steps_taken(),
+  )
+}
+
+spec fn Planner.builds_left(self) -> Int {
+  @waiting.size
+    + @record.running.values().count(job => job.work is :build(_))
+    + @reruns.items().count(job => job.work is :build(_))
+}
+
+// A job takes at most three steps before it's settled: it starts, crashes, and starts again with
+// all of the memory.
+spec fn Planner.steps_taken(self) -> Int {
+  @record.running.size
+    + 2 * @reruns.size
+    + 2 * @record.running.values().count(job => job.memory >= @policy.memory_limit)
 }
 
 pub fn Planner.new(site: Survey, policy: Policy) -> Planner {
@@ -83,6 +116,7 @@ pub fn Planner.new(site: Survey, policy: Policy) -> Planner {
 }
 
 fn Planner.queue_builds(edit self, take new_groups: List<Set<Photo>>) {
+  proved require not @is_finished
   proved require every group in new_groups {
     is_buildable(@record.stages, group, @policy.group_size())
   }
@@ -104,13 +138,22 @@ pub fn Planner.start_next(edit self, site: Survey) -> (Id, Job)? {
   claim terminates
   claim identical(@record.pieces, old @record.pieces)
   claim if result is some((id, job)) { identical(@record.running.get(id), some(job)) }
+  claim if result is none {
+    @work_left() <= (old self).work_left()
+  } else {
+    @work_left() < (old self).work_left()
+  }
+
+  // The run never waits for a job when none is running.
+  claim result is not none or @is_finished or not @record.running.is_empty()
+
+  if @is_finished { return none }
 
   // Regrouping waits until all else is done, as two pieces may yet be joined by way of a third.
   if @record.running.is_empty() and @propose() is none {
-    all_fates = @fates(site)
-    @queue_builds(@regrouper.cross_seams(site, @record.pieces, @seams, all_fates))
-    @queue_builds(@regrouper.rescue_strays(site, @record.pieces, all_fates))
+    @regroup(site)
     @is_finished = @waiting.is_empty()
+    if @is_finished { return none }
   }
 
   job = try @propose()
@@ -125,12 +168,23 @@ pub fn Planner.start_next(edit self, site: Survey) -> (Id, Job)? {
   (id, job)
 }
 
+fn Planner.regroup(edit self, site: Survey) {
+  proved require identical(site, @site) and not @is_finished
+  claim identical(self, Planner { ..old self, regrouper: @regrouper, waiting: @waiting })
+  claim @waiting.size >= old @waiting.size
+  claim @work_left() <= (old self).work_left()
+
+  all_fates = @fates(site)
+  @queue_builds(@regrouper.cross_seams(site, @record.pieces, @seams, all_fates))
+  @queue_builds(@regrouper.rescue_strays(site, @record.pieces, all_fates))
+}
+
 spec fn Planner.is_fit(self, job: Job) -> Bool {
   @record.is_free_to_run(job) and job.memory <= @policy.memory_limit and has_try_left(@seams, job)
 }
 
 fn Planner.propose(self) -> Job? {
-  claim if result is some(job) { @is_fit(job) }
+  claim if result is some(job) { @is_fit(job) } else { @reruns.is_empty() and @waiting.is_empty() }
 
   if @reruns.first() is some(job) { return job }
   @next_join() else @next_build()
@@ -221,6 +275,7 @@ pub fn Planner.finish(edit self, id: Id, outcome: Outcome) -> Setback? {
   require @record.running.has(id)
   claim never panics
   claim terminates
+  claim @work_left() < (old self).work_left()
 
   job = copy @record.running[id]
   setback = enter_in_ledger(edit @record, id, outcome)

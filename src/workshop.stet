@@ -41,11 +41,20 @@ fn direct(
 ) {
   proved require identical(site, plan.site)
 
+  // `claim terminates` is only for code whose waits have a limit, so this states its measure
+  // itself.
+  spec var earlier = (plan.work_left().0 + 1, 0, 0, 0, 0)
   loop {
-    while plan.start_next(site) is some((id, job)) {
+    invariant plan.work_left() < earlier
+
+    has_progressed(proof_only(plan.work_left() < earlier))
+    spec earlier = plan.work_left()
+
+    if plan.start_next(site) is some((id, job)) {
       allowance = system.unquoted_line(printf.format_size(job.memory, :binary))
       Log.line("job {id}: {describe(job)}, with {allowance}")
       if not hand_out((id, job)) { return }
+      continue
     }
 
     if plan.is_finished { return }
@@ -56,6 +65,10 @@ fn direct(
       Log.line("job {id}: placed {plan.record.pieces[id].photos.size} photographs")
     }
   }
+}
+
+fn has_progressed(is_less_left: ProofOnly<Bool>) {
+  proved require is_less_left
 }
 
 fn describe(job: Job) -> LogLine {
