@@ -41,6 +41,13 @@ pub type Ledger {
   claim every id, _ in @pieces { id < @next_id }
   claim every id, _ in @running { id < @next_id and not @pieces.has(id) }
 
+  // A photograph that was placed stays placed.
+  claim every method {
+    every photo: Photo {
+      if is_placed(old @pieces, photo) { is_placed(@pieces, photo) }
+    }
+  }
+
   // The rules and the stages are always those that the ledger began with.
   claim every method { @rules == old @rules and @stages == old @stages }
 
@@ -69,11 +76,15 @@ pub spec fn are_apart(job: Job, other: Job) -> Bool {
 }
 
 // The photograph goes into the job, as one of its group or in one of its pieces.
-pub spec fn is_given(job: Job, pieces: Map<Id, Piece>, photo: Photo) -> Bool {
+spec fn is_given(job: Job, pieces: Map<Id, Piece>, photo: Photo) -> Bool {
   match job.work {
     :build(group) => group.has(photo)
     :join(join) => is_placed_in(pieces, join.left, photo) or is_placed_in(pieces, join.right, photo)
   }
+}
+
+pub spec fn is_placed(pieces: Map<Id, Piece>, photo: Photo) -> Bool {
+  any _, piece in pieces { piece.photos.has(photo) }
 }
 
 pub spec fn is_placed_in(pieces: Map<Id, Piece>, id: Id, photo: Photo) -> Bool {
@@ -91,6 +102,13 @@ spec fn is_complete(job: Job, pieces: Map<Id, Piece>, placed: Set<Photo>) -> Boo
     }
   }
 }
+
+// A model is acceptable if it's complete, and has only photographs that its job was given.
+pub spec fn is_acceptable(job: Job, pieces: Map<Id, Piece>, placed: Set<Photo>) -> Bool {
+  is_complete(job, pieces, placed) and every photo in placed { is_given(job, pieces, photo) }
+}
+
+pub spec fn Job.builds(self, photo: Photo) -> Bool { @work is :build(group) and group.has(photo) }
 
 pub fn Job.takes(self, piece: Id) -> Bool {
   @work is :join(join) and (join.left == piece or join.right == piece)
@@ -172,11 +190,7 @@ pub fn Ledger.complete(edit self, id: Id, placed: Set<Photo>) -> Flaw? {
   spec ending = old @running[id]
   claim is_without(@running, old @running, id)
 
-  // A model is accepted exactly if it's complete, and has only photographs that its job was given.
-  claim (result is none)
-    == (is_complete(ending, old @pieces, placed)
-      and every photo in placed { is_given(ending, old @pieces, photo) })
-
+  claim (result is none) == is_acceptable(ending, old @pieces, placed)
   claim if result is not none { identical(@pieces, old @pieces) }
   claim if result is none { @pieces.get(id) is some(made) and made.photos == placed }
 

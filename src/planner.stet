@@ -2,7 +2,9 @@
 import ./counts
 import ./fates { Fate, Reason }
 import ./groups { is_buildable }
-import ./ledger { Id, Job, Join, Ledger, Piece, Rules, are_apart, is_placed_in }
+import ./ledger {
+  Id, Job, Join, Ledger, Piece, Rules, are_apart, is_acceptable, is_placed, is_placed_in,
+}
 import ./policy { Policy }
 import ./regroup { Regrouper }
 import ./seams { FailedJoin, Seams }
@@ -29,7 +31,7 @@ pub type Planner {
   // Jobs to run again with all of the memory. Nothing overtakes them, so their pieces stay free.
   reruns: Deque<Job> = Deque(),
   // For each photograph that a build has left out, the latest reason.
-  misses: Map<Photo, Reason> = Map(),
+  pub readonly misses: Map<Photo, Reason> = Map(),
   pub readonly site: ProofOnly<Survey>,
 }
   // The ledger goes by the survey's stages and the operator's limits.
@@ -58,6 +60,32 @@ pub type Planner {
   // Every join that hasn't ended is on a seam that has a try left for it.
   claim every _, job in @record.running { has_try_left(@seams, job) }
   claim every job in @reruns { has_try_left(@seams, job) }
+
+  // No photograph that could be built is forgotten.
+  claim every _, miss in @misses { miss is :not_placed(_) | :build_failed(_, _) }
+  claim every photo in 0..@site.size() {
+    @site.overlaps_of(photo).is_empty()
+      or @misses.has(photo)
+      or is_placed(@record.pieces, photo)
+      or is_waiting(@waiting, photo)
+      or is_being_built(@record.running, photo)
+      or is_to_be_rerun(@reruns, photo)
+  }
+
+spec fn is_waiting(waiting: Deque<Set<Photo>>, photo: Photo) -> Bool {
+  opaque
+  any group in waiting { group.has(photo) }
+}
+
+spec fn is_being_built(running: Map<Id, Job>, photo: Photo) -> Bool {
+  opaque
+  any _, job in running { job.builds(photo) }
+}
+
+spec fn is_to_be_rerun(reruns: Deque<Job>, photo: Photo) -> Bool {
+  opaque
+  any job in reruns { job.builds(photo) }
+}
 
 spec fn has_try_left(history: Seams, job: Job) -> Bool {
   if job.work is :join(join) {
@@ -103,16 +131,14 @@ pub fn Planner.new(site: Survey, policy: Policy) -> Planner {
   Policy { min_shared, memory_limit, max_jobs, .. } = policy
   record = Ledger.new(Rules { min_shared, memory_limit, max_jobs }, site.stages)
   first_groups = groups.divide(site, policy.group_size(), policy.anchor_size())
-  var planner = Planner {
+  Planner {
     policy,
     record,
     seams: Seams.new(min_shared, 1 + Int(policy.retries)),
     regrouper: Regrouper.new(policy, first_groups),
+    waiting: Deque.of(first_groups),
     site: proof_only(site),
   }
-
-  planner.queue_builds(first_groups)
-  planner
 }
 
 fn Planner.queue_builds(edit self, take new_groups: List<Set<Photo>>) {
@@ -136,7 +162,7 @@ pub fn Planner.start_next(edit self, site: Survey) -> (Id, Job)? {
   proved require identical(site, @site)
   claim never panics except [counts.overflow]
   claim terminates
-  claim identical(@record.pieces, old @record.pieces)
+  claim identical(@record.pieces, old @record.pieces) and identical(@misses, old @misses)
   claim if result is some((id, job)) { identical(@record.running.get(id), some(job)) }
   claim if result is none {
     @work_left() <= (old self).work_left()
@@ -276,15 +302,54 @@ pub fn Planner.finish(edit self, id: Id, outcome: Outcome) -> Setback? {
   claim never panics
   claim terminates
   claim @work_left() < (old self).work_left()
+  spec ending = old @record.running[id]
+
+  // A job that went wrong changes no piece, and one that didn't makes the tool's model a piece.
+  claim if result is none {
+    outcome is :placed(photos) and @record.pieces.get(id) is some(made) and made.photos == photos
+  } else {
+    identical(@record.pieces, old @record.pieces)
+  }
+
+  claim match outcome {
+    :placed(photos) => (result is none) == is_acceptable(ending, old @record.pieces, photos)
+    :failed(setback) => result == setback
+  }
+
+  // A build is the reason for each photograph that it leaves out, unless it's to be run again.
+  claim every photo: Photo {
+    if not ending.builds(photo) or @reruns.size > old @reruns.size {
+      @misses.get(photo) == (old @misses).get(photo)
+    } else if result is some(setback) {
+      @misses.get(photo) == :build_failed(job: id, setback: setback)
+    } else {
+      is_placed_in(@record.pieces, id, photo) or @misses.get(photo) == :not_placed(job: id)
+    }
+  }
 
   job = copy @record.running[id]
   setback = enter_in_ledger(edit @record, id, outcome)
   prove every _, other in @record.running { are_apart(other, job) and has_try_left(@seams, other) }
   prove every other in @reruns { are_apart(other, job) }
+  prove every photo: Photo {
+    if is_being_built(old @record.running, photo) {
+      job.builds(photo) or is_being_built(@record.running, photo)
+    }
+  }
+
+  prove every photo: Photo {
+    if is_placed(old @record.pieces, photo) { is_placed(@record.pieces, photo) }
+  }
 
   // The memory that a job needs is only an estimate, and a tool that runs out of it just crashes.
   if setback == :crashed and job.memory < @policy.memory_limit {
     @reruns.push_back(Job { ..job, memory: @policy.memory_limit })
+    prove every photo: Photo {
+      if ending.builds(photo) or is_to_be_rerun(old @reruns, photo) {
+        is_to_be_rerun(@reruns, photo)
+      }
+    }
+
     return setback
   }
 
@@ -311,6 +376,17 @@ fn note_misses(
   group: Set<Photo>,
   setback: Setback?,
 ) {
+  proved require setback is not none or pieces.has(id)
+  claim every photo: Photo {
+    if not group.has(photo) or (setback is none and is_placed_in(pieces, id, photo)) {
+      misses.get(photo) == (old misses).get(photo)
+    } else if setback is some(cause) {
+      misses.get(photo) == :build_failed(job: id, setback: cause)
+    } else {
+      misses.get(photo) == :not_placed(job: id)
+    }
+  }
+
   for photo in group {
     if setback is some(cause) {
       misses[photo] = :build_failed(job: id, setback: cause)
@@ -334,4 +410,14 @@ fn enter_in_ledger(edit record: Ledger, id: Id, outcome: Outcome) -> Setback? {
   }
 }
 
-pub fn Planner.fates(self, site: Survey) -> List<Fate> { fates.list(site, @record.pieces, @misses) }
+pub fn Planner.fates(self, site: Survey) -> List<Fate> {
+  proved require identical(site, @site)
+  claim result.size == site.size() and fates.agree_with(@record.pieces, result)
+
+  // A run that has finished never says that it stopped before a photograph was built.
+  claim if @is_finished {
+    every fate in result { fate != :left_out(:not_reached) }
+  }
+
+  fates.list(site, @record.pieces, @misses)
+}

@@ -11,6 +11,8 @@ import ./tool
 pub data Report { summary: Text, photographs_csv: Text, model_count: Size }
 
 pub fn write(site: Survey, plan: Planner) -> Report {
+  proved require identical(site, plan.site)
+
   all_fates = plan.fates(site)
   models = rank_models(plan, all_fates)
   sections: List<Text> = [
