@@ -1,5 +1,5 @@
 // What has become of each photograph.
-import ./ledger { Id, Piece }
+import ./ledger { Id, Piece, is_placed }
 import ./planner { Setback }
 import ./survey { Photo, Survey }
 
@@ -36,9 +36,7 @@ pub fn Reason.job(self) -> Id? {
 // photographs out.
 pub fn list(site: Survey, pieces: Map<Id, Piece>, misses: Map<Photo, Reason>) -> List<Fate> {
   claim result.size == site.size() and agree_with(pieces, result)
-  claim every photo, fate in result {
-    if fate is :left_out(reason) { is_reason_for(site, misses, photo, reason) }
-  }
+  claim every photo, fate in result { is_true(site, pieces, misses, photo, fate) }
 
   List<Fate>.filled_by(site.size(), photo => {
     if home(pieces, photo) is some(id) { return :placed(id) }
@@ -58,6 +56,19 @@ pub spec fn agree_with(pieces: Map<Id, Piece>, all_fates: [Fate]) -> Bool {
   }
 }
 
+pub spec fn is_true(
+  site: Survey,
+  pieces: Map<Id, Piece>,
+  misses: Map<Photo, Reason>,
+  photo: Photo,
+  fate: Fate,
+) -> Bool {
+  match fate {
+    :placed(id) => is_largest_with(pieces, id, photo)
+    :left_out(reason) => not is_placed(pieces, photo) and is_reason_for(site, misses, photo, reason)
+  }
+}
+
 spec fn is_largest_with(pieces: Map<Id, Piece>, id: Id, photo: Int) -> Bool {
   pieces.get(id) is some(piece) and piece.photos.has(photo) and every other_id, other in pieces {
     if other.photos.has(photo) {
@@ -68,7 +79,7 @@ spec fn is_largest_with(pieces: Map<Id, Piece>, id: Id, photo: Int) -> Bool {
 }
 
 // What the survey lacks comes first, and then what the latest build did with the photograph.
-pub spec fn is_reason_for(
+spec fn is_reason_for(
   site: Survey,
   misses: Map<Photo, Reason>,
   photo: Int,

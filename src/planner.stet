@@ -413,6 +413,7 @@ fn enter_in_ledger(edit record: Ledger, id: Id, outcome: Outcome) -> Setback? {
 pub fn Planner.fates(self, site: Survey) -> List<Fate> {
   proved require identical(site, @site)
   claim result.size == site.size() and fates.agree_with(@record.pieces, result)
+  claim every photo, fate in result { fates.is_true(site, @record.pieces, @misses, photo, fate) }
 
   // A run that has finished never says that it stopped before a photograph was built.
   claim if @is_finished {

@@ -5,13 +5,19 @@ import ./fates { Fate }
 import ./ledger { Id }
 import ./links { Obstacle, WeakLink }
 import ./planner { Planner }
-import ./survey { Survey }
+import ./survey { Photo, Survey }
 import ./tool
 
-pub data Report { summary: Text, photographs_csv: Text, model_count: Size }
+pub data Report {
+  summary: Text,
+  photographs_csv: Text,
+  model_count: Size,
+  rows: ProofOnly<List<List<Text>>>,
+}
 
 pub fn write(site: Survey, plan: Planner) -> Report {
   proved require identical(site, plan.site)
+  claim are_true(result.rows, site, plan) and spells(result.photographs_csv, result.rows)
 
   all_fates = plan.fates(site)
   models = rank_models(plan, all_fates)
@@ -22,9 +28,16 @@ pub fn write(site: Survey, plan: Planner) -> Report {
     link_table(site, links.find(site, plan, all_fates), models),
     left_out(all_fates),
   ]
+  rows = List<List<Text>>.filled_by(1 + site.size(), at => {
+    if at == 0 { header } else { photograph_row(site, at - 1, all_fates[at - 1], models) }
+  })
+
+  prove every photo in 0..site.size() { tells(rows[1 + photo], site, photo, all_fates[photo]) }
+
   Report {
+    rows: proof_only(rows),
     summary: sections.filter(section => not section.is_empty()).join("\n"),
-    photographs_csv: photograph_table(site, all_fates, models),
+    photographs_csv: spreadsheet(rows),
     model_count: models.size,
   }
 }
@@ -113,24 +126,82 @@ fn left_out(all_fates: [Fate]) -> Text {
   unicode.format_table(rows, [:right])
 }
 
-fn photograph_table(site: Survey, all_fates: [Fate], models: Set<Id>) -> Text {
-  var sheet = csv.Writer.for_people(',', line_ending: :lf)
-  sheet.write_row(["photo", "stage", "status", "model", "reason", "job"])
-  for photo, fate in all_fates {
-    sheet.write_cell(site.name(photo))
-    sheet.write_cell(site.stages[photo])
-    cells: List<Text> = match fate {
-      :placed(id) => ["placed", "{model_number(models, id)}", "", "{id}"]
-      :left_out(reason) => [
-        "left out",
-        "",
-        reason.description(),
-        reason.job().map(id => "{id}") else "",
-      ]
-    }
+const header: List<Text> = ["photo", "stage", "status", "model", "reason", "job"]
 
-    for cell in cells { sheet.write_cell(cell) }
-    sheet.end_row()
+// There's a row for each photograph in turn, which says what has really become of it.
+pub spec fn are_true(rows: [List<Text>], site: Survey, plan: Planner) -> Bool {
+  rows.size == 1 + site.size() and rows[0] == header and every photo in 0..site.size() {
+    any fate: Fate {
+      fates.is_true(site, plan.record.pieces, plan.misses, photo, fate)
+        and tells(rows[1 + photo], site, photo, fate)
+    }
+  }
+}
+
+spec fn tells(row: [Text], site: Survey, photo: Photo, fate: Fate) -> Bool {
+  row is [name, stage, status, model, why, job]
+    and photo < site.size()
+    and name == site.name(photo)
+    and stage == site.stages[photo]
+    and match fate {
+      :placed(id) => status == "placed" and model != "" and why == "" and job == "{id}"
+      :left_out(reason) =>
+        status == "left out" and model == "" and why == reason.description() and why != ""
+    }
+}
+
+fn photograph_row(site: Survey, photo: Photo, fate: Fate, models: Set<Id>) -> List<Text> {
+  claim tells(result, site, photo, fate)
+
+  (name, stage) = (site.name(photo), site.stages[photo])
+  match fate {
+    :placed(id) => [name, stage, "placed", "{model_number(models, id)}", "", "{id}"]
+    :left_out(reason) => [
+      name,
+      stage,
+      "left out",
+      "",
+      reason.description(),
+      reason.job().map(id => "{id}") else "",
+    ]
+  }
+}
+
+fn new_sheet() -> csv.Writer { csv.Writer.for_people(',', line_ending: :lf) }
+
+// The text has a line for each row and nothing else, and each line reads back as its row.
+spec fn are_lines_of(text: [u8], rows: [List<Text>], sheet: csv.Writer) -> Bool {
+  last = rows.last() else return text.is_empty()
+  any start in 0..text.size {
+    are_lines_of(text[..start], rows[..rows.size - 1], sheet)
+      and csv.appends_row(text, text[..start], last, sheet)
+  }
+}
+
+pub spec fn spells(text: [u8], rows: [List<Text>]) -> Bool {
+  are_lines_of(text, rows, new_sheet())
+    or (text.size >= 3
+      and text[..3] == "\u{feff}".bytes
+      and are_lines_of(text[3..], rows, new_sheet()))
+}
+
+fn spreadsheet(rows: [List<Text>]) -> Text {
+  proved require every row in rows { row.size > 0 }
+  claim spells(result, rows)
+
+  var sheet = new_sheet()
+  spec blank = sheet
+  for at, row in rows {
+    invariant sheet.separator_byte() == ','
+      and sheet.row_ending() is :lf
+      and sheet.escapes_formulas()
+    invariant are_lines_of(sheet.pending_text(), rows[..at], blank)
+
+    spec before = sheet.pending_text()
+    sheet.write_row(row)
+    prove csv.appends_row(sheet.pending_text(), before, row, blank)
+    prove before.size < sheet.pending_text().size and sheet.pending_text()[..before.size] == before
+    prove rows[..at + 1][..at] == rows[..at]
   }
 
   // Without a byte-order mark, Excel misreads any name that isn't ASCII.

@@ -48,7 +48,9 @@ test "every photograph has one true row, whatever the tool does" (rough: RoughSi
   site = rough.survey()
   var chance = random.new(seed)
   plan = rehearse(site, usual, seed, (_, _, given) => misbehave(edit chance, site, given))
-  rows = csv.rows(write(site, plan).photographs_csv, ',')
+  report = write(site, plan)
+  rows = csv.rows(report.photographs_csv, ',')
+  summary = report.summary.lines().map(line => line.words().list())
   expect rows.size == 1 + site.size()
   for photo, row in rows[1..] {
     [name, stage, status, model, reason, job] = row else panic("a row has six cells")
@@ -56,6 +58,14 @@ test "every photograph has one true row, whatever the tool does" (rough: RoughSi
     if plan.record.pieces.any((_, piece) => piece.photos.has(photo)) {
       expect status == "placed" and model != "" and reason == ""
       expect plan.record.pieces.any((id, piece) => job == "{id}" and piece.photos.has(photo))
+
+      // The summary gives that model the same number.
+      expect summary.any(
+        words => words is [number, model_stage, _, folder]
+          and number == model
+          and model_stage == stage
+          and folder == "jobs/{job}/model"
+      )
     } else {
       expect status == "left out" and model == "" and reason != ""
       expect not reason.contains("the run stopped")
