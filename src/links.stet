@@ -1,5 +1,4 @@
 // Finds the weak links: places where two models of one stage touch, but weren't joined.
-import graph
 import ./fates { Fate }
 import ./ledger { Id }
 import ./planner { Planner }
@@ -17,7 +16,16 @@ pub type Obstacle =
   | only_through_left_out
   | not_reached
 
+// Both models are some photograph's home, so the report lists them, and `near` is a photograph.
+pub spec fn is_contact(all_fates: [Fate], models: (Id, Id), near: Photo) -> Bool {
+  all_fates.has(:placed(models.0)) and all_fates.has(:placed(models.1)) and near < all_fates.size
+}
+
 pub fn find(site: Survey, plan: Planner, all_fates: [Fate]) -> List<WeakLink> {
+  proved require all_fates.size == site.size() and fates.agree_with(plan.record.pieces, all_fates)
+  claim never panics
+  claim every link in result { is_contact(all_fates, link.models, link.near) }
+
   var found = Map<(Id, Id), WeakLink>()
   for models, near in direct_contacts(site, all_fates) {
     found[models] = explain(plan, models, near, is_direct: true)
@@ -34,6 +42,10 @@ pub fn find(site: Survey, plan: Planner, all_fates: [Fate]) -> List<WeakLink> {
 
 // For each two models whose photographs overlap, returns one from their strongest overlap.
 fn direct_contacts(site: Survey, all_fates: [Fate]) -> Map<(Id, Id), Photo> {
+  proved require all_fates.size == site.size()
+  claim never panics
+  claim every models, near in result { is_contact(all_fates, models, near) }
+
   var contacts = Map<(Id, Id), Photo>(), most_matches = Map<(Id, Id), u32>()
   for photo, fate in all_fates {
     :placed(home) = fate else continue
@@ -55,15 +67,14 @@ fn contacts_through_left_out(
   plan: Planner,
   all_fates: [Fate],
 ) -> Map<(Id, Id), Photo> {
+  proved require all_fates.size == site.size() and fates.agree_with(plan.record.pieces, all_fates)
+  claim never panics
+  claim every models, near in result { is_contact(all_fates, models, near) }
+
   var contacts = Map<(Id, Id), Photo>(), seen = Set<Photo>()
   for start, fate in all_fates {
     if fate is :placed(_) or seen.has(start) { continue }
-    patch = graph.reachable([Photo(start)], photo => {
-      site.overlaps_of(photo)
-        .map(overlap => overlap.other)
-        .filter(other => all_fates[other] is :left_out(_))
-    })
-
+    patch = patch_around(site, all_fates, start)
     seen.add_all(patch)
 
     var around = Map<Id, Photo>()
@@ -71,6 +82,10 @@ fn contacts_through_left_out(
       for overlap in site.overlaps_of(photo) {
         if all_fates[overlap.other] is :placed(model) { around[model] = photo }
       }
+    }
+
+    prove every model, near in around {
+      all_fates.has(:placed(model)) and near < site.size() and plan.record.pieces.has(model)
     }
 
     largest = around.keys().max_by(model => plan.size_of(model)) else continue
@@ -82,7 +97,31 @@ fn contacts_through_left_out(
   contacts
 }
 
+// The photographs that were left out and can be reached from `start` through others like them.
+fn patch_around(site: Survey, all_fates: [Fate], start: Photo) -> Set<Photo> {
+  proved require all_fates.size == site.size() and start < site.size()
+  claim never panics
+  claim every photo in result { photo < site.size() }
+
+  var patch = Set.of([start]), searched = 0
+  while searched < patch.size {
+    invariant every photo in patch { photo < site.size() }
+
+    for overlap in site.overlaps_of(patch.key_at(searched)) {
+      invariant every photo in patch { photo < site.size() }
+
+      if all_fates[overlap.other] is :left_out(_) { patch.add(overlap.other) }
+    }
+
+    searched += 1
+  }
+
+  patch
+}
+
 fn explain(plan: Planner, models: (Id, Id), near: Photo, is_direct: Bool) -> WeakLink {
+  proved require plan.record.pieces.has(models.0) and plan.record.pieces.has(models.1)
+
   seam = plan.seams.between.get(models)
   shared = seam?.shared.size else 0
   obstacle: Obstacle = if shared == 0 and not is_direct {

@@ -1,3 +1,4 @@
+import graph
 import random
 import ./policy { Policy }
 import ./rehearsal { misbehave, rehearse, usual }

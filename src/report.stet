@@ -17,6 +17,7 @@ pub data Report {
 
 pub fn write(site: Survey, plan: Planner) -> Report {
   proved require identical(site, plan.site)
+  claim never panics
   claim are_true(result.rows, site, plan) and spells(result.photographs_csv, result.rows)
 
   all_fates = plan.fates(site)
@@ -28,12 +29,7 @@ pub fn write(site: Survey, plan: Planner) -> Report {
     link_table(site, links.find(site, plan, all_fates), models),
     left_out(all_fates),
   ]
-  rows = List<List<Text>>.filled_by(1 + site.size(), at => {
-    if at == 0 { header } else { photograph_row(site, at - 1, all_fates[at - 1], models) }
-  })
-
-  prove every photo in 0..site.size() { tells(rows[1 + photo], site, photo, all_fates[photo]) }
-
+  rows = photograph_rows(site, all_fates, models)
   Report {
     rows: proof_only(rows),
     summary: sections.filter(section => not section.is_empty()).join("\n"),
@@ -44,6 +40,10 @@ pub fn write(site: Survey, plan: Planner) -> Report {
 
 // The pieces that are some photograph's home, largest first. Any other adds nothing to these.
 fn rank_models(plan: Planner, all_fates: [Fate]) -> Set<Id> {
+  proved require fates.agree_with(plan.record.pieces, all_fates)
+  claim never panics
+  claim every id: Id { result.has(id) == all_fates.has(:placed(id)) }
+
   homes = Set.of(all_fates.filter_map(fate => if fate is :placed(id) { id } else { none }))
   Set.of(homes.keys().sorted_by(id => -plan.size_of(id)))
 }
@@ -66,6 +66,9 @@ fn totals(site: Survey, all_fates: [Fate], model_count: Size) -> Text {
 }
 
 fn model_table(plan: Planner, models: Set<Id>) -> Text {
+  proved require every id in models { plan.record.pieces.has(id) }
+  claim never panics
+
   if models.is_empty() { return "" }
   var rows: List<List<Text>> = [["Model", "Stage", "Photographs", "Folder"]]
   for id in models {
@@ -82,6 +85,12 @@ fn model_table(plan: Planner, models: Set<Id>) -> Text {
 }
 
 fn link_table(site: Survey, weak_links: [WeakLink], models: Set<Id>) -> Text {
+  proved require every link in weak_links {
+    models.has(link.models.0) and models.has(link.models.1) and link.near < site.size()
+  }
+
+  claim never panics
+
   if weak_links.is_empty() { return "" }
   var rows: List<List<Text>> = [["Weak link", "Shared", "Near", "Why they aren't joined"]]
   for link in weak_links.sorted_by(link => model_numbers(models, link)) {
@@ -150,7 +159,30 @@ spec fn tells(row: [Text], site: Survey, photo: Photo, fate: Fate) -> Bool {
     }
 }
 
+fn photograph_rows(site: Survey, all_fates: [Fate], models: Set<Id>) -> List<List<Text>> {
+  proved require all_fates.size == site.size()
+  proved require every fate in all_fates {
+    if fate is :placed(id) { models.has(id) }
+  }
+
+  claim never panics
+  claim result.size == 1 + all_fates.size and result[0] == header
+  claim every photo, fate in all_fates { tells(result[1 + photo], site, photo, fate) }
+
+  var rows: List<List<Text>> = [header]
+  for photo, fate in all_fates {
+    invariant rows.size == 1 + photo and rows[0] == header
+    invariant every done in 0..photo { tells(rows[1 + done], site, done, all_fates[done]) }
+
+    rows.push(photograph_row(site, photo, fate, models))
+  }
+
+  rows
+}
+
 fn photograph_row(site: Survey, photo: Photo, fate: Fate, models: Set<Id>) -> List<Text> {
+  proved require photo < site.size() and if fate is :placed(id) { models.has(id) }
+  claim never panics
   claim tells(result, site, photo, fate)
 
   (name, stage) = (site.name(photo), site.stages[photo])
