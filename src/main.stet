@@ -13,6 +13,33 @@ import ./survey { Survey }
 import ./tool { Tool }
 import ./workshop
 
+// The work and the report go by the limits on the command line, and the survey that it names.
+claim before workshop.work(plan, site, modeler) {
+  any cli.read<Options>(_, _, _, _, _) returned options {
+    is_as_asked(plan, site, options) and modeler.time_limit == (options.timeout else forever)
+  }
+}
+
+claim before report.write(site, plan) {
+  any cli.read<Options>(_, _, _, _, _) returned options { is_as_asked(plan, site, options) }
+}
+
+// No job starts but in that work, and no other code runs a program.
+claim never uses Tool.run except [workshop.work]
+claim never uses programs except [Tool.run, exec.check_exists]
+
+spec fn is_as_asked(plan: Planner, site: Survey, options: Options) -> Bool {
+  plan.record.rules.min_shared == options.min_shared
+    and plan.record.rules.memory_limit == options.memory.bytes
+    and plan.record.rules.max_jobs == options.jobs
+    and plan.record.stages == site.stages
+    and any read_survey(photos, overlaps) returned surveyed {
+      photos == options.photos.path()
+        and overlaps == options.overlaps.path()
+        and identical(surveyed, site)
+    }
+}
+
 // Builds models of an excavation from overlapping photographs.
 data Options {
   photos: cli.File,  // a CSV file with the columns photo and stage
@@ -111,6 +138,11 @@ fn claim_folder(out: Path) -> io.Lock {
 }
 
 fn run(options: Options) -> u8 {
+  claim workshop.work.calls.size <= 1
+  claim before publish(results, _) {
+    last report.write returned written and identical(written, results)
+  }
+
   chosen = choose_policy(options)
   site = read_survey(options.photos.path(), options.overlaps.path())
   exec.check_exists("{options.tool.setting()}") catch e {
@@ -140,10 +172,18 @@ fn run(options: Options) -> u8 {
   }
 }
 
+fn table_path(out: Path) -> Path { "{out}/photographs.csv" }
+
 fn publish(results: Report, out: Path) {
+  claim if succeeds {
+    any io.save(path, contents, _) returned _ {
+      path == table_path(out) and contents == results.photographs_csv.bytes
+    }
+  }
+
   // The summary is printed even if the disk is full, as nothing else says which models are best.
   {
-    io.save("{out}/photographs.csv", results.photographs_csv)
+    io.save(table_path(out), results.photographs_csv)
     io.save("{out}/report.txt", results.summary)
   } catch e {
     io.write_stdout(results.summary)

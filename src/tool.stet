@@ -82,6 +82,13 @@ fn Tool.remove_copies(self, id: Id) {
 }
 
 fn Tool.call(self, id: Id, job: Job) -> exec.ExitStatus {
+  // The tool is run once, and is held to the job's allowance and to the time limit.
+  claim exec.run.calls.size <= 1
+  claim before exec.run(_, start, timeout, _, _, _) {
+    timeout == @time_limit
+      and any limit in start.limits { limit.resource is :heap and limit.hard == job.memory }
+  }
+
   folder: Path = "{@out}/jobs/{id}"
   options = exec.Start {
     output: :file("{folder}/log.txt", :append),

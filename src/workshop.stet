@@ -11,7 +11,7 @@ import ./tool { Tool }
 // Works until the planner has nothing left. A failure stops the jobs that are running.
 pub fn work(edit plan: Planner, site: Survey, modeler: Tool) {
   proved require identical(site, plan.site)
-  claim identical(plan.site, old plan.site)
+  claim identical(plan.site, old plan.site) and plan.policy == old plan.policy
 
   // Each worker is a task, and more of them than there are photographs would be idle.
   workers = Size(min(plan.policy.max_jobs, site.size()))
@@ -41,7 +41,7 @@ fn direct(
   next_result: fn() -> tasks.Next<(Id, Outcome)>,
 ) {
   proved require identical(site, plan.site)
-  claim identical(plan.site, old plan.site)
+  claim identical(plan.site, old plan.site) and plan.policy == old plan.policy
 
   // `claim terminates` is only for code whose waits have a limit, so this states its measure
   // itself.
