@@ -141,6 +141,8 @@ test "a mistake in the input is reported with its file and line" with scenarios 
   with_trench(2, () => {
     write_file("overlaps", "first,second,matches\np0,p1,9\np1,p2,9\n")
     expect excavate() == refusal("overlaps: line 3: p2 isn't in the list of photographs")
+    write_file("photos", "photo,stage\np0,I\np0,II\n")
+    expect excavate() == refusal("photos: line 3: p0 is listed twice")
     scenarios.remove_file("overlaps")
     expect excavate() == refusal("overlaps: no such file or folder")
   })

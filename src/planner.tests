@@ -1,7 +1,7 @@
 import graph
 import random
 import ./rehearsal { misbehave, rehearse, usual }
-import ./sites { RoughSite }
+import ./sites { RoughSite, Spot }
 
 fn piece_sizes(planner: Planner) -> List<Size> {
   planner.record.pieces.map((_, piece) => Size(piece.photos.size)).sorted().reversed()
@@ -32,6 +32,41 @@ test "the rules hold whatever the tool does" (rough: RoughSite, seed: u64, is_me
 
   var chance = random.new(seed)
   _ = rehearse(site, policy, seed, (_, _, given) => misbehave(edit chance, site, given))
+}
+
+// The operator's choices, from the least that's accepted. `spare_` is how much more is allowed.
+data Choices {
+  min_shared: Few,
+  jobs: Few,
+  retries: Few,
+  spare_photos: Spot,
+  spare_memory: u8,
+  join_memory: Few,
+}
+
+type Few = Int where 1 <= it <= 5
+
+fn Choices.policy(self) -> Policy {
+  Policy {
+    memory_limit: 10 + 2 * @min_shared * 5 + @spare_memory,
+    max_jobs: @jobs,
+    max_group_size: 2 * @min_shared + @spare_photos,
+    min_shared: @min_shared,
+    retries: u8(@retries - 1),
+    base_memory: 10,
+    build_memory_per_photo: 5,
+    join_memory_per_photo: @join_memory,
+  }
+}
+
+test "the rules hold whatever the operator chooses" (
+  rough: RoughSite,
+  choices: Choices,
+  seed: u64,
+) {
+  site = rough.survey()
+  var chance = random.new(seed)
+  _ = rehearse(site, choices.policy(), seed, (_, _, given) => misbehave(edit chance, site, given))
 }
 
 test "joins begin before the builds end, and merge upward evenly" {

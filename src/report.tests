@@ -86,6 +86,13 @@ test "a weak link names its models, its place and its last failure" {
     """)
 }
 
+test "a name with a comma, a quote or a formula keeps to its own cell" {
+  site = Survey.of_photos("photo,stage\n\"a,b\",I\n\"c\"\"d\",I\n=1+1,I\n")
+  plan = rehearse(site, usual, 0, (_, _, given) => :placed(given))
+  rows = csv.rows(write(site, plan).photographs_csv, ',')
+  expect rows.map(row => row[0]) == ["photo", "a,b", "c\"d", "'=1+1"]
+}
+
 test "a spreadsheet can read names in any script" {
   site = sites.survey_of(["第1面", "第1面"], [(0, 1, 9)])
   report = write(site, rehearse(site, usual, 0, (_, _, given) => :placed(given)))

@@ -1,3 +1,5 @@
+import ./sites
+
 const photos = "photo,stage,camera\na,I,x\nb, I ,x\nc,II,x\nd,,x\ne,,x\n"
 
 fn with_rows(rows: Str) -> Survey {
@@ -14,6 +16,34 @@ test "only a real overlap within a known stage is kept" {
   survey = with_rows("a,c,99\na,a,5\na,b,0\nd,e,7\na,d,7\n")
   for photo in 0..survey.size() { expect survey.overlaps_of(photo).is_empty() }
   expect survey.overlaps_across_stages == 1
+}
+
+type Few = Int where 0 <= it <= 4
+type Stage = upper | lower | unrecorded
+
+test "a survey agrees with its rows, in any order" (
+  stages: [Stage; 5],
+  rows: List<(Few, Few, Few)>,
+) {
+  names: List<Text> = stages.map(stage => if stage is :unrecorded { "" } else { "{stage.name}" })
+  survey = sites.survey_of(names, rows.map(((a, b, matches)) => (Int(a), Int(b), Int(matches))))
+  expect survey.stages == names
+  for photo in 0..5 {
+    expect survey.name(photo) == "p{photo}" and survey.find("p{photo}") == photo
+    for other in 0..5 {
+      most = rows
+          .filter(((a, b, _)) => (a, b) == (photo, other) or (b, a) == (photo, other))
+          .map(row => row.2)
+          .max()
+        else 0
+      is_kept = photo != other
+        and most > 0
+        and stages[photo] == stages[other]
+        and stages[photo] != :unrecorded
+      kept = survey.overlaps_of(photo).filter(overlap => overlap.other == other)
+      expect kept.size == Int(is_kept) and kept.all(overlap => overlap.matches == most)
+    }
+  }
 }
 
 test "a mistake is reported with its line" {
