@@ -88,7 +88,7 @@ spec fn is_reason_for(
   0 <= photo < site.size()
     and if site.stages[photo] == "" {
       reason is :no_stage
-    } else if site.overlaps_of(photo).size == 0 {
+    } else if not site.has_overlap(photo) {
       reason is :no_overlap
     } else if misses.get(photo) is some(miss) {
       reason == miss

@@ -4,9 +4,9 @@ import ./survey { Photo, Survey, all_from, is_from }
 
 // The group isn't empty or too large, and its photographs are all from one recorded stage.
 pub spec fn is_buildable(stages: [Text], group: Set<Photo>, max_size: Int) -> Bool {
-  1 <= group.size <= max_size
-    and group.key_at(0) < stages.size
-    and all_from(stages, group, stages[group.key_at(0)])
+  1 <= group.size <= max_size and every photo in group {
+    photo < stages.size and all_from(stages, group, stages[photo])
+  }
 }
 
 // A group that's being gathered. Each addition is the photograph that overlaps the rest the most,

@@ -64,7 +64,7 @@ pub type Planner {
   // No photograph that could be built is forgotten.
   claim every _, miss in @misses { miss is :not_placed(_) | :build_failed(_, _) }
   claim every photo in 0..@site.size() {
-    @site.overlaps_of(photo).is_empty()
+    not @site.has_overlap(photo)
       or @misses.has(photo)
       or is_placed(@record.pieces, photo)
       or is_waiting(@waiting, photo)

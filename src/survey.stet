@@ -99,6 +99,10 @@ fn Survey.listed(self, name: Str, line: Int) -> Photo {
   @find(name) else fail InvalidRow { line, problem: "{name} isn't in the list of photographs" }
 }
 
+pub spec fn Survey.has_overlap(self, photo: Int) -> Bool {
+  @overlaps.get(photo) is some(around) and around.size > 0
+}
+
 pub fn Survey.size(self) -> Size { @stages.size }
 pub fn Survey.find(self, name: Str) -> Photo? { Photo(try @names.position(name)) }
 pub fn Survey.name(self, photo: Photo) -> Str { @names.key_at(photo) }
