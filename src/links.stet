@@ -108,8 +108,6 @@ fn patch_around(site: Survey, all_fates: [Fate], start: Photo) -> Set<Photo> {
     invariant every photo in patch { photo < site.size() }
 
     for overlap in site.overlaps_of(patch.key_at(searched)) {
-      invariant every photo in patch { photo < site.size() }
-
       if all_fates[overlap.other] is :left_out(_) { patch.add(overlap.other) }
     }
 

@@ -173,8 +173,6 @@ pub fn Regrouper.rescue_strays(
 
   var round = List<Set<Photo>>(), strays = Set<Photo>()
   for photo, fate in all_fates {
-    invariant @have_tries_left(strays) and every stray in strays { is_stray(site, pieces, stray) }
-
     if fate is :placed(_) or site.overlaps_of(photo).is_empty() { continue }
     if @stray_tries.of(photo) < @policy.retries { strays.add(photo) }
   }
@@ -196,8 +194,6 @@ pub fn Regrouper.rescue_strays(
 
   // Where no model is near, the strays have to make do with each other.
   for seed in strays.keys() {
-    invariant @tries_left(site.size()) + round.size <= (old self).tries_left(site.size())
-
     if site.overlaps_of(seed).any(overlap => all_fates[overlap.other] is :placed(_)) { continue }
     if @gather(site, seed, Set(), edit strays) is some(group) { round.push(group) }
   }

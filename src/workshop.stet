@@ -47,8 +47,6 @@ fn direct(
   // itself.
   spec var earlier = (plan.work_left().0 + 1, 0, 0, 0, 0)
   loop {
-    invariant plan.work_left() < earlier
-
     has_progressed(proof_only(plan.work_left() < earlier))
     spec earlier = plan.work_left()
 
