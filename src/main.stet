@@ -24,6 +24,12 @@ claim before report.write(site, plan) {
   any cli.read<Options>(_, _, _, _, _) returned options { is_as_asked(plan, site, options) }
 }
 
+// The report is of the plan as the work left it.
+claim before report.write(_, plan) {
+  (every workshop.work(worked, _, _) returned _ { identical(worked, plan) })
+    and every workshop.work(worked, _, _) failed _ { identical(worked, plan) }
+}
+
 // No job starts but in that work, and no other code runs a program.
 claim never uses Tool.run except [workshop.work]
 claim never uses programs except [Tool.run, exec.check_exists]

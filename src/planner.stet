@@ -32,6 +32,7 @@ pub type Planner {
   reruns: Deque<Job> = Deque(),
   // For each photograph that a build has left out, the latest reason.
   pub readonly misses: Map<Photo, Reason> = Map(),
+  // The survey that the plan was made for, which every later call has to pass.
   pub readonly site: ProofOnly<Survey>,
 }
   // The ledger goes by the survey's stages and the operator's limits.
@@ -52,6 +53,7 @@ pub type Planner {
     every other_at, other in @reruns.items() { at == other_at or are_apart(job, other) }
   }
 
+  // A job that's to be run again keeps its place, and a finished run has no job left.
   claim @record.running.size + @reruns.size <= @policy.max_jobs
   claim if @is_finished {
     @record.running.is_empty() and @reruns.is_empty() and @waiting.is_empty()
@@ -127,6 +129,7 @@ pub fn Planner.new(site: Survey, policy: Policy) -> Planner {
   claim never panics except [counts.overflow]
   claim terminates
   claim result.policy == policy and identical(result.site, site)
+  claim result.record.pieces.is_empty() and result.misses.is_empty()
 
   Policy { min_shared, memory_limit, max_jobs, .. } = policy
   record = Ledger.new(Rules { min_shared, memory_limit, max_jobs }, site.stages)

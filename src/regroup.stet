@@ -7,8 +7,8 @@ import ./policy { Policy }
 import ./seams { Seams }
 import ./survey { Photo, Survey }
 
-// Every new group uses up one of its seed's tries, and that's why a run ends. The two kinds are
-// counted apart, so that a photograph that was hard to place can still begin a bridge.
+// Each round of new groups uses up a try of some photograph's, so regrouping ends. The two kinds
+// are counted apart, so that a photograph that was hard to place can still begin a bridge.
 pub type Regrouper {
   pub readonly policy: Policy,
   seam_tries: Tries = Tries {},

@@ -43,8 +43,8 @@ fn direct(
   proved require identical(site, plan.site)
   claim identical(plan.site, old plan.site) and plan.policy == old plan.policy
 
-  // `claim terminates` is only for code whose waits have a limit, so this states its measure
-  // itself.
+  // Each pass leaves less work than the one before, so the loop ends. `claim terminates` can't say
+  // that here, since the waits have no limit.
   spec var earlier = (plan.work_left().0 + 1, 0, 0, 0, 0)
   loop {
     has_progressed(proof_only(plan.work_left() < earlier))
@@ -67,6 +67,7 @@ fn direct(
   }
 }
 
+// Does nothing, but its caller has to prove the fact.
 fn has_progressed(is_less_left: ProofOnly<Bool>) {
   proved require is_less_left
 }
