@@ -53,6 +53,7 @@ Output
 - Models that weren't joined may have photographs in common. Such a photograph counts in each model's
   size, and is listed under the largest. A piece with no photograph listed under it isn't reported.
 - In photographs.csv, `job` is the job that made the model, or the last that tried the photograph.
+  A build doesn't count if the run was stopped during it, or before it could be run again.
 - photographs.csv is meant for a spreadsheet. A cell that could run as a formula gets a ' in front,
   and the file has a byte-order mark unless it's all ASCII.
 - No model is ever removed, including those that were joined into larger ones.
