@@ -25,6 +25,7 @@ hang() {
   cat > tool <<END
 #!/bin/sh
 for pid in \$(cat pids); do if kill -0 "\$pid"; then : > survived; fi; done
+cat pids >> checked; : > pids
 "$demo/tool.sh" "\$@"
 case \$2 in */$2) echo \$\$ >> pids; $3 ;; esac
 END
@@ -36,7 +37,7 @@ END
   took=$(($(date +%s) - began))
 
   [ "$took" -ge 3 ] && [ "$took" -lt 45 ] || refuse "it took $took s"
-  [ -s pids ] && [ ! -e survived ] || refuse "a process outlived its job"
+  [ -s checked ] && [ ! -e survived ] || refuse "a process outlived its job"
   grep -q "job $2: the tool ran out of time" err || refuse "job $2 wasn't stopped by the time limit"
   if grep -qE 'crashed|with 8.0 GiB' err; then refuse "it was run again as if it had crashed"; fi
   if grep -q "jobs/$2/model" out; then refuse "the stopped job's model was reported"; fi
