@@ -18,6 +18,14 @@ test "only a real overlap within a known stage is kept" {
   expect survey.overlaps_across_stages == 1
 }
 
+test "full-width spaces around a name or a stage are ignored too" {
+  survey = Survey.of_photos("photo,stage\na\u{3000},第1面\u{3000}\nb,\u{3000}第1面\n")
+    .with_overlaps("first,second,matches\na\u{3000},b,9\n")
+  expect survey.stages == ["第1面", "第1面"] and survey.name(0) == "a"
+  expect survey.overlaps_of(0) == [Overlap { other: 1, matches: 9 }]
+  expect Survey.of_photos("photo,stage\n\u{3000},I\n") fails InvalidRow { line: 2, .. }
+}
+
 type Few = Int where 0 <= it <= 4
 type Stage = upper | lower | unrecorded
 
