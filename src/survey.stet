@@ -15,6 +15,9 @@ pub type Survey {
 }
   claim @names.size == @stages.size and @overlaps.size == @stages.size
 
+  // A cell that only looks empty never counts as a stage, since it could stand for any of them.
+  claim every stage in @stages { stage.is_empty() or not stage.is_blank() }
+
   // Only overlaps within a recorded stage are kept, so nothing that follows them can leave it.
   claim every photo, around in @overlaps {
     every overlap in around {
