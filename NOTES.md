@@ -20,7 +20,9 @@ SPEC.md is a brief, so these were decided without the owner.
 
 ## Other rules
 Input
-- Spaces around a cell and extra columns are ignored. Stages are otherwise compared exactly.
+- Spaces around a cell and extra columns are ignored. That includes full-width and no-break spaces
+  around a name or a stage, and a stage of nothing else is no stage. Stages are otherwise compared
+  exactly.
 - A photograph with no stage, or with no overlap within its stage, is left out and never built.
 - A photograph that's listed twice, a name with a control character, or an overlap with an unlisted
   photograph stops the run before it begins.

@@ -1,5 +1,6 @@
 // What's known before any model is built: the photographs, their digging stages and their overlaps.
 import csv
+import unicode
 
 // A photograph's position in the list of photographs.
 pub type Photo = Size
@@ -51,14 +52,14 @@ const trimmed = csv.RecordOptions { trim_cells: true }
 pub fn Survey.of_photos(text: Str) -> Survey {
   var survey = Survey {}, reader = csv.named_reader(text, ',')
   while reader.next() {
-    PhotoRow { photo, stage } = reader.decode<PhotoRow>(trimmed)
-    line = reader.line
+    row = reader.decode<PhotoRow>(trimmed)
+    (photo, stage, line) = (without_spaces(row.photo), without_spaces(row.stage), reader.line)
     if photo.is_empty() {
       fail InvalidRow { line, problem: "the photograph has no name" }
     }
 
     // The tool is given names one to a line, and stages are printed.
-    if has_control_char(photo) or has_control_char(stage) {
+    if has_control_char(row.photo) or has_control_char(row.stage) {
       fail InvalidRow { line, problem: "a name can't have a control character" }
     }
 
@@ -70,6 +71,14 @@ pub fn Survey.of_photos(text: Str) -> Survey {
   survey
 }
 
+// The CSV reader only trims ASCII spaces, and a Japanese keyboard types full-width ones.
+fn without_spaces(cell: Str) -> Str {
+  claim result.is_empty() or not result.is_blank()
+
+  text = unicode.trim(cell)
+  if text.is_blank() { "" } else { text }
+}
+
 fn has_control_char(text: Str) -> Bool { text.chars.any(char => char.is_unsafe_to_print()) }
 
 // Reads a CSV file with the columns `first`, `second` and `matches`. A pair that's listed more than
@@ -78,8 +87,8 @@ pub fn Survey.with_overlaps(take self, text: Str) -> Survey {
   var strongest = Map<(Photo, Photo), u32>(), reader = csv.named_reader(text, ',')
   while reader.next() {
     row = reader.decode<OverlapRow>(trimmed)
-    first = @listed(row.first, reader.line)
-    second = @listed(row.second, reader.line)
+    first = @listed(without_spaces(row.first), reader.line)
+    second = @listed(without_spaces(row.second), reader.line)
     if first == second or row.matches == 0 { continue }
     edit matches = strongest.get_or_insert((min(first, second), max(first, second)), 0)
     matches = max(matches, row.matches)
