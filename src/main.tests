@@ -1,4 +1,5 @@
 // These tests run the real main on a simulated machine, with a pretend tool.
+import file_details
 import io
 import system
 import tasks
@@ -6,7 +7,11 @@ import server/scenarios { CommandResult, read_file, run_command, start_command, 
 import ./sites
 
 // What the pretend tool does, besides its work.
-type Quirk = none_at_all | wrecks_joins | hangs_in_joins | says(Text) | says_nothing
+type Quirk = none_at_all | wrecks_joins | hangs_in_joins | says(Text) | says_nothing | spoils(Mess)
+
+// Harm that the tool does to one path in one job's folder, once its work is done.
+data Mess { job: Int, path: Text, harm: Harm }
+type Harm = made_a_file | read_only | unreadable
 
 shared port Bench = BenchState { quirk, set_quirk, enter, leave, peak }
 
@@ -30,8 +35,27 @@ fn pretend_tool() -> u8 {
   Bench.enter(memory)
   _ = tasks.sleep(1m)
   Bench.leave(memory)
-  (if action == "build" { pretend_build("{folder}") } else { pretend_join("{folder}") }) catch _ {
+  exit_code = {
+    if action == "build" { pretend_build("{folder}") } else { pretend_join("{folder}") }
+  } catch _ {
     1
+  }
+
+  if Bench.quirk() is :spoils(mess) and folder.ends_with("/{mess.job}") {
+    spoil(system.any_path("{folder}{mess.path}"), mess.harm) catch e { panic("{e}") }
+  }
+
+  exit_code
+}
+
+fn spoil(path: Path, harm: Harm) {
+  match harm {
+    :made_a_file => {
+      io.remove_tree(path)
+      io.save(path, "")
+    }
+    :read_only => file_details.chmod(path, 0o555)
+    :unreadable => file_details.chmod(path, 0)
   }
 }
 
@@ -130,6 +154,24 @@ test "a model is unusable if it doesn't list known photographs" with scenarios {
   Bench.set_quirk(each(Quirk.says_nothing, Quirk.says("p0\np1\nstranger\n")))
   with_trench(3, () => {
     expect excavate().stderr.contains("job 1: the tool's model was unusable")
+  })
+}
+
+// Jobs 1 and 2 are builds, and job 3 is their join.
+test "one job's mess doesn't stop the run" with scenarios {
+  Bench.set_quirk(
+    :spoils(
+      each(
+        Mess { job: 1, path: "", harm: :made_a_file },
+        Mess { job: 1, path: "/model/mesh/points", harm: :unreadable },
+        Mess { job: 3, path: "/left", harm: :read_only },
+      )
+    )
+  )
+  with_trench(20, () => {
+    result = excavate()
+    expect result.exit_code == 0
+    expect result.stdout.starts_with("Placed 20 of 20 photographs in 1 model.")
   })
 }
 

@@ -54,6 +54,12 @@ write_tool 'ln -s ../photos.txt "$2/model/link"'
 excavate 1 --memory 512M $small
 expect_text out "30  its build failed: the tool's model was unusable"
 
+# A placed.txt that's too large for any memory only fails its own job. This one takes no disk space.
+write_tool 'case $2 in */1) truncate -s 200G "$2/model/placed.txt"; exit ;; esac'
+excavate 0 --memory 512M $small
+expect_text err "job 1: the tool's model was unusable"
+expect_text out '^Placed 30 of 30'
+
 # A job that leaves a process running may not have finished its model, so it's run again.
 write_tool 'case $2 in */1) sleep 60 & ;; esac'
 excavate 0 --memory 512M $small
