@@ -11,7 +11,7 @@ type Quirk = none_at_all | wrecks_joins | hangs_in_joins | says(Text) | says_not
 
 // Harm that the tool does to one path in one job's folder, once its work is done.
 data Mess { job: Int, path: Text, harm: Harm }
-type Harm = made_a_file | read_only | unreadable
+type Harm = removed | made_a_file | made_a_folder | made_a_link | read_only | unreadable
 
 shared port Bench = BenchState { quirk, set_quirk, enter, leave, peak }
 
@@ -49,11 +49,13 @@ fn pretend_tool() -> u8 {
 }
 
 fn spoil(path: Path, harm: Harm) {
+  if not io.exists(path) { return }
+  if harm is not :read_only | :unreadable { io.remove_tree(path) }
   match harm {
-    :made_a_file => {
-      io.remove_tree(path)
-      io.save(path, "")
-    }
+    :removed => {}
+    :made_a_file => io.save(path, "")
+    :made_a_folder => io.make_folders(path)
+    :made_a_link => file_details.make_symlink("/tmp", path)
     :read_only => file_details.chmod(path, 0o555)
     :unreadable => file_details.chmod(path, 0)
   }
@@ -172,6 +174,20 @@ test "one job's mess doesn't stop the run" with scenarios {
     result = excavate()
     expect result.exit_code == 0
     expect result.stdout.starts_with("Placed 20 of 20 photographs in 1 model.")
+  })
+}
+
+const job_paths: List<Text> = [
+  "", "/log.txt", "/model", "/model/placed.txt", "/model/mesh", "/model/mesh/points", "/left",
+  "/right/mesh", "/right/mesh/points",
+]
+
+test "whatever a job does to its own folder, the run finishes" with scenarios {
+  path = job_paths[each(0..job_paths.size)]
+  Bench.set_quirk(:spoils(Mess { job: each(1, 3), path, harm: each(Harm.all) }))
+  with_trench(20, () => {
+    result = excavate()
+    expect result.exit_code == 0 and result.stdout.starts_with("Placed 20 of 20 photographs")
   })
 }
 
