@@ -40,8 +40,10 @@ Builds and joins
 - A join that wouldn't fit in the memory limit isn't tried, and is reported as a weak link.
 - A job that crashes is run once more, alone, with all of the memory. There's no time limit unless
   `--timeout` gives one, and a job that reaches it isn't run again.
-- A build that places fewer than two photographs is a bad fit. A model is unusable if it has a link,
-  has no placed.txt, or lists a photograph that its job wasn't given.
+- A build that places fewer than two photographs is a bad fit. A model is unusable if it has a link
+  or a file that can't be read, has no placed.txt, or lists a photograph that its job wasn't given.
+- Nothing that a job does to its own folder stops the run. If a join's copies can't be removed, that's
+  logged, and they stay on the disk.
 - A job counts as crashed if a process that it started is still running 3 seconds after it exits.
 
 Retries, where N is `--retries`

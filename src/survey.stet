@@ -120,3 +120,4 @@ pub fn Survey.find(self, name: Str) -> Photo? { Photo(try @names.position(name))
 pub fn Survey.name(self, photo: Photo) -> Str { @names.key_at(photo) }
 pub fn Survey.has_stage(self, photo: Photo) -> Bool { not @stages[photo].is_empty() }
 pub fn Survey.overlaps_of(self, photo: Photo) -> [Overlap] { @overlaps[photo] }
+pub fn Survey.longest_name_size(self) -> Size { @names.map(name => name.size).max() else 0 }

@@ -9,6 +9,9 @@ import ./survey { Photo, Survey }
 
 const bad_fit_code = 3
 
+// How much longer than any name a line of placed.txt may be, for its line ending or for spaces.
+const line_padding = 1024
+
 // How long the tool has to clean up before it's killed.
 pub const grace = 3s
 
@@ -26,8 +29,8 @@ pub fn Tool.run(self, site: Survey, id: Id, job: Job) -> Outcome {
     cores.without_blocking(() => prepare(io.Folder.open_to_edit(out), site, id, job))
     @call(id, job)
   } catch e {
-    // If the disk is full, this makes room for the report. `e` is the failure that matters.
-    as_cleanup(() => @remove_copies(id)) catch _ {}
+    // If the disk is full, this makes room for the report.
+    @remove_copies(id)
     fail e
   }
 
@@ -77,8 +80,14 @@ fn copy_model(out: io.Folder, piece: Id, target: Str) {
   }
 }
 
+// The tool may have left something that can't be removed. That only wastes space, so the run goes
+// on.
 fn Tool.remove_copies(self, id: Id) {
-  for side in ["left", "right"] { io.remove_tree("{@out}/jobs/{id}/{side}", durable: false) }
+  for side in ["left", "right"] {
+    as_cleanup(() => io.remove_tree("{@out}/jobs/{id}/{side}", durable: false)) catch e {
+      Log.line("job {id}: couldn't remove {e}")
+    }
+  }
 }
 
 fn Tool.call(self, id: Id, job: Job) -> exec.ExitStatus {
@@ -116,27 +125,36 @@ fn Tool.call(self, id: Id, job: Job) -> exec.ExitStatus {
   }
 }
 
-// Returns none unless the model says which known photographs it placed, and is made of plain files.
-// A link could lead into a join's copies, which are removed, or let a later join change this piece.
+data Unusable {}
+
+// Returns none unless the model says which known photographs it placed, and can be copied.
 fn read_placed(out: io.Folder, site: Survey, id: Id) -> Set<Photo>? {
   model = model_folder(id)
-  text = {
-    if not out.walk(model, _ => true).all(entry => entry.stat.kind is :file | :folder) {
-      return none
-    }
-
-    out.read_text("{model}/placed.txt")
-  } catch io.Error {
-    reason: :missing | :link | :is_folder | :not_folder | :not_utf8 | :denied,
+  var placed = Set<Photo>()
+  {
+    check_files(out, model)
+    out.open("{model}/placed.txt").each_line(site.longest_name_size() + line_padding, line => {
+      name = line.utf8() else fail Unusable {}
+      if not name.is_blank() { placed.add(site.find(name) else fail Unusable {}) }
+    })
+  } catch Unusable(_) | io.Error {
+    reason: :missing | :link | :is_folder | :not_folder | :too_large | :denied,
     ..,
   } {
     return none
   }
 
-  var placed = Set<Photo>()
-  for name in text.lines() {
-    if not name.is_blank() { placed.add(try site.find(name)) }
-  }
-
   placed
+}
+
+// Fails unless the model is made of folders, and of plain files that can be read. A link could lead
+// into a join's copies, which are removed, or let a later join change this piece.
+fn check_files(out: io.Folder, model: Str) {
+  for entry in out.walk(model, _ => true) {
+    match entry.stat.kind {
+      :file => _ = out.open("{model}/{entry.name}")
+      :folder => {}
+      else => fail Unusable {}
+    }
+  }
 }
