@@ -7,7 +7,14 @@ import server/scenarios { CommandResult, read_file, run_command, start_command, 
 import ./sites
 
 // What the pretend tool does, besides its work.
-type Quirk = none_at_all | wrecks_joins | hangs_in_joins | says(Text) | says_nothing | spoils(Mess)
+type Quirk =
+  | none_at_all
+  | wrecks_joins
+  | hangs_in_joins
+  | says(Text)
+  | says_nothing
+  | spoils(Mess)
+  | moves_into_place(Text)
 
 // Harm that the tool does to one path in one job's folder, once its work is done.
 data Mess { job: Int, path: Text, harm: Harm }
@@ -45,7 +52,18 @@ fn pretend_tool() -> u8 {
     spoil(system.any_path("{folder}{mess.path}"), mess.harm) catch e { panic("{e}") }
   }
 
+  if Bench.quirk() is :moves_into_place(path) {
+    move_into_place(system.any_path("{folder}{path}")) catch e { panic("{e}") }
+  }
+
   exit_code
+}
+
+// Leaves things as if `path` had been written under another name, and then moved as `mv` does.
+fn move_into_place(path: Path) {
+  if not io.exists(path) { return }
+  io.rename(path, "{path}.draft")
+  io.rename("{path}.draft", path, durable: false)
 }
 
 fn spoil(path: Path, harm: Harm) {
@@ -188,6 +206,18 @@ test "whatever a job does to its own folder, the run finishes" with scenarios {
   with_trench(20, () => {
     result = excavate()
     expect result.exit_code == 0 and result.stdout.starts_with("Placed 20 of 20 photographs")
+  })
+}
+
+test "a model that the report names outlasts a power cut" with scenarios {
+  Bench.set_quirk(:moves_into_place("/model"))
+  with_trench(3, () => {
+    expect excavate().exit_code == 0
+    loss = each(0..10)
+    scenarios.main_host().edit_disk(disk => disk.restart(loss))
+    expect read_file("out/report.txt") is some(summary) and summary.contains("jobs/1/model")
+    expect read_file("out/jobs/1/model/placed.txt") == "p0\np1\np2\n"
+    expect read_file("out/jobs/1/model/mesh/points") == "points"
   })
 }
 
