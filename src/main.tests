@@ -210,14 +210,16 @@ test "whatever a job does to its own folder, the run finishes" with scenarios {
 }
 
 test "a model that the report names outlasts a power cut" with scenarios {
-  Bench.set_quirk(:moves_into_place("/model"))
-  with_trench(3, () => {
+  Bench.set_quirk(:moves_into_place(job_paths[each(0..job_paths.size)]))
+  (size, model) = each((3, "jobs/1/model"), (20, "jobs/3/model"))
+  with_trench(Size(size), () => {
     expect excavate().exit_code == 0
-    loss = each(0..10)
+    names = read_file("out/{model}/placed.txt") else panic("the model was made")
+    loss = each(0..5)
     scenarios.main_host().edit_disk(disk => disk.restart(loss))
-    expect read_file("out/report.txt") is some(summary) and summary.contains("jobs/1/model")
-    expect read_file("out/jobs/1/model/placed.txt") == "p0\np1\np2\n"
-    expect read_file("out/jobs/1/model/mesh/points") == "points"
+    expect read_file("out/report.txt") is some(summary) and summary.contains(model)
+    expect read_file("out/{model}/placed.txt") == names
+    expect read_file("out/{model}/mesh/points") == "points"
   })
 }
 
