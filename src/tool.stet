@@ -39,8 +39,11 @@ pub fn Tool.run(self, site: Survey, id: Id, job: Job) -> Outcome {
     :exited(0) => {
       placed = read_placed(io.Folder.open_to_read(out), site, id) else return :failed(:unusable)
 
-      // The report mustn't name a model that a power cut could take away.
+      // The report mustn't name a model that a power cut could take away. The tool may have moved
+      // either folder into place, so their names are synced too.
       io.sync_tree("{out}/jobs/{id}/model")
+      io.sync_parent("{out}/jobs/{id}/model")
+      io.sync_parent("{out}/jobs/{id}")
       :placed(placed)
     }
     :exited(code) if code == bad_fit_code => :failed(:bad_fit)
