@@ -71,3 +71,22 @@ test "pieces that have failed too often aren't tried together" {
   found = find(site, plan, plan.fates(site))
   expect found.size == 15 and found.count(link => link.obstacle is :given_up) == 6
 }
+
+test "a failed join is a weak link, even if its photographs are listed under a third model" {
+  // Twenty-four close-ups only overlap four wide shots, so all three groups borrow those.
+  var overlaps = List<(Int, Int, Int)>()
+  for b in 0..28 {
+    for a in 0..min(b, 4) {
+      overlaps.push((a, b, if b < 4 { 999 } else { 1 }))
+    }
+  }
+
+  site = sites.survey_of(List<Text>.filled(28, "I"), overlaps)
+  plan = rehearse(site, no_retries, 0, (_, job, given) => {
+    if job.work is :join(_) { :failed(:bad_fit) } else { :placed(given) }
+  })
+
+  found = find(site, plan, plan.fates(site))
+  expect plan.record.pieces.size == 3 and found.size == 3
+  expect found.all(link => link.shared == 4 and link.obstacle is :joins_failed(1, _))
+}
