@@ -1,6 +1,6 @@
 // Finds the weak links: places where two models of one stage touch, but weren't joined.
 import ./fates { Fate }
-import ./ledger { Id }
+import ./ledger { Id, is_placed_in }
 import ./planner { Planner }
 import ./seams { FailedJoin }
 import ./survey { Photo, Survey }
@@ -25,6 +25,16 @@ pub fn find(site: Survey, plan: Planner, all_fates: [Fate]) -> List<WeakLink> {
   proved require all_fates.size == site.size() and fates.agree_with(plan.record.pieces, all_fates)
   claim never panics
   claim every link in result { is_contact(all_fates, link.models, link.near) }
+
+  // There's a link for any two listed models that have placed the same photograph.
+  claim every a: Id, b: Id, photo: Photo {
+    if a < b
+        and is_contact(all_fates, (a, b), photo)
+        and is_placed_in(plan.record.pieces, a, photo)
+        and is_placed_in(plan.record.pieces, b, photo) {
+      any link in result { link.models == (a, b) }
+    }
+  }
 
   var found = Map<(Id, Id), WeakLink>()
   for models, near in direct_contacts(site, all_fates) {

@@ -1,5 +1,6 @@
 import graph
 import random
+import ./ledger { Job }
 import ./policy { Policy }
 import ./rehearsal { misbehave, rehearse, usual }
 import ./sites { RoughSite }
@@ -51,6 +52,42 @@ test "links connect two models exactly if overlaps do" (rough: RoughSite, seed: 
 
     expect linked
       == Set.of(area.filter_map(at => if all_fates[at] is :placed(id) { id } else { none }))
+  }
+}
+
+test "models that touch have a link, which tells what the tool did" (rough: RoughSite, seed: u64) {
+  site = rough.survey()
+  var chance = random.new(seed), failed = Map<Id, Job>()
+  policy = Policy { ..usual, retries: u8(chance.below(4)) }
+  plan = rehearse(site, policy, seed, (id, job, given) => {
+    if job.work is :build(_) or chance.below(4) == 0 { return :placed(given) }
+    failed[id] = job
+    :failed(:bad_fit)
+  })
+
+  all_fates = plan.fates(site)
+  found = find(site, plan, all_fates)
+  for a, first in plan.record.pieces {
+    for b, second in plan.record.pieces {
+      if a >= b or not all_fates.has(:placed(a)) or not all_fates.has(:placed(b)) { continue }
+      shared = first.photos.intersection(second.photos).size
+      do_overlap = first.photos.any(photo => {
+        all_fates[photo] == :placed(a)
+          and site.overlaps_of(photo).any(overlap => all_fates[overlap.other] == :placed(b))
+      })
+
+      expect found.count(link => link.models == (a, b)) == Int(shared > 0 or do_overlap)
+      link = found.first_where(link => link.models == (a, b)) else continue
+      expect link.shared == shared and (first.photos.has(link.near) or second.photos.has(link.near))
+      tries = failed.filter_map((id, job) => if job.takes(a) and job.takes(b) { id } else { none })
+      match link.obstacle {
+        :joins_failed(count, last) => {
+          expect count >= tries.size and failed.has(last.job) and tries.all(id => id <= last.job)
+        }
+        :too_few_shared => expect tries.is_empty() and shared < policy.min_shared
+        else => expect tries.is_empty() and link.obstacle is :given_up
+      }
+    }
   }
 }
 
