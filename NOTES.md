@@ -56,6 +56,8 @@ Retries, where N is `--retries`
 Output
 - Models that weren't joined may have photographs in common. Such a photograph counts in each model's
   size, and is listed under the largest. A piece with no photograph listed under it isn't reported.
+- Two models have a weak link if they share a photograph, or if photographs listed under them overlap.
+  A patch of photographs that were left out links each model around it to the largest of them.
 - In photographs.csv, `job` is the job that made the model, or the last that tried the photograph.
   A build doesn't count if the run was stopped during it, or before it could be run again.
 - photographs.csv is meant for a spreadsheet. A cell that could run as a formula gets a ' in front,

@@ -1,6 +1,6 @@
 // Finds the weak links: places where two models of one stage touch, but weren't joined.
 import ./fates { Fate }
-import ./ledger { Id, is_placed_in }
+import ./ledger { Id, Piece, is_placed_in }
 import ./planner { Planner }
 import ./seams { FailedJoin }
 import ./survey { Photo, Survey }
@@ -21,6 +21,14 @@ pub spec fn is_contact(all_fates: [Fate], models: (Id, Id), near: Photo) -> Bool
   all_fates.has(:placed(models.0)) and all_fates.has(:placed(models.1)) and near < all_fates.size
 }
 
+// Two listed models, with the earlier first, have both placed the photograph.
+spec fn share(pieces: Map<Id, Piece>, all_fates: [Fate], models: (Id, Id), photo: Photo) -> Bool {
+  models.0 < models.1
+    and is_contact(all_fates, models, photo)
+    and is_placed_in(pieces, models.0, photo)
+    and is_placed_in(pieces, models.1, photo)
+}
+
 pub fn find(site: Survey, plan: Planner, all_fates: [Fate]) -> List<WeakLink> {
   proved require all_fates.size == site.size() and fates.agree_with(plan.record.pieces, all_fates)
   claim never panics
@@ -28,10 +36,7 @@ pub fn find(site: Survey, plan: Planner, all_fates: [Fate]) -> List<WeakLink> {
 
   // There's a link for any two listed models that have placed the same photograph.
   claim every a: Id, b: Id, photo: Photo {
-    if a < b
-        and is_contact(all_fates, (a, b), photo)
-        and is_placed_in(plan.record.pieces, a, photo)
-        and is_placed_in(plan.record.pieces, b, photo) {
+    if share(plan.record.pieces, all_fates, (a, b), photo) {
       any link in result { link.models == (a, b) }
     }
   }
@@ -45,6 +50,17 @@ pub fn find(site: Survey, plan: Planner, all_fates: [Fate]) -> List<WeakLink> {
     if not found.has(models) {
       found[models] = explain(plan, models, near, is_direct: false)
     }
+  }
+
+  sharing = shared_contacts(plan.record.pieces, all_fates)
+  for models, near in sharing {
+    invariant every pair, link in found {
+      link.models == pair and is_contact(all_fates, pair, link.near)
+    }
+
+    invariant every pair, _ in sharing { _rest.has(pair) or found.has(pair) }
+
+    if not found.has(models) { found[models] = explain(plan, models, near, is_direct: true) }
   }
 
   found.values()
@@ -69,6 +85,53 @@ fn direct_contacts(site: Survey, all_fates: [Fate]) -> Map<(Id, Id), Photo> {
   }
 
   contacts
+}
+
+// For each two models that have placed the same photograph, returns one of those. It may be listed
+// under a third model, so these two needn't be in direct contact.
+fn shared_contacts(pieces: Map<Id, Piece>, all_fates: [Fate]) -> Map<(Id, Id), Photo> {
+  claim never panics
+  claim every models, near in result { is_contact(all_fates, models, near) }
+  claim every a: Id, b: Id, photo: Photo {
+    if share(pieces, all_fates, (a, b), photo) { result.has((a, b)) }
+  }
+
+  listed = pieces.keys().filter(id => all_fates.has(:placed(id)))
+  var contacts = Map<(Id, Id), Photo>()
+  for photo in 0..all_fates.size {
+    invariant every models, near in contacts { is_contact(all_fates, models, near) }
+    invariant every a: Id, b: Id, earlier: Photo {
+      if earlier < photo and share(pieces, all_fates, (a, b), earlier) { contacts.has((a, b)) }
+    }
+
+    holders = listed.filter(id => pieces[id].photos.has(photo))
+    prove every a: Id, b: Id {
+      if share(pieces, all_fates, (a, b), photo) { holders.has(a) and holders.has(b) }
+    }
+
+    add_pairs(edit contacts, holders, photo)
+  }
+
+  contacts
+}
+
+// Notes a contact at `near` for each two of these models.
+fn add_pairs(edit contacts: Map<(Id, Id), Photo>, models: [Id], near: Photo) {
+  claim every a in models {
+    every b in models { a >= b or contacts.has((a, b)) }
+  }
+
+  claim every pair, _ in old contacts { contacts.has(pair) }
+  claim every pair, photo in contacts {
+    (old contacts).get(pair) == photo
+      or (photo == near and models.has(pair.0) and models.has(pair.1))
+  }
+
+  for a in models {
+    for b in models {
+      if a < b { contacts[(a, b)] = near }
+    }
+  }
 }
 
 // Each patch of photographs that were left out links the models around it to the largest of them.

@@ -84,8 +84,10 @@ test "models that touch have a link, which tells what the tool did" (rough: Roug
         :joins_failed(count, last) => {
           expect count >= tries.size and failed.has(last.job) and tries.all(id => id <= last.job)
         }
-        :too_few_shared => expect tries.is_empty() and shared < policy.min_shared
-        else => expect tries.is_empty() and link.obstacle is :given_up
+        else => {
+          reason: Obstacle = if shared < policy.min_shared { :too_few_shared } else { :given_up }
+          expect tries.is_empty() and link.obstacle == reason
+        }
       }
     }
   }
