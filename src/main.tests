@@ -3,6 +3,7 @@ import file_details
 import io
 import system
 import tasks
+import unix
 import server/scenarios { CommandResult, read_file, run_command, start_command, wait, write_file }
 import ./sites
 
@@ -156,6 +157,17 @@ test "jobs run side by side, as far as memory and --jobs allow" with scenarios {
     expect excavate(options).exit_code == 0
     expect Bench.peak() == peak
     expect Exec.start_settings.any(start => start.limits.any(limit => limit.hard == 130))
+  })
+}
+
+// The system refuses to start a program with a higher limit than its parent has.
+test "a job's memory limit is never above the run's own" with scenarios {
+  own = each(20, 100, 130, 131)
+  for _ in 0..3 { Process.resource_limit.answer_next(:ok(own, own)) }
+  with_trench(20, () => {
+    expect excavate().exit_code == 0
+    limits = Exec.start_settings.flat_map(start => start.limits.map(limit => limit.hard))
+    expect limits == [min(130, own), min(130, own), min(34, own)]
   })
 }
 
