@@ -3,6 +3,7 @@ import cli
 import cores
 import exec
 import io
+import unix
 import ./ledger { Id, Job }
 import ./planner { Outcome }
 import ./survey { Photo, Survey }
@@ -93,22 +94,32 @@ fn Tool.remove_copies(self, id: Id) {
   }
 }
 
+// The cap is the job's allowance, or else this program's own limit where that's lower.
+spec fn is_cap_for(job: Job, cap: Int) -> Bool {
+  cap == job.memory
+    or (cap < job.memory
+      and any Process.resource_limit(resource) returned :ok(_, own) {
+        resource is :heap and cap == own
+      })
+}
+
 fn Tool.call(self, id: Id, job: Job) -> exec.ExitStatus {
-  // The tool is run once, and is held to the job's allowance and to the time limit.
+  // The tool is run once, and is held to the time limit and to the job's allowance.
   claim exec.run.calls.size <= 1
   claim before exec.run(_, start, timeout, _, _, _) {
     timeout == @time_limit
-      and any limit in start.limits { limit.resource is :heap and limit.hard == job.memory }
+      and any limit in start.limits { limit.resource is :heap and is_cap_for(job, limit.hard) }
   }
 
   folder: Path = "{@out}/jobs/{id}"
+  cap = memory_cap(job.memory)
   options = exec.Start {
     output: :file("{folder}/log.txt", :append),
     error: :same_as_output,
     // Nothing that the tool starts outlives the job, whose memory then goes to others.
     group: :tree(grace),
     // This counts the memory that a process allocates, and not the addresses that it reserves.
-    limits: [exec.ResourceLimit { resource: :heap, soft: job.memory, hard: job.memory }],
+    limits: [exec.ResourceLimit { resource: :heap, soft: cap, hard: cap }],
   }
 
   program = @program.setting()
@@ -126,6 +137,12 @@ fn Tool.call(self, id: Id, job: Job) -> exec.ExitStatus {
       else => e.result.status
     }
   }
+}
+
+// The system won't start the tool with a higher limit than this program has itself.
+fn memory_cap(allowance: Size) -> Int {
+  :ok(_, own) = Process.resource_limit(:heap) else return allowance
+  min(allowance, own)
 }
 
 data Unusable {}
