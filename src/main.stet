@@ -145,6 +145,10 @@ fn claim_folder(out: Path) -> io.Lock {
 
 fn run(options: Options) -> u8 {
   claim workshop.work.calls.size <= 1
+
+  // However the work ends, what it achieved is published.
+  claim after workshop.work(_, _, _) returned _ { publish called }
+  claim after workshop.work(_, _, _) failed _ { publish called }
   claim before publish(results, _) {
     last report.write returned written and identical(written, results)
   }

@@ -125,7 +125,7 @@ spec fn Planner.steps_taken(self) -> Int {
 }
 
 pub fn Planner.new(site: Survey, policy: Policy) -> Planner {
-  require policy.is_workable()
+  proved require policy.is_workable()
   claim never panics except [counts.overflow]
   claim terminates
   claim result.policy == policy and identical(result.site, site)

@@ -24,6 +24,13 @@ pub fn model_folder(id: Id) -> Text { "{job_folder(id)}/model" }
 
 // Fails only for trouble that isn't this job's fault, such as a full disk or a missing tool.
 pub fn Tool.run(self, site: Survey, id: Id, job: Job) -> Outcome {
+  // The tool is run once, and is held to the time limit and to the job's allowance.
+  claim exec.run.calls.size <= 1
+  claim before exec.run(_, start, timeout, _, _, _) {
+    timeout == @time_limit
+      and any limit in start.limits { limit.resource is :heap and is_cap_for(job, limit.hard) }
+  }
+
   out = @out
   status = {
     // Models can be large, and copying one mustn't hold up the other jobs' time limits.
@@ -51,6 +58,15 @@ pub fn Tool.run(self, site: Survey, id: Id, job: Job) -> Outcome {
     :timed_out => :failed(:timed_out)
     else => :failed(:crashed)
   }
+}
+
+// The cap is the job's allowance, or else this program's own limit where that's lower.
+spec fn is_cap_for(job: Job, cap: Int) -> Bool {
+  cap == job.memory
+    or (cap < job.memory
+      and any Process.resource_limit(resource) returned :ok(_, own) {
+        resource is :heap and cap == own
+      })
 }
 
 fn prepare(out: io.Folder, site: Survey, id: Id, job: Job) {
@@ -94,23 +110,7 @@ fn Tool.remove_copies(self, id: Id) {
   }
 }
 
-// The cap is the job's allowance, or else this program's own limit where that's lower.
-spec fn is_cap_for(job: Job, cap: Int) -> Bool {
-  cap == job.memory
-    or (cap < job.memory
-      and any Process.resource_limit(resource) returned :ok(_, own) {
-        resource is :heap and cap == own
-      })
-}
-
 fn Tool.call(self, id: Id, job: Job) -> exec.ExitStatus {
-  // The tool is run once, and is held to the time limit and to the job's allowance.
-  claim exec.run.calls.size <= 1
-  claim before exec.run(_, start, timeout, _, _, _) {
-    timeout == @time_limit
-      and any limit in start.limits { limit.resource is :heap and is_cap_for(job, limit.hard) }
-  }
-
   folder: Path = "{@out}/jobs/{id}"
   cap = memory_cap(job.memory)
   options = exec.Start {

@@ -47,7 +47,7 @@ fn direct(
   // that here, since the waits have no limit.
   spec var earlier = (plan.work_left().0 + 1, 0, 0, 0, 0)
   loop {
-    has_progressed(proof_only(plan.work_left() < earlier))
+    must_hold(proof_only(plan.work_left() < earlier))
     spec earlier = plan.work_left()
 
     if plan.start_next(site) is some((id, job)) {
@@ -58,6 +58,7 @@ fn direct(
     }
 
     if plan.is_finished { return }
+    must_hold(proof_only(not plan.record.running.is_empty()))  // So a result will come.
     :ok((id, outcome)) = next_result() else return
     if plan.finish(id, outcome) is some(setback) {
       Log.line("job {id}: {system.unquoted_line(setback.description)}")
@@ -68,8 +69,8 @@ fn direct(
 }
 
 // Does nothing, but its caller has to prove the fact.
-fn has_progressed(is_less_left: ProofOnly<Bool>) {
-  proved require is_less_left
+fn must_hold(fact: ProofOnly<Bool>) {
+  proved require fact
 }
 
 fn describe(job: Job) -> LogLine {
