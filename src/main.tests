@@ -239,6 +239,22 @@ fn refusal(message: Str) -> CommandResult {
   CommandResult { exit_code: 2, stderr: "excavate: {message}\n" }
 }
 
+test "files from a spreadsheet are read, with names of any length" with scenarios {
+  long = "北壁/".repeat(200)
+  with_trench(0, () => {
+    write_file(
+      "photos",
+      "\u{feff}stage,photo,note\r\n第1面,\"a,1.jpg\",\"5\"\" nail,\r\nrusty\"\r\n第1面,{long},\r\n第1面,b.jpg,\r\n",
+    )
+    write_file(
+      "overlaps",
+      "\u{feff}first,second,matches\r\n\"a,1.jpg\",{long},120\r\nb.jpg,{long},80\r\n",
+    )
+    expect excavate().stdout.starts_with("Placed 3 of 3 photographs in 1 model.")
+    expect read_file("out/jobs/1/photos.txt") == "a,1.jpg\n{long}\nb.jpg\n"
+  })
+}
+
 test "a mistake in the input is reported with its file and line" with scenarios {
   with_trench(2, () => {
     write_file("overlaps", "first,second,matches\np0,p1,9\np1,p2,9\n")

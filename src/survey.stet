@@ -9,6 +9,7 @@ pub data Overlap { other: Photo, matches: u32 }
 
 pub type Survey {
   names: Set<Text> = Set(),
+  pub readonly longest_name_size: Size = 0,
   // Each photograph's stage, which is empty if it wasn't recorded.
   pub readonly stages: List<Text> = [],
   overlaps: List<List<Overlap>> = [],
@@ -64,6 +65,7 @@ pub fn Survey.of_photos(text: Str) -> Survey {
     }
 
     if not survey.names.add(photo) { fail InvalidRow { line, problem: "{photo} is listed twice" } }
+    survey.longest_name_size = max(survey.longest_name_size, photo.size)
     survey.stages.push(stage)
     survey.overlaps.push([])
   }
@@ -120,4 +122,3 @@ pub fn Survey.find(self, name: Str) -> Photo? { Photo(try @names.position(name))
 pub fn Survey.name(self, photo: Photo) -> Str { @names.key_at(photo) }
 pub fn Survey.has_stage(self, photo: Photo) -> Bool { not @stages[photo].is_empty() }
 pub fn Survey.overlaps_of(self, photo: Photo) -> [Overlap] { @overlaps[photo] }
-pub fn Survey.longest_name_size(self) -> Size { @names.map(name => name.size).max() else 0 }

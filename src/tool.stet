@@ -153,7 +153,7 @@ fn read_placed(out: io.Folder, site: Survey, id: Id) -> Set<Photo>? {
   var placed = Set<Photo>()
   {
     check_files(out, model)
-    out.open("{model}/placed.txt").each_line(site.longest_name_size() + line_padding, line => {
+    out.open("{model}/placed.txt").each_line(site.longest_name_size + line_padding, line => {
       name = line.utf8() else fail Unusable {}
       if not name.is_blank() { placed.add(site.find(name) else fail Unusable {}) }
     })
