@@ -9,6 +9,20 @@ SPEC.md is a brief, so these were decided without the owner.
 - **How many shared photographs are "enough"?** Four, unless `--min-shared` says otherwise.
 - **May a join drop a photograph that one of its pieces had placed?** No. Such a join counts as
   failed, which is the safer reading, but a tool that prunes as it joins will leave more pieces.
+- **Do the records mark an unknown stage with a word, such as `?` or 不明?** Only a blank cell means
+  "no stage". A word counts as a stage of its own, so the photographs that have it are built together,
+  whichever stages they really came from. If there's such a word, it should count as blank.
+- **Does the real tool give the same answer each time?** That's assumed, so no group is repeated, and a
+  lone photograph that was left out may get just one retry, whatever `--retries` is. A tool that drops
+  a tenth of each group at random lost 18 of 10,000 that way. Repeating the group would win most of
+  those back, but would cost `--retries` builds, and not one, for each photograph that's really unusable.
+- **Should there be a limit on the number of jobs?** There's none. If every join fails, 400 photographs
+  take about 290 jobs where 30 would do, 1,150 with `--retries 10` and 6,300 with 30. A limit would end
+  such a run sooner, but could also end one that was about to succeed.
+- **Should a piece be reported if all of its photographs are listed under larger ones?** It isn't, so
+  its failed joins are only in the log, and it may be larger than a model that is reported.
+- **Should a crash be a photograph's reason, if the run was stopped before the rerun?** It isn't, as the
+  crash may only mean that the memory estimate was low. The log has it.
 
 ## Rules that must always hold
 1. Pictures from different digging stages never enter the same model.

@@ -56,7 +56,7 @@ data Options {
   jobs: Count = 4,  // the most jobs to run at once
   group_size: Count = 40,  // the most photographs in one build
   min_shared: Count = 4,  // how many placed photographs two pieces must share to be joined
-  retries: u8 = 3,  // how many other bridges, and other groups, to try after a failure
+  retries: u8 = 3,  // the most other bridges, and other groups, to try after a failure
   base_memory: ByteSize = ByteSize { bytes: 512 << 20 },  // what every job needs
   build_memory: ByteSize = ByteSize { bytes: 64 << 20 },  // what a build needs for each photograph
   join_memory: ByteSize = ByteSize { bytes: 2 << 20 },  // what a join needs for each photograph
