@@ -15,7 +15,7 @@ SPEC.md is a brief, so these were decided without the owner.
 - **Does the real tool give the same answer each time?** That's assumed, so no group is repeated, and a
   lone photograph that was left out may get just one retry, whatever `--retries` is. A tool that drops
   a tenth of each group at random lost 18 of 10,000 that way. Repeating the group would win most of
-  those back, but would cost `--retries` builds, and not one, for each photograph that's really unusable.
+  those back, but would cost `--retries` builds, and not one, for each that's really unusable.
 - **Should there be a limit on the number of jobs?** There's none. If every join fails, 400 photographs
   take about 290 jobs where 30 would do, 1,150 with `--retries 10` and 6,300 with 30. A limit would end
   such a run sooner, but could also end one that was about to succeed.

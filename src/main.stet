@@ -185,6 +185,7 @@ fn run(options: Options) -> u8 {
 fn table_path(out: Path) -> Path { "{out}/photographs.csv" }
 
 fn publish(results: Report, out: Path) {
+  claim io.save(table_path(out), _, _) called
   claim if succeeds {
     any io.save(path, contents, _) returned _ {
       path == table_path(out) and contents == results.photographs_csv.bytes
