@@ -1,39 +1,31 @@
 # Notes
 
 ## Open questions
-SPEC.md is a brief, so these were decided without the owner.
-- **Where do the overlaps and stages come from?** From two CSV files. The program never opens a
-  photograph.
-- **How is the outside tool called?** No tool is named, so README.md defines a small protocol for a
-  wrapper script. The tool, not this program, judges whether a fit is bad.
-- **How many shared photographs are "enough"?** Four, unless `--min-shared` says otherwise.
-- **May a join drop a photograph that one of its pieces had placed?** No. Such a join counts as
-  failed, which is the safer reading, but a tool that prunes as it joins will leave more pieces.
-- **Do the records mark an unknown stage with a word, such as `?` or 不明?** Only a blank cell means
-  "no stage". A word counts as a stage of its own, so the photographs that have it are built together,
-  whichever stages they really came from. If there's such a word, it should count as blank.
-- **Does the real tool give the same answer each time?** That's assumed, so no group is repeated, and a
-  lone photograph that was left out may get just one retry, whatever `--retries` is. A tool that drops
-  a tenth of each group at random lost 18 of 10,000 that way. Repeating the group would win most of
-  those back, but would cost `--retries` builds, and not one, for each that's really unusable.
-- **Should there be a limit on the number of jobs?** There's none. If every join fails, 400 photographs
-  take about 290 jobs where 30 would do, 1,150 with `--retries 10` and 6,300 with 30. A limit would end
-  such a run sooner, but could also end one that was about to succeed.
-- **Should a piece be reported if all of its photographs are listed under larger ones?** It isn't, so
-  its failed joins are only in the log, and it may be larger than a model that is reported.
-- **Should a crash be a photograph's reason, if the run was stopped before the rerun?** It isn't, as the
-  crash may only mean that the memory estimate was low. The log has it.
+The ticket for `--resume` settled the earlier ones, whose answers are now among the rules below. These
+were decided without the owner.
+- **Does a correction give a photograph that was left out another first build?** Yes, if the builds
+  that left it out are no longer of its stage, or had a bad fit and now have a photograph that's
+  withdrawn or of another stage. The retries that it used still count.
+- **Should a resume with `--retries 0` rebuild a photograph that only a set-aside model had placed, if
+  a remembered build left it out?** It doesn't, since that's a retry. Any higher number does.
+- **Is a join that lost photographs forgotten, like one that left an unusable model?** No. It's
+  remembered like a bad fit, and so is a build that placed fewer than two.
 
 ## Rules that must always hold
-1. Pictures from different digging stages never enter the same model.
+1. Pictures from different digging stages never enter the same model. No model that's joined or
+   reported mixes stages, by the survey as it's now given.
 2. Two pieces are joined only when they share enough successfully placed photographs.
-3. A failed join leaves both pieces intact, and a photograph that was placed stays placed.
-4. Every photograph is listed once, as placed or as left out with a reason.
+3. A failed join leaves both pieces intact, and a photograph that was placed stays placed, unless a
+   resume sets its model aside.
+4. Every photograph is listed once, as placed or as left out with a true reason.
 5. The jobs that run at once are never given more memory than the limit.
 6. The run ends however often the tool fails, as long as each job ends or `--timeout` is set.
+7. However often a run is stopped and resumed, no sound model whose result was logged is lost or made
+   again, and no half-made model is ever used.
 
 ## Other rules
 Input
+- Only a blank cell means no stage. A word such as `?` is a stage of its own.
 - Spaces around a cell and extra columns are ignored. That includes full-width and no-break spaces
   around a name or a stage, and a stage of nothing else is no stage. Stages are otherwise compared
   exactly.
@@ -47,6 +39,7 @@ Builds and joins
 - Groups are smaller than `--group-size` if the memory limit needs that. A limit that doesn't allow
   twice `--min-shared` photographs is refused.
 - Neighboring groups share twice `--min-shared` photographs, or half a group if that's fewer.
+- A join that drops a photograph that one of its pieces had placed counts as failed.
 - A bridge is exactly `--min-shared` photographs. One that was in a failed bridge isn't used between
   those pieces again, even after they've grown.
 - The smallest join goes first. While builds are waiting, a piece isn't joined to one that's less
@@ -65,7 +58,27 @@ Retries, where N is `--retries`
 - Regrouping begins when no other job is left. At most N groups are made across a seam.
 - A photograph that was left out is tried in at most N more groups, which get smaller. The last has
   only that photograph and ones that are already placed, so an area with no model gets N - 1.
-- Regrouping never repeats a group exactly.
+- Regrouping never repeats a group exactly, so a lone photograph may get fewer than N tries.
+- There's no other limit on the number of jobs.
+
+Resuming
+- A job's result is recorded before it's logged or reported. If it can't be, the run stops.
+- A record that's cut short, changed or partly missing is damaged. What a stop left after its last
+  whole entry is ignored, and a folder with only an unfinished first save counts as empty.
+- A job is forgotten if it was running, crashed, timed out or left an unusable model, or if its model
+  is set aside. All others are remembered, with their groups, failed bridges and retries.
+- New jobs are numbered after the highest in jobs/ or in the record, so no number is used twice.
+- A model is set aside unless its photographs now have one recorded stage, and its placed.txt can be
+  read and lists just those, in any order. Its other files aren't looked at.
+- A photograph of any model, even one that's set aside, has to be listed. Others may be dropped.
+- A photograph that isn't placed, and that no remembered build left out, is built as if it were new.
+  Its group borrows from the model next to it, and from a second one if there's room.
+- Where models or new groups touch but share too little, one group is built across the gap, and uses
+  no retry. That isn't done if a remembered group has crossed there, or if the last run finished with
+  nothing forgotten, and no model or group has been added or set aside since.
+- A failed bridge, or a group across a seam, still counts for the parts of a model that's set aside.
+- What a forgotten job left stays on the disk, including a killed join's copies.
+- Until a resumed run ends, report.txt and photographs.csv are still those of the run before.
 
 Output
 - Models that weren't joined may have photographs in common. Such a photograph counts in each model's
