@@ -183,6 +183,27 @@ pub fn Ledger.abandon(edit self, id: Id) {
   _ = @running.swap_remove(id)
 }
 
+// What's wrong with a running job's model, if it has these photographs.
+pub fn Ledger.flaw(self, id: Id, placed: Set<Photo>) -> Flaw? {
+  require @running.has(id)
+  claim (result is none) == is_acceptable(@running[id], @pieces, placed)
+
+  match @running[id].work {
+    :build(group) => {
+      if not group.has_all(placed) { return :foreign_photo }
+      if placed.size < 2 { return :too_few_placed }
+    }
+    :join(join) => {
+      left = @pieces[join.left].photos
+      right = @pieces[join.right].photos
+      if not placed.all(photo => left.has(photo) or right.has(photo)) { return :foreign_photo }
+      if not placed.has_all(left) or not placed.has_all(right) { return :lost_photos }
+    }
+  }
+
+  none
+}
+
 // Ends a job whose model has these photographs. Unless it has a flaw, the model becomes a piece,
 // and replaces any that it was joined from.
 pub fn Ledger.complete(edit self, id: Id, placed: Set<Photo>) -> Flaw? {
@@ -190,6 +211,7 @@ pub fn Ledger.complete(edit self, id: Id, placed: Set<Photo>) -> Flaw? {
   spec ending = old @running[id]
   claim is_without(@running, old @running, id)
 
+  claim result == (old self).flaw(id, placed)
   claim (result is none) == is_acceptable(ending, old @pieces, placed)
   claim if result is not none { identical(@pieces, old @pieces) }
   claim if result is none { @pieces.get(id) is some(made) and made.photos == placed }
@@ -218,20 +240,12 @@ pub fn Ledger.complete(edit self, id: Id, placed: Set<Photo>) -> Flaw? {
       or (result is none and every photo in piece.photos { placed.has(photo) })
   }
 
+  flaw = @flaw(id, placed)
   job = @running.swap_remove(id) else panic("the job is running")
-  match job.work {
-    :build(group) => {
-      if not group.has_all(placed) { return :foreign_photo }
-      if placed.size < 2 { return :too_few_placed }
-    }
-    :join(join) => {
-      left = @pieces[join.left].photos
-      right = @pieces[join.right].photos
-      if not placed.all(photo => left.has(photo) or right.has(photo)) { return :foreign_photo }
-      if not placed.has_all(left) or not placed.has_all(right) { return :lost_photos }
-      _ = @pieces.swap_remove(join.left)
-      _ = @pieces.swap_remove(join.right)
-    }
+  if flaw is not none { return flaw }
+  if job.work is :join(join) {
+    _ = @pieces.swap_remove(join.left)
+    _ = @pieces.swap_remove(join.right)
   }
 
   @pieces[id] = Piece { stage: job.stage, photos: placed }

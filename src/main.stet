@@ -6,6 +6,7 @@ import settings
 import sockets
 import system
 import tasks
+import ./journal { Journal }
 import ./planner { Planner }
 import ./policy { Count, Memory, Policy }
 import ./report { Report }
@@ -14,7 +15,7 @@ import ./tool { Tool }
 import ./workshop
 
 // The work and the report go by the limits on the command line, and the survey that it names.
-claim before workshop.work(plan, site, modeler) {
+claim before workshop.work(plan, site, modeler, _) {
   any cli.read<Options>(_, _, _, _, _) returned options {
     is_as_asked(plan, site, options) and modeler.time_limit == (options.timeout else forever)
   }
@@ -26,8 +27,8 @@ claim before report.write(site, plan) {
 
 // The report is of the plan as the work left it.
 claim before report.write(_, plan) {
-  (every workshop.work(worked, _, _) returned _ { identical(worked, plan) })
-    and every workshop.work(worked, _, _) failed _ { identical(worked, plan) }
+  (every workshop.work(worked, _, _, _) returned _ { identical(worked, plan) })
+    and every workshop.work(worked, _, _, _) failed _ { identical(worked, plan) }
 }
 
 // No job starts but in that work, and no other code runs a program.
@@ -147,8 +148,8 @@ fn run(options: Options) -> u8 {
   claim workshop.work.calls.size <= 1
 
   // However the work ends, what it achieved is published.
-  claim after workshop.work(_, _, _) returned _ { publish called }
-  claim after workshop.work(_, _, _) failed _ { publish called }
+  claim after workshop.work(_, _, _, _) returned _ { publish called }
+  claim after workshop.work(_, _, _, _) failed _ { publish called }
   claim before publish(results, _) {
     last report.write returned written and identical(written, results)
   }
@@ -161,10 +162,11 @@ fn run(options: Options) -> u8 {
 
   out = options.out.path()
   _lock = claim_folder(out)
+  var record = journal.begin(out) catch e { fail CannotStart { message: "{e.unquoted()}" } }
   modeler = Tool { program: options.tool, out, time_limit: options.timeout else forever }
   var plan = Planner.new(site, chosen)
   var exit_code: u8 = 0
-  workshop.work(edit plan, site, modeler) catch e {
+  workshop.work(edit plan, site, modeler, edit record) catch e {
     // A signal also makes calls fail, which isn't worth reporting.
     if not tasks.is_canceled() { exit_code = complain(1, "{e}") }
   }

@@ -150,6 +150,15 @@ test "a trench becomes one model, and the copies for joins are removed" with sce
   })
 }
 
+test "each job is recorded, with its photographs by name" with scenarios {
+  Bench.set_quirk(:says("p0\np2\n"))
+  with_trench(3, () => {
+    expect excavate("--memory 1000 --retries 0").exit_code == 0
+    expect read_file("out/record.jsonl") is some(entries)
+      and entries.lines()[0] == `{"build":{"id":1,"group":["p0","p1","p2"],"placed":["p0","p2"]}}`
+  })
+}
+
 test "jobs run side by side, as far as memory and --jobs allow" with scenarios {
   (options, peak) =
     each(("--memory 389", 260), ("--memory 390", 390), ("--memory 999 --jobs 2", 260))

@@ -3,7 +3,7 @@ import ./counts
 import ./fates { Fate, Reason }
 import ./groups { is_buildable }
 import ./ledger {
-  Id, Job, Join, Ledger, Piece, Rules, are_apart, is_acceptable, is_placed, is_placed_in,
+  Flaw, Id, Job, Join, Ledger, Piece, Rules, are_apart, is_acceptable, is_placed, is_placed_in,
 }
 import ./policy { Policy }
 import ./regroup { Regrouper }
@@ -299,6 +299,16 @@ pub fn Planner.join_memory(self, left: Id, right: Id) -> Size? {
   @policy.join_memory(@size_of_both(left, right))
 }
 
+// What `finish` will make of this outcome.
+pub fn Planner.verdict(self, id: Id, outcome: Outcome) -> Setback? {
+  require @record.running.has(id)
+
+  match outcome {
+    :placed(photos) => setback_for(try @record.flaw(id, photos))
+    :failed(setback) => setback
+  }
+}
+
 // Ends a running job. Returns what went wrong, or none if the job made a piece.
 pub fn Planner.finish(edit self, id: Id, outcome: Outcome) -> Setback? {
   require @record.running.has(id)
@@ -306,6 +316,8 @@ pub fn Planner.finish(edit self, id: Id, outcome: Outcome) -> Setback? {
   claim terminates
   claim @work_left() < (old self).work_left()
   spec ending = old @record.running[id]
+
+  claim result == (old self).verdict(id, outcome)
 
   // A job that went wrong changes no piece, and one that didn't makes the tool's model a piece.
   claim if result is none {
@@ -401,16 +413,18 @@ fn note_misses(
 
 fn enter_in_ledger(edit record: Ledger, id: Id, outcome: Outcome) -> Setback? {
   match outcome {
-    :placed(photos) => match try record.complete(id, photos) {
-      :foreign_photo => :unusable
-      :too_few_placed => :bad_fit
-      :lost_photos => :lost_photos
-    }
+    :placed(photos) => setback_for(try record.complete(id, photos))
     :failed(setback) => {
       record.abandon(id)
       setback
     }
   }
+}
+
+table setback_for(flaw: Flaw) -> Setback {
+  :foreign_photo  => :unusable
+  :too_few_placed => :bad_fit
+  :lost_photos    => :lost_photos
 }
 
 pub fn Planner.fates(self, site: Survey) -> List<Fate> {

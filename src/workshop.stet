@@ -3,13 +3,15 @@ import printf
 import queue
 import system
 import tasks
+import ./history
+import ./journal { Journal }
 import ./ledger { Id, Job }
 import ./planner { Outcome, Planner }
 import ./survey { Survey }
 import ./tool { Tool }
 
 // Works until the planner has nothing left. A failure stops the jobs that are running.
-pub fn work(edit plan: Planner, site: Survey, modeler: Tool) {
+pub fn work(edit plan: Planner, site: Survey, modeler: Tool, edit record: Journal) {
   proved require identical(site, plan.site)
   claim identical(plan.site, old plan.site) and plan.policy == old plan.policy
 
@@ -20,7 +22,13 @@ pub fn work(edit plan: Planner, site: Survey, modeler: Tool) {
     queue.Queue<(Id, Outcome)>.new(room).with_handle(results => {
       _ = tasks.all(
         () => {
-          direct(edit plan, site, order => queue.put(orders, order), () => queue.pop(results))
+          direct(
+            edit plan,
+            site,
+            edit record,
+            order => queue.put(orders, order),
+            () => queue.pop(results),
+          )
           queue.close(orders)
         },
         () => tasks.each_index(workers, _ => {
@@ -37,6 +45,7 @@ pub fn work(edit plan: Planner, site: Survey, modeler: Tool) {
 fn direct(
   edit plan: Planner,
   site: Survey,
+  edit record: Journal,
   hand_out: fn(take (Id, Job)) -> Bool,
   next_result: fn() -> tasks.Next<(Id, Outcome)>,
 ) {
@@ -60,6 +69,10 @@ fn direct(
     if plan.is_finished { return }
     must_hold(proof_only(not plan.record.running.is_empty()))  // So a result will come.
     :ok((id, outcome)) = next_result() else return
+
+    // Nothing is logged, reported or built on until it's sure to outlast a stop.
+    entry = history.entry_for(site, plan, id, outcome)
+    tasks.uncanceled(forever, () => record.add(entry))
     if plan.finish(id, outcome) is some(setback) {
       Log.line("job {id}: {system.unquoted_line(setback.description)}")
     } else {
