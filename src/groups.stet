@@ -66,44 +66,65 @@ pub inline fn Group.grow_to(edit self, site: Survey, size: Int, is_eligible: fn(
   }
 }
 
-// Returns groups of at most `group_size`, which cover every photograph that overlaps another. Each
-// group but the first of its area borrows `anchor_size` photographs from one earlier group, so the
-// two pieces can be joined.
-pub fn divide(site: Survey, group_size: Size, anchor_size: Size) -> List<Set<Photo>> {
+// Returns groups of at most `group_size`, which cover every photograph that overlaps another, but
+// for those that earlier runs have placed in `models` or have `left_out`. Each group but the first
+// of its area borrows `anchor_size` photographs from one model or earlier group, so the two pieces
+// can be joined.
+pub fn divide(
+  site: Survey,
+  group_size: Size,
+  anchor_size: Size,
+  models: [Set<Photo>] = [],
+  left_out: Set<Photo> = Set(),
+) -> List<Set<Photo>> {
   require anchor_size < group_size
+  proved require every photo in left_out { photo < site.size() }
+  proved require every model in models {
+    every photo in model { photo < site.size() }
+  }
+
   claim terminates
   claim every group in result { is_buildable(site.stages, group, group_size) }
   claim every photo in 0..site.size() {
-    site.overlaps_of(photo).is_empty() or any group in result { group.has(photo) }
+    site.overlaps_of(photo).is_empty()
+      or left_out.has(photo)
+      or (any model in models { model.has(photo) })
+      or any group in result { group.has(photo) }
   }
 
-  var groups = List<Set<Photo>>(), grouped = Set<Photo>()
+  var placed = Set<Photo>()
+  for model in models { placed.add_all(model) }
+  var groups = List<Set<Photo>>(), grouped = placed.union(left_out)
+  spec earlier = grouped
+  for seed in 0..site.size() {
+    invariant every group in groups { is_buildable(site.stages, group, group_size) }
+    invariant every photo in grouped { is_covered(earlier, groups, photo) and photo < site.size() }
+
+    is_beside_model = site.overlaps_of(seed).any(overlap => placed.has(overlap.other))
+    if grouped.has(seed) or not is_beside_model { continue }
+    model = models[largest_beside(site, models, seed) else continue]
+    var group = Group.around(site, seed)
+    group.grow_to(site, 1 + anchor_size, photo => model.has(photo))
+    group.grow_to(site, group_size, photo => not grouped.has(photo))
+
+    // If the new photographs lie between two models, this may spare a group to close the gap.
+    size = min(group_size, group.photos.size + anchor_size)
+    group.grow_to(site, size, photo => placed.has(photo) and not model.has(photo))
+    grouped.add_all(group.photos)
+    groups.push(group.photos)
+  }
+
+  var parent = 0
   for start in 0..site.size() {
     invariant every group in groups { is_buildable(site.stages, group, group_size) }
-    invariant every photo in grouped {
-      any group in groups { group.has(photo) }
-    }
-
+    invariant every photo in grouped { is_covered(earlier, groups, photo) and photo < site.size() }
     invariant every photo in 0..start { site.overlaps_of(photo).is_empty() or grouped.has(photo) }
 
-    if grouped.has(start) or site.overlaps_of(start).is_empty() { continue }
-    var first = Group.around(site, start)
-    first.grow_to(site, group_size, _ => true)
-    grouped.add_all(first.photos)
-    groups.push(first.photos)
-
     // Spreads outward, by surrounding each group in turn.
-    var parent = groups.size - 1
     while parent < groups.size {
       invariant every group in groups { is_buildable(site.stages, group, group_size) }
-      invariant every photo in grouped {
-        any group in groups { group.has(photo) }
-      }
-
-      invariant every photo in 0..=start {
-        site.overlaps_of(photo).is_empty() or grouped.has(photo)
-      }
-
+      invariant every photo in grouped { is_covered(earlier, groups, photo) }
+      invariant every photo in 0..start { site.overlaps_of(photo).is_empty() or grouped.has(photo) }
       invariant every photo in grouped { photo < site.size() }
       invariant grouped.size <= site.size() by {
         pigeonhole_in_range(grouped.keys(), photo => photo, 0, site.size())
@@ -128,9 +149,37 @@ pub fn divide(site: Survey, group_size: Size, anchor_size: Size) -> List<Set<Pho
 
       groups.push(group.photos)
     }
+
+    if grouped.has(start) or site.overlaps_of(start).is_empty() { continue }
+    var first = Group.around(site, start)
+    first.grow_to(site, group_size, photo => not grouped.has(photo))
+
+    // A new photograph can't be built alone, even if all of those around it were left out.
+    if first.photos.size == 1 { first.grow_to(site, 1 + anchor_size, _ => true) }
+    grouped.add_all(first.photos)
+    groups.push(first.photos)
   }
 
   groups
+}
+
+spec fn is_covered(earlier: Set<Photo>, groups: [Set<Photo>], photo: Photo) -> Bool {
+  earlier.has(photo) or any group in groups { group.has(photo) }
+}
+
+// Finds the largest model that has placed a neighbor of this photograph.
+fn largest_beside(site: Survey, models: [Set<Photo>], photo: Photo) -> Size? {
+  proved require photo < site.size()
+  claim if result is some(at) { at < models.size and site.has_stage(photo) }
+
+  var best: Size? = none, best_size = 0
+  for at, model in models {
+    if model.size > best_size and site.overlaps_of(photo).any(overlap => model.has(overlap.other)) {
+      (best, best_size) = (at, model.size)
+    }
+  }
+
+  best
 }
 
 // Returns the ungrouped photograph that has the strongest overlap with one of `group`.

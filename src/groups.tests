@@ -38,3 +38,22 @@ test "a group that touches earlier ones shares an anchor with one of them" (roug
     expect touches == groups[..at].any(earlier => earlier.intersection(group).size >= 4)
   }
 }
+
+fn stretch(from: Photo, to: Photo) -> Set<Photo> {
+  Set.of(List<Photo>.filled_by(to - from, step => from + step))
+}
+
+test "new photographs get full groups, which spread from the model beside them" {
+  site = sites.trench(20)
+  expect divide(site, 6, 2, [stretch(0, 10)]) == [stretch(8, 14), stretch(12, 18), stretch(16, 20)]
+  expect divide(site, 6, 2, [stretch(10, 20)]) == [stretch(6, 12), stretch(2, 8), stretch(0, 4)]
+}
+
+test "new photographs between two models borrow from both, if there's room" {
+  expect divide(sites.trench(20), 8, 2, [stretch(0, 9), stretch(11, 20)]) == [stretch(7, 13)]
+}
+
+test "photographs that were left out are only taken by a new one that has no others" {
+  expect divide(sites.trench(6), 6, 2, [], stretch(0, 4)) == [stretch(4, 6)]
+  expect divide(sites.trench(5), 6, 2, [], stretch(0, 4)) == [stretch(2, 5)]
+}
