@@ -1,0 +1,119 @@
+// Judges the models that earlier runs made, by the survey as it's now given.
+import ./journal { Entry }
+import ./ledger { Id, Piece }
+import ./survey { Photo, Survey, all_from }
+
+// The survey lacks a photograph that a model has, so it's probably the wrong one.
+pub data Unlisted { name: Text, job: Id }
+
+// Why a model isn't sound.
+pub type Defect = no_stage(Photo) | two_stages(Photo, Photo) | list_changed
+
+pub fn Defect.description(self, site: Survey) -> Text {
+  match self {
+    :no_stage(photo) => "{site.name(photo)} now has no stage"
+    :two_stages(a, b) => "{site.name(a)} and {site.name(b)} are now of different stages"
+    :list_changed => "its placed.txt is missing, unreadable or changed"
+  }
+}
+
+pub data Judgment {
+  // The sound models that haven't been joined into a sound one. The run goes on from these.
+  pieces: Map<Id, Piece> = Map(),
+  // The models that aren't sound, and haven't been joined into one that is.
+  set_aside: Map<Id, Defect> = Map(),
+  // The stage of each sound build.
+  build_stages: Map<Id, Text> = Map(),
+  // For each model, the pieces that it is or has been joined into.
+  heirs: Map<Id, Set<Id>> = Map(),
+}
+
+type Origin = built(Set<Photo>) | joined(Id, Id)
+
+// `read_placed` returns what a model's placed.txt lists now.
+pub fn judge<E>(
+  site: Survey,
+  entries: [Entry],
+  read_placed: fn(Id) -> Set<Photo>? fails E,
+) -> Judgment {
+  claim if succeeds {
+    every _, piece in result.pieces { all_from(site.stages, piece.photos, piece.stage) }
+  }
+
+  origins = find_origins(site, entries)
+  var judged = Judgment {}
+
+  // A join comes after its parts, so going backward settles it before them.
+  for _, id in reverse origins.keys() {
+    is_joined = judged.heirs.has(id)
+    if not is_joined or origins[id] is :built(_) {
+      photos = photos_of(origins, id)
+      match check(site, photos, read_placed(id)) {
+        :sound(stage) => {
+          if origins[id] is :built(_) { judged.build_stages[id] = stage }
+          if not is_joined {
+            judged.pieces[id] = Piece { stage, photos }
+            judged.heirs[id] = Set.of([id])
+          }
+        }
+        :unsound(defect) => if not is_joined { judged.set_aside[id] = defect }
+      }
+    }
+
+    if origins[id] is :joined(left, right) and judged.heirs.has(id) {
+      heirs = copy judged.heirs[id]
+      for part in [left, right] { judged.heirs.get_or_insert(part, Set()).add_all(heirs) }
+    }
+  }
+
+  judged
+}
+
+// How each model was made, in the order in which their jobs ended.
+fn find_origins(site: Survey, entries: [Entry]) -> Map<Id, Origin> {
+  var origins = Map<Id, Origin>()
+  for entry in entries {
+    if entry is :build(build) and build.setback is none {
+      photos = build.placed.map(name => site.find(name) else fail Unlisted { name, job: build.id })
+      origins[build.id] = :built(Set.of(photos))
+    } else if entry is :join(join) and join.setback is none {
+      origins[join.id] = :joined(join.left, join.right)
+    }
+  }
+
+  origins
+}
+
+// A join was only accepted with exactly the photographs of its parts.
+fn photos_of(origins: Map<Id, Origin>, model: Id) -> Set<Photo> {
+  var photos = Set<Photo>(), parts = Set.of([model]), searched = 0
+  while searched < parts.size {
+    match origins[parts.key_at(searched)] {
+      :built(placed) => photos.add_all(placed)
+      :joined(left, right) => parts.extend([left, right])
+    }
+
+    searched += 1
+  }
+
+  photos
+}
+
+type Soundness = sound(stage: Text) | unsound(Defect)
+
+fn check(site: Survey, photos: Set<Photo>, listed: Set<Photo>?) -> Soundness {
+  claim if result is :sound(stage) { all_from(site.stages, photos, stage) and listed == photos }
+
+  // Nothing else sets a model aside.
+  claim every stage: Text {
+    if all_from(site.stages, photos, stage) and listed == photos { result is :sound(_) }
+  }
+
+  first = photos.key_at(0)
+  for photo in photos {
+    if not site.has_stage(photo) { return :unsound(:no_stage(photo)) }
+    if site.stages[photo] != site.stages[first] { return :unsound(:two_stages(first, photo)) }
+  }
+
+  if listed == photos { :sound(stage: site.stages[first]) } else { :unsound(:list_changed) }
+}

@@ -1,0 +1,47 @@
+import ./journal { Build, Join }
+import ./sites
+
+fn build(id: Id, photos: [Int]) -> Entry {
+  names = photos.map(photo => "p{photo}")
+  :build(Build { id, setback: none, group: names, placed: names })
+}
+
+fn join(id: Id, left: Id, right: Id) -> Entry {
+  :join(Join { id, setback: none, left, right, bridge: [] })
+}
+
+// Models 1 and 2 were joined into 4, and that and 3 into 5.
+fn judge_tree(stages: [Text], changed: [Id] = []) -> Judgment {
+  entries = [build(1, [0, 1]), build(2, [1, 2]), build(3, [2, 3]), join(4, 1, 2), join(5, 4, 3)]
+  lists: List<List<Photo>> = [[1, 0], [1, 2], [2, 3], [0, 1, 2], [0, 1, 2, 3]]
+  judge(sites.survey_of(stages, []), entries, id => {
+    Set.of(lists[id - 1][Int(changed.has(id))..])
+  })
+}
+
+fn pieces(judged: Judgment) -> List<Id> { judged.pieces.keys().sorted() }
+
+test "renaming a whole stage loses nothing" {
+  judged = judge_tree(["upper", "upper", "upper", "upper"])
+  expect pieces(judged) == [5] and judged.pieces[5].stage == "upper" and judged.set_aside.is_empty()
+}
+
+test "a wrong stage costs only the models with that photograph" {
+  judged = judge_tree(["I", "I", "I", "II"])
+  expect pieces(judged) == [4] and judged.set_aside.keys() == [5, 3]
+  expect judged.set_aside[3] == :two_stages(2, 3)
+  expect pieces(judge_tree(["", "I", "I", "I"])) == [2, 3]
+  expect pieces(judge_tree(["", "", "", ""])).is_empty()
+}
+
+test "a model whose list has changed is set aside, silently if it's inside a sound one" {
+  stages: List<Text> = ["I", "I", "I", "I"]
+  judged = judge_tree(stages, [1, 4])
+  expect pieces(judged) == [5] and judged.set_aside.is_empty() and not judged.build_stages.has(1)
+  expect pieces(judge_tree(stages, [1, 5])) == [3, 4]
+  expect judge_tree(stages, [1, 5]).set_aside == Map.of_pairs([(Id(5), Defect.list_changed)])
+}
+
+test "a survey that lacks a model's photograph is refused" {
+  expect judge_tree(["I", "I", "II"]) fails Unlisted { name: "p3", job: 3 }
+}
