@@ -114,11 +114,22 @@ pub fn Job.takes(self, piece: Id) -> Bool {
   @work is :join(join) and (join.left == piece or join.right == piece)
 }
 
-pub fn Ledger.new(rules: Rules, take stages: List<Text>) -> Ledger {
+// `pieces` are from earlier runs, whose jobs all had numbers below `next_id`.
+pub fn Ledger.new(
+  rules: Rules,
+  take stages: List<Text>,
+  take pieces: Map<Id, Piece> = Map(),
+  next_id: Id = 1,
+) -> Ledger {
+  proved require can_begin_with(stages, pieces, next_id)
   claim result.rules == rules and result.stages == old stages
-  claim result.pieces.is_empty() and result.running.is_empty()
+  claim identical(result.pieces, old pieces) and result.running.is_empty()
 
-  Ledger { rules, stages }
+  Ledger { rules, stages, pieces, next_id }
+}
+
+pub spec fn can_begin_with(stages: [Text], pieces: Map<Id, Piece>, next_id: Id) -> Bool {
+  every id, piece in pieces { id < next_id and all_from(stages, piece.photos, piece.stage) }
 }
 
 pub fn Ledger.has_room(self, memory: Size) -> Bool {

@@ -2,6 +2,7 @@
 import ./counts
 import ./fates { Fate, Reason }
 import ./groups { is_buildable }
+import ./history { History }
 import ./ledger {
   Flaw, Id, Job, Join, Ledger, Piece, Rules, are_apart, is_acceptable, is_placed, is_placed_in,
 }
@@ -13,12 +14,13 @@ import ./survey { Photo, Survey }
 // How a run of the tool ended.
 pub type Outcome = placed(Set<Photo>) | failed(Setback)
 
-pub table Setback | description: Str {
-  bad_fit         | "the tool found no good fit"
-  crashed         | "the tool crashed"
-  timed_out       | "the tool ran out of time"
-  unusable        | "the tool's model was unusable"
-  lost_photos     | "the joined model lost photographs"
+// A resume forgets a job whose cause may have been mended.
+pub table Setback | description: Str                    | is_forgotten: Bool {
+  bad_fit         | "the tool found no good fit"        | false
+  crashed         | "the tool crashed"                  | true
+  timed_out       | "the tool ran out of time"          | true
+  unusable        | "the tool's model was unusable"     | true
+  lost_photos     | "the joined model lost photographs" | false
 }
 
 pub type Planner {
@@ -124,22 +126,28 @@ spec fn Planner.steps_taken(self) -> Int {
     + 2 * @record.running.values().count(job => job.memory >= @policy.memory_limit)
 }
 
-pub fn Planner.new(site: Survey, policy: Policy) -> Planner {
-  proved require policy.is_workable()
+pub fn Planner.new(site: Survey, policy: Policy, past: History = History {}) -> Planner {
+  proved require policy.is_workable() and past.fits(site)
   claim never panics except [counts.overflow]
   claim terminates
   claim result.policy == policy and identical(result.site, site)
-  claim result.record.pieces.is_empty() and result.misses.is_empty()
+  claim identical(result.record.pieces, past.pieces) and identical(result.misses, past.misses)
 
   Policy { min_shared, memory_limit, max_jobs, .. } = policy
-  record = Ledger.new(Rules { min_shared, memory_limit, max_jobs }, site.stages)
-  first_groups = groups.divide(site, policy.group_size(), policy.anchor_size())
+  rules = Rules { min_shared, memory_limit, max_jobs }
+  models = past.pieces.values().map(piece => piece.photos)
+  left_out = Set.of(past.misses.keys())
+  first_groups = groups.divide(site, policy.group_size(), policy.anchor_size(), models, left_out)
+  var known_seams = Seams.new(min_shared, 1 + Int(policy.retries))
+  for id, _ in past.pieces { known_seams.add_piece(past.pieces, id, []) }
+
   Planner {
     policy,
-    record,
-    seams: Seams.new(min_shared, 1 + Int(policy.retries)),
+    record: Ledger.new(rules, site.stages, past.pieces, past.next_id),
+    seams: known_seams,
     regrouper: Regrouper.new(policy, first_groups),
     waiting: Deque.of(first_groups),
+    misses: past.misses,
     site: proof_only(site),
   }
 }

@@ -1,7 +1,10 @@
 // Runs a planner to its end against a pretend tool, and checks the rules at every step. It keeps
 // its own account of what the tool has made, and doesn't rely on the ledger's.
 import random
+import ./history
+import ./journal { Entry }
 import ./ledger { Id, Job }
+import ./models
 import ./planner { Outcome, Planner }
 import ./policy { Policy }
 import ./survey { Photo, Survey }
@@ -25,25 +28,57 @@ pub fn rehearse(
   seed: u64,
   tool: fn(Id, Job, Set<Photo>) -> Outcome,
 ) -> Planner {
-  var planner = Planner.new(site, policy), order = random.new(seed)
-  var running = List<(Id, Job)>(), made = Map<Id, Set<Photo>>()
+  var folder = Folder {}
+  folder.resume(site, policy, seed, tool)
+}
+
+// Stands for an output folder. `lists` has what each model's placed.txt says.
+pub data Folder { entries: List<Entry> = [], lists: Map<Id, List<Text>> = Map(), highest: Id = 0 }
+
+// Goes on from what the folder holds, and is stopped once `stop_after` more jobs have ended.
+pub fn Folder.resume(
+  edit self,
+  site: Survey,
+  policy: Policy,
+  seed: u64,
+  tool: fn(Id, Job, Set<Photo>) -> Outcome,
+  stop_after: Int = Int.max_value(),
+) -> Planner {
+  judged = models.judge(site, @entries, id => {
+    Set.of((try @lists.get(id)).filter_map(name => site.find(name)))
+  }) catch e {
+    panic("{e.name} isn't listed")
+  }
+
+  var planner = Planner.new(site, policy, history.recall(site, @entries, judged, @highest))
+  var order = random.new(seed), ended = 0, running = List<(Id, Job)>()
+  var made = Map.of_pairs(judged.pieces.map((id, piece) => (id, piece.photos)))
+  earlier_jobs = @highest
   loop {
-    while planner.start_next(site) is some(started) { running.push(started) }
+    while planner.start_next(site) is some(started) {
+      expect started.0 == @highest + 1
+      @highest = started.0
+      running.push(started)
+    }
+
     expect running.size <= policy.max_jobs
     expect running.sum(((_, job)) => job.memory) <= policy.memory_limit
     expect planner.is_finished == running.is_empty()
-    if running.is_empty() { return planner }
+    if running.is_empty() or ended == stop_after { return planner }
 
     (id, job) = running.remove(order.below(running.size))
-    expect id <= 40 * site.size()  // The run ends.
+    expect id - earlier_jobs <= 40 * site.size()  // The run ends.
     given = photos_given(job, made, policy)
     expect given.all(photo => site.stages[photo] == job.stage and site.has_stage(photo))
 
     outcome = tool(id, job, given)
+    @entries.push(history.entry_for(site, planner, id, outcome))
+    ended += 1
     if planner.finish(id, outcome) is none {
       :placed(photos) = outcome else panic("a failed job made a piece")
       expect given.has_all(photos)
       made[id] = photos
+      @lists[id] = photos.map(photo => copy site.name(photo))
       if job.work is :join(join) {
         expect photos == given
         _ = made.swap_remove(join.left)
