@@ -1,10 +1,12 @@
 // Turns jobs into entries for the record, and entries into what a resumed run goes on from.
 import ./counts
 import ./fates { Reason }
-import ./journal { Build, Entry, Join }
-import ./ledger { Id, Piece, can_begin_with }
+import ./journal { Build, Entry }
+import ./ledger { Id, Join, Piece, can_begin_with }
 import ./models { Judgment }
 import ./planner { Outcome, Planner }
+import ./regroup { Retry }
+import ./seams { FailedJoin }
 import ./survey { Photo, Survey }
 
 // What's kept from earlier runs. It's empty for a new one.
@@ -13,7 +15,15 @@ pub data History {
   next_id: Id = 1,
   // For each photograph that a remembered build has left out, the latest reason.
   misses: Map<Photo, Reason> = Map(),
+  // The remembered builds' groups, but for any that couldn't be built again as they were.
+  groups: List<Set<Photo>> = [],
+  retries: List<Retry<Photo>> = [],
+  failed_joins: List<(Join, FailedJoin)> = [],
+  heirs: Map<Id, Set<Id>> = Map(),
 }
+
+// The pieces that now stand for a model.
+pub fn History.heirs_of(self, model: Id) -> Set<Id> { @heirs.get(model) else Set() }
 
 pub spec fn History.fits(self, site: Survey) -> Bool {
   can_begin_with(site.stages, @pieces, @next_id) and every photo, miss in @misses {
@@ -30,8 +40,13 @@ pub fn entry_for(site: Survey, plan: Planner, id: Id, outcome: Outcome) -> Entry
       setback,
       group: names(site, group),
       placed: if setback is none and outcome is :placed(photos) { names(site, photos) } else { [] },
+      retry: plan.retry_for(group).map(retry => Retry {
+        photos: names(site, Set.of(retry.photos)),
+        seam: retry.seam,
+        anchor: retry.anchor.map(photo => copy site.name(photo)),
+      }),
     })
-    :join(join) => :join(Join {
+    :join(join) => :join(journal.Join {
       id,
       setback,
       left: join.left,
@@ -52,14 +67,20 @@ fn listed(site: Survey, photos: [Text]) -> Set<Photo> {
 
 // `highest` is the highest job number in the folder, which may be that of a job that never ended.
 pub fn recall(site: Survey, entries: [Entry], judged: Judgment, highest: Id) -> History {
-  var past = History { pieces: judged.pieces }, last_id = highest
+  var past = History { pieces: judged.pieces, heirs: judged.heirs }, last_id = highest
   for entry in entries {
     match entry {
       :build(build) => {
         last_id = max(last_id, build.id)
         if is_remembered(build, judged) { past.recall_build(site, build, judged) }
       }
-      :join(join) => last_id = max(last_id, join.id)
+      :join(join) => {
+        last_id = max(last_id, join.id)
+        if join.setback is some(setback) and not setback.is_forgotten {
+          failed = Join { left: join.left, right: join.right, bridge: listed(site, join.bridge) }
+          past.failed_joins.push((failed, FailedJoin { job: join.id, setback }))
+        }
+      }
     }
   }
 
@@ -72,13 +93,21 @@ fn is_remembered(build: Build, judged: Judgment) -> Bool {
   not setback.is_forgotten
 }
 
-// After a correction, a build may say nothing about a photograph that it left out: it was tried
-// with the wrong ones, or a wrong one spoiled its group. It's then built as if it were new.
 fn History.recall_build(edit self, site: Survey, build: Build, judged: Judgment) {
+  if build.retry is some(retry) {
+    anchor = if retry.anchor is some(name) { site.find(name) } else { none }
+    @retries.push(Retry { photos: listed(site, retry.photos).keys(), seam: retry.seam, anchor })
+  }
+
   group = listed(site, build.group)
+  is_unchanged = group.size == build.group.size
+    and group.all(photo => site.stages[photo] == site.stages[group.key_at(0)])
+  if is_unchanged { @groups.push(group) }
+
+  // After a correction, a build may say nothing about a photograph that it left out: a wrong one
+  // spoiled its group, or it was tried with the wrong ones. It's then built as if it were new.
   if build.setback is some(setback) {
-    is_one_stage = group.all(photo => site.stages[photo] == site.stages[group.key_at(0)])
-    if group.size < build.group.size or not is_one_stage { return }
+    if not is_unchanged { return }
     for photo in group {
       @misses[photo] = :build_failed(job: build.id, setback: setback)
     }

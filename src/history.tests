@@ -1,7 +1,9 @@
+import random
 import ./planner { Setback }
 import ./policy { Policy }
 import ./rehearsal { Folder, usual }
-import ./sites
+import ./report
+import ./sites { RoughSite }
 
 const no_retries = Policy { ..usual, retries: 0, max_jobs: 1 }
 
@@ -73,4 +75,99 @@ test "a photograph that was tried with the wrong stage is built with the right o
   _ = folder.resume(mistyped, usual, 0, (_, _, given) => :placed(given.filter(photo => photo != 2)))
   corrected = sites.survey_of(["I", "I", "II", "II", "II", "II"], sites.walk(6))
   expect work_well(edit folder, corrected).fates(corrected).all(fate => fate is :placed(_))
+}
+
+// A tool that often goes wrong, but only in ways that are remembered.
+fn fit_badly(edit chance: random.Rng, given: Set<Photo>) -> Outcome {
+  match chance.below(4) {
+    0 => :failed(:bad_fit)
+    1 => :placed(given.filter(_ => chance.below(4) > 0))
+    else => :placed(given)
+  }
+}
+
+fn results(site: Survey, plan: Planner) -> Text {
+  written = report.write(site, plan)
+  written.summary + written.photographs_csv
+}
+
+test "a finished run, resumed unchanged, runs no job and gives the same results" (
+  rough: RoughSite,
+  seed: u64,
+) {
+  site = rough.survey()
+  var folder = Folder {}, chance = random.new(seed)
+  policy = Policy { ..usual, retries: u8(chance.below(4)) }
+  first = folder.resume(site, policy, seed, (_, _, given) => fit_badly(edit chance, given))
+  again = folder.resume(site, policy, seed, (_, _, _) => panic("no job is run"))
+  expect results(site, again) == results(site, first)
+}
+
+// Every job is a bad fit if it has photograph 3, or if it joins the two ends of the trench.
+fn jobs_until_finished(edit folder: Folder, retries: u8, stop_after: Int) -> List<ledger.Work> {
+  var jobs = List<ledger.Work>()
+  loop {
+    policy = Policy { ..no_retries, retries }
+    plan = folder.resume(
+      sites.trench(20),
+      policy,
+      0,
+      stop_after: stop_after,
+      tool: (_, job, given) => {
+        jobs.push(job.work)
+        is_bad = job.work is :join(_) and given.has(0) and given.has(19)
+        if is_bad { :failed(:bad_fit) } else { :placed(given.filter(photo => photo != 3)) }
+      },
+    )
+
+    if plan.is_finished { return jobs }
+  }
+}
+
+test "retries count across runs, and no group or bridge is repeated" {
+  var stopped = Folder {}, unbroken = Folder {}
+  retries = u8(each(0..5))
+  jobs = jobs_until_finished(edit stopped, retries, stop_after: 1)
+  expect jobs.all(job => jobs.count(other => other == job) == 1)
+  expect jobs.size == jobs_until_finished(edit unbroken, retries, stop_after: 1000).size
+}
+
+test "more retries try only what's left" {
+  var folder = Folder {}, bridges = List<List<Photo>>(), tries_of_3 = 0
+  for retries in [0, 1, 1, 0] {
+    policy = Policy { ..no_retries, retries: u8(retries) }
+    _ = folder.resume(sites.trench(20), policy, 0, (_, job, given) => {
+      if given.has(3) and job.work is :build(_) { tries_of_3 += 1 }
+      :join(join) = job.work else return :placed(given.filter(photo => photo != 3))
+      if job.takes(1) and job.takes(2) { bridges.push(join.bridge.keys()) }
+      :failed(:bad_fit)
+    })
+  }
+
+  expect bridges == [[8, 9], [10, 11]] and tries_of_3 == 2
+}
+
+test "a forgotten retry isn't counted" {
+  var folder = Folder {}
+  policy = Policy { ..no_retries, retries: 1 }
+  _ = folder.resume(sites.trench(10), policy, 0, (id, _, given) => {
+    if id == 1 { :placed(given.filter(photo => photo != 3)) } else { :failed(:timed_out) }
+  })
+
+  expect sizes(work_well(edit folder, sites.trench(10), policy)) == [10]
+}
+
+test "a failed bridge isn't repeated when its model is set aside and made again" {
+  var folder = Folder {}
+  _ = folder.resume(sites.trench(28), no_retries, 0, (_, job, given) => {
+    if job.takes(3) { :failed(:bad_fit) } else { :placed(given) }
+  })
+
+  _ = folder.lists.swap_remove(3)
+  _ = folder.resume(sites.trench(28), no_retries, 0, (_, job, given) => {
+    expect job.work is :join(join) and join.bridge != Set.of([Photo(16), 17])
+    :placed(given)
+  })
+
+  expect sizes(work_well(edit folder, sites.trench(28))) == [28]
 }

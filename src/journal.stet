@@ -7,6 +7,7 @@ import io
 import json { Json }
 import ./ledger { Id }
 import ./planner { Setback }
+import ./regroup { Retry }
 
 const entries_name = "record.jsonl"
 const seal_name = "record.seal"
@@ -16,7 +17,14 @@ pub type Entry = build(Build) | join(Join)
 pub Entry is Json { is_saved = true }
 
 // A job that has ended. It made a model unless it has a setback.
-pub data Build { id: Id, setback: Setback?, group: List<Text>, placed: List<Text> }
+pub data Build {
+  id: Id,
+  setback: Setback?,
+  group: List<Text>,
+  placed: List<Text>,
+  retry: Retry<Text>? = none,
+}
+
 pub data Join { id: Id, setback: Setback?, left: Id, right: Id, bridge: List<Text> }
 
 data Seal { size: Size, checksum: u32 }

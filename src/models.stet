@@ -24,7 +24,8 @@ pub data Judgment {
   set_aside: Map<Id, Defect> = Map(),
   // The stage of each sound build.
   build_stages: Map<Id, Text> = Map(),
-  // For each model, the pieces that it is or has been joined into.
+  // For each model, the pieces that it is or has been joined into. One that's set aside has those
+  // of its parts.
   heirs: Map<Id, Set<Id>> = Map(),
 }
 
@@ -60,13 +61,23 @@ pub fn judge<E>(
       }
     }
 
-    if origins[id] is :joined(left, right) and judged.heirs.has(id) {
-      heirs = copy judged.heirs[id]
-      for part in [left, right] { judged.heirs.get_or_insert(part, Set()).add_all(heirs) }
+    if origins[id] is :joined(left, right) {
+      for part in [left, right] { inherit(edit judged.heirs, part, id) }
+    }
+  }
+
+  for id, origin in origins {
+    if origin is :joined(left, right) and judged.set_aside.has(id) {
+      for part in [left, right] { inherit(edit judged.heirs, id, part) }
     }
   }
 
   judged
+}
+
+fn inherit(edit heirs: Map<Id, Set<Id>>, model: Id, from: Id) {
+  pieces = copy (heirs.get(from) else return)
+  heirs.get_or_insert(model, Set()).add_all(pieces)
 }
 
 // How each model was made, in the order in which their jobs ended.

@@ -7,7 +7,7 @@ import ./ledger {
   Flaw, Id, Job, Join, Ledger, Piece, Rules, are_apart, is_acceptable, is_placed, is_placed_in,
 }
 import ./policy { Policy }
-import ./regroup { Regrouper }
+import ./regroup { Regrouper, Retry }
 import ./seams { FailedJoin, Seams }
 import ./survey { Photo, Survey }
 
@@ -139,13 +139,15 @@ pub fn Planner.new(site: Survey, policy: Policy, past: History = History {}) -> 
   left_out = Set.of(past.misses.keys())
   first_groups = groups.divide(site, policy.group_size(), policy.anchor_size(), models, left_out)
   var known_seams = Seams.new(min_shared, 1 + Int(policy.retries))
-  for id, _ in past.pieces { known_seams.add_piece(past.pieces, id, []) }
+  var regrouper = Regrouper.new(policy, first_groups)
+  known_seams.recall(past)
+  regrouper.recall(past)
 
   Planner {
     policy,
     record: Ledger.new(rules, site.stages, past.pieces, past.next_id),
     seams: known_seams,
-    regrouper: Regrouper.new(policy, first_groups),
+    regrouper,
     waiting: Deque.of(first_groups),
     misses: past.misses,
     site: proof_only(site),
@@ -306,6 +308,9 @@ pub fn Planner.join_memory(self, left: Id, right: Id) -> Size? {
 
   @policy.join_memory(@size_of_both(left, right))
 }
+
+// Returns none for one of the first groups.
+pub fn Planner.retry_for(self, group: Set<Photo>) -> Retry<Photo>? { @regrouper.retry_for(group) }
 
 // What `finish` will make of this outcome.
 pub fn Planner.verdict(self, id: Id, outcome: Outcome) -> Setback? {

@@ -2,6 +2,7 @@
 // model, and reaches from there into a smaller one, or to strays: photographs that were left out.
 import ./fates { Fate }
 import ./groups { Group, is_buildable }
+import ./history { History }
 import ./ledger { Id, Piece }
 import ./policy { Policy }
 import ./seams { Seams }
@@ -13,14 +14,21 @@ pub type Regrouper {
   pub readonly policy: Policy,
   seam_tries: Tries = Tries {},
   stray_tries: Tries = Tries {},
-  // For each group that has been made across a seam, the two pieces on its sides.
-  crossings: List<(Id, Id)> = [],
+  // For each group that has been made across a seam, the pieces on each of its sides. A side only
+  // has several if a resume has set a model aside, or has restored one.
+  crossings: List<(Set<Id>, Set<Id>)> = [],
   // For each stray, a photograph of the model that it was last tried with.
   last_anchors: Map<Photo, Photo> = Map(),
   built: Set<List<Photo>> = Set(),
+  // What each of this run's new groups has used, which counts in later runs once it's been built.
+  retries: Map<List<Photo>, Retry<Photo>> = Map(),
 }
   claim @policy.is_workable()
   claim every method { @policy == old @policy }
+
+// A group used a try of each of these photographs, to cross `seam`, or else because they were
+// strays. `anchor` is a photograph of the model that the strays were tried with.
+pub data Retry<P> { photos: List<P>, seam: (Id, Id)? = none, anchor: P? = none }
 
 type Tries { counts: Map<Photo, Int> = Map() }
   claim every _, count in @counts { count >= 0 }
@@ -76,9 +84,35 @@ pub fn Regrouper.new(policy: Policy, first_groups: [Set<Photo>]) -> Regrouper {
 pub fn Regrouper.note_join(edit self, parts: [Id], joined: Id) {
   claim every photos: Size { @tries_left(photos) == (old self).tries_left(photos) }
 
-  @crossings = @crossings.map(((a, b)) => {
-    seams.pair(if parts.has(a) { joined } else { a }, if parts.has(b) { joined } else { b })
-  })
+  for edit sides in @crossings {
+    if parts.any(part => sides.0.has(part)) { sides.0.add(joined) }
+    if parts.any(part => sides.1.has(part)) { sides.1.add(joined) }
+  }
+}
+
+pub fn Regrouper.retry_for(self, group: Set<Photo>) -> Retry<Photo>? {
+  @retries.get(group.keys().sorted())
+}
+
+fn Regrouper.note_retry(edit self, group: Set<Photo>, take retry: Retry<Photo>) {
+  @retries[group.keys().sorted()] = retry
+}
+
+// Takes over the groups that earlier runs are remembered to have built, and the tries that they
+// used.
+pub fn Regrouper.recall(edit self, past: History) {
+  for group in past.groups { _ = @note_if_new(group) }
+  for retry in past.retries {
+    if retry.seam is some((a, b)) {
+      @seam_tries.use_one(Set.of(retry.photos), Set())
+      @crossings.push((past.heirs_of(a), past.heirs_of(b)))
+    } else {
+      @stray_tries.use_one(Set.of(retry.photos), Set())
+    }
+
+    anchor = retry.anchor else continue
+    for photo in retry.photos { @last_anchors[photo] = anchor }
+  }
 }
 
 // The least tried photographs come first, so that the next group is somewhere else.
@@ -145,7 +179,8 @@ pub fn Regrouper.cross_seams(
     spec before = @seam_tries
     @seam_tries.use_one(group.photos, base)
     proof has_fewer_left(before, @seam_tries, site.size(), @policy.retries, lead.seed)
-    @crossings.push(seam)
+    @crossings.push((Set.of([seam.0]), Set.of([seam.1])))
+    @note_retry(group.photos, Retry { photos: group.photos.difference(base).keys(), seam })
     round[seam] = group.photos
   }
 
@@ -156,8 +191,11 @@ fn Regrouper.is_worth_crossing(self, pieces: Map<Id, Piece>, seam: (Id, Id)) -> 
   proved require pieces.has(seam.0) and pieces.has(seam.1)
 
   size = pieces[seam.0].photos.size + pieces[seam.1].photos.size
-  @policy.join_memory(size) is not none
-    and @crossings.count(other => other == seam) < @policy.retries
+  crossed = @crossings.count(((a, b)) => {
+    (a.has(seam.0) and b.has(seam.1)) or (a.has(seam.1) and b.has(seam.0))
+  })
+
+  @policy.join_memory(size) is not none and crossed < @policy.retries
 }
 
 // Puts each stray that has tries left in at most one group.
@@ -188,14 +226,18 @@ pub fn Regrouper.rescue_strays(
 
     base = pieces[lead.base].photos
     group = @gather(site, lead.seed, base, edit strays) else continue
-    for photo in group.difference(base) { @last_anchors[photo] = lead.neighbor }
+    photos = group.difference(base).keys()
+    for photo in photos { @last_anchors[photo] = lead.neighbor }
+    @note_retry(group, Retry { photos, anchor: lead.neighbor })
     round.push(group)
   }
 
   // Where no model is near, the strays have to make do with each other.
   for seed in strays.keys() {
     if site.overlaps_of(seed).any(overlap => all_fates[overlap.other] is :placed(_)) { continue }
-    if @gather(site, seed, Set(), edit strays) is some(group) { round.push(group) }
+    group = @gather(site, seed, Set(), edit strays) else continue
+    @note_retry(group, Retry { photos: group.keys() })
+    round.push(group)
   }
 
   round

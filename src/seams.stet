@@ -1,4 +1,5 @@
 // Where pieces meet: the photographs that each two have in common, and how joining them has gone.
+import ./history { History }
 import ./ledger { Id, Join, Piece, is_placed_in }
 import ./planner { Setback }
 import ./survey { Photo }
@@ -49,6 +50,27 @@ pub spec fn Seams.tries_left(self) -> Int {
 
 pub fn Seams.new(bridge_size: Size, max_tries: Size) -> Seams { Seams { bridge_size, max_tries } }
 
+// Finds the seams between the pieces of earlier runs, with the joins that are remembered to have
+// failed there.
+pub fn Seams.recall(edit self, past: History) {
+  proved require @agree_with(past.pieces)
+  claim @agree_with(past.pieces)
+
+  for id, _ in past.pieces { @add_piece(past.pieces, id, []) }
+  for (join, failure) in past.failed_joins {
+    @assign_blame(join)
+    for left in past.heirs_of(join.left) {
+      for right in past.heirs_of(join.right) {
+        edit seam = @between.get(pair(left, right)) else continue
+        if not seam.shared.has_any(join.bridge) { continue }
+        seam.tried.add_all(join.bridge.intersection(seam.shared))
+        seam.failures.push_unique(failure)
+        if left == join.left and right == join.right { seam.tries = seam.tries.saturating_add(1) }
+      }
+    }
+  }
+}
+
 // Finds the seams of the new piece `id`. They take over from those of the pieces in `parts`, which
 // it was joined from.
 pub fn Seams.add_piece(edit self, pieces: Map<Id, Piece>, id: Id, parts: [Id]) {
@@ -82,7 +104,7 @@ pub fn Seams.add_piece(edit self, pieces: Map<Id, Piece>, id: Id, parts: [Id]) {
     for part in parts {
       earlier = @between.get(pair(part, other_id)) else continue
       seam.tried.add_all(earlier.tried)
-      seam.failures.extend(earlier.failures)
+      for failure in earlier.failures { seam.failures.push_unique(failure) }
     }
 
     @between[pair(id, other_id)] = seam
@@ -146,6 +168,10 @@ pub fn Seams.record_failure(edit self, join: Join, failure: FailedJoin) {
   seam.tried.add_all(join.bridge)
   seam.failures.push(failure)
   seam.tries += 1
+  @assign_blame(join)
+}
+
+fn Seams.assign_blame(edit self, join: Join) {
   for piece in [join.left, join.right] { @misfits.increment(piece) }
   for photo in join.bridge { @blame.increment(photo) }
 }
