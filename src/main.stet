@@ -6,7 +6,9 @@ import settings
 import sockets
 import system
 import tasks
-import ./journal { Journal }
+import ./history { History }
+import ./journal { Journal, Refusal }
+import ./models { Unlisted }
 import ./planner { Planner }
 import ./policy { Count, Memory, Policy }
 import ./report { Report }
@@ -52,7 +54,8 @@ data Options {
   photos: cli.File,  // a CSV file with the columns photo and stage
   overlaps: cli.File,  // a CSV file with the columns first, second and matches
   tool: cli.Setting,  // the program that builds and joins models
-  out: cli.File,  // a new or empty folder for the models and the report
+  out: cli.File,  // a folder for the models and the report, new or empty unless resuming
+  resume: Bool,  // go on from what the folder holds
   memory: ByteSize,  // the memory for all jobs together, such as 16G
   jobs: Count = 4,  // the most jobs to run at once
   group_size: Count = 40,  // the most photographs in one build
@@ -136,11 +139,40 @@ fn read_input(path: Path) -> Text {
 fn claim_folder(out: Path) -> io.Lock {
   {
     io.make_folders(out)
-    lock = io.lock("{out}/", 0s)
-    if not io.list_names(out).is_empty() { fail io.error(out, :not_empty) }
-    lock
+    io.lock("{out}/", 0s)
   } catch e {
     fail CannotStart { message: "{e.unquoted()}" }
+  }
+}
+
+fn begin(out: Path) -> (Journal, History) {
+  if not io.list_names(out).is_empty() { fail io.error(out, :not_empty) }
+  (journal.begin(out), History {})
+}
+
+fn resume(out: Path, site: Survey) -> (Journal, History) {
+  (record, entries) = journal.resume(out)
+  folder = io.Folder.open_to_read(out)
+  highest = tool.highest_job(folder)
+  judged = models.judge(site, entries, id => tool.read_placed(folder, site, id))
+  for id in judged.set_aside.keys().sorted() {
+    why = judged.set_aside[id].description(site)
+    Log.line("job {id}: set aside, as {system.unquoted_line(why)}")
+  }
+
+  (record, history.recall(site, entries, judged, highest))
+}
+
+fn open_record(options: Options, site: Survey) -> (Journal, History) {
+  out = options.out.path()
+  (if options.resume { resume(out, site) } else { begin(out) }) catch e {
+    message = match e {
+      io.Error(error) => "{error.unquoted()}"
+      Refusal(refusal) => "{out}: {refusal.description}"
+      Unlisted(photo) => "{options.photos.path()}: {photo.name} is in job {photo.job}'s model, but isn't listed. To withdraw it, leave its stage blank"
+    }
+
+    fail CannotStart { message }
   }
 }
 
@@ -162,9 +194,9 @@ fn run(options: Options) -> u8 {
 
   out = options.out.path()
   _lock = claim_folder(out)
-  var record = journal.begin(out) catch e { fail CannotStart { message: "{e.unquoted()}" } }
+  var (record, past) = open_record(options, site)
   modeler = Tool { program: options.tool, out, time_limit: options.timeout else forever }
-  var plan = Planner.new(site, chosen)
+  var plan = Planner.new(site, chosen, past)
   var exit_code: u8 = 0
   workshop.work(edit plan, site, modeler, edit record) catch e {
     // A signal also makes calls fail, which isn't worth reporting.

@@ -22,6 +22,12 @@ pub data Tool { program: cli.Setting, out: Path, time_limit: Duration }
 pub fn job_folder(id: Id) -> Text { "jobs/{id}" }
 pub fn model_folder(id: Id) -> Text { "{job_folder(id)}/model" }
 
+// The highest number that a job's folder has, or 0 if there's none.
+pub fn highest_job(out: io.Folder) -> Id {
+  names = out.list_names("jobs") catch io.Error { reason: :missing, .. } { return 0 }
+  names.filter_map(name => Id.of(try name.parse_digits(10))).max() else 0
+}
+
 // Fails only for trouble that isn't this job's fault, such as a full disk or a missing tool.
 pub fn Tool.run(self, site: Survey, id: Id, job: Job) -> Outcome {
   // The tool is run once, and is held to the time limit and to the job's allowance.
@@ -45,7 +51,7 @@ pub fn Tool.run(self, site: Survey, id: Id, job: Job) -> Outcome {
   @remove_copies(id)
   match status {
     :exited(0) => {
-      placed = read_placed(io.Folder.open_to_read(out), site, id) else return :failed(:unusable)
+      placed = read_model(io.Folder.open_to_read(out), site, id) else return :failed(:unusable)
 
       // The report mustn't name a model that a power cut could take away. The tool may have moved
       // either folder into place, so their names are synced too.
@@ -148,21 +154,35 @@ fn memory_cap(allowance: Size) -> Int {
 data Unusable {}
 
 // Returns none unless the model says which known photographs it placed, and can be copied.
-fn read_placed(out: io.Folder, site: Survey, id: Id) -> Set<Photo>? {
-  model = model_folder(id)
-  var placed = Set<Photo>()
-  {
-    check_files(out, model)
-    out.open("{model}/placed.txt").each_line(site.longest_name_size + line_padding, line => {
-      name = line.utf8() else fail Unusable {}
-      if not name.is_blank() { placed.add(site.find(name) else fail Unusable {}) }
-    })
-  } catch Unusable(_) | io.Error {
-    reason: :missing | :link | :is_folder | :not_folder | :too_large | :denied,
+fn read_model(out: io.Folder, site: Survey, id: Id) -> Set<Photo>? {
+  if_usable(() => {
+    check_files(out, model_folder(id))
+    read_names(out, site, id)
+  })
+}
+
+// What an earlier model's placed.txt lists now, or none if that isn't a list of known photographs.
+pub fn read_placed(out: io.Folder, site: Survey, id: Id) -> Set<Photo>? {
+  if_usable(() => read_names(out, site, id))
+}
+
+// Fails only for trouble that isn't the model's fault.
+fn if_usable(read: fn() -> Set<Photo> fails Unusable | io.Error) -> Set<Photo>? {
+  read() catch Unusable(_) | io.Error {
+    reason: :missing | :link | :is_folder | :not_folder | :not_file | :too_large | :denied,
     ..,
   } {
     return none
   }
+}
+
+fn read_names(out: io.Folder, site: Survey, id: Id) -> Set<Photo> {
+  var placed = Set<Photo>()
+  file = out.open("{model_folder(id)}/placed.txt")
+  file.each_line(site.longest_name_size + line_padding, line => {
+    name = line.utf8() else fail Unusable {}
+    if not name.is_blank() { placed.add(site.find(name) else fail Unusable {}) }
+  })
 
   placed
 }

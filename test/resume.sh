@@ -1,0 +1,124 @@
+#!/bin/sh
+# Resumes runs of the built program, $PROGRAM. The tool is sh, which runs the files build and join.
+set -eu
+
+# survey NAME:STAGE... lists these photographs. Each overlaps the next two of the alphabet.
+survey() {
+  echo photo,stage > photos.csv
+  echo first,second,matches > overlaps.csv
+  for photo; do echo "${photo%:*}.jpg,${photo#*:}" >> photos.csv; done
+  for pair in a,b,900 a,c,300 b,c,900 b,d,300 c,d,900 c,e,300 d,e,900 d,f,300 e,f,900 e,g,300 \
+    f,g,900 x,y,900; do
+    first=${pair%%,*} rest=${pair#*,}
+    if grep -q "^$first.jpg" photos.csv && grep -q "^${rest%,*}.jpg" photos.csv; then
+      echo "$first.jpg,${rest%,*}.jpg,${rest#*,}" >> overlaps.csv
+    fi
+  done
+}
+
+builds='cp "$1/photos.txt" "$1/model/placed.txt"'
+joins='sort -u "$1/left/placed.txt" "$1/right/placed.txt" > "$1/model/placed.txt"'
+tool() { echo "$1" > build; echo "$2" > join; }
+
+# excavate EXIT_CODE OPTIONS... expects the summary that's on its standard input.
+excavate() {
+  expected=$1 code=0
+  shift
+  "$PROGRAM" photos.csv overlaps.csv --tool sh --out site --jobs 1 --min-shared 2 --group-size 4 \
+    --base-memory 64M --build-memory 1M --join-memory 64M "$@" < /dev/null > out 2> err || code=$?
+  [ "$code" = "$expected" ] && diff - out || { echo "exited with $code: $(cat err)"; exit 1; }
+}
+
+snapshot() { find site -printf '%p %s %T@\n' | sort; }
+
+# A missing folder begins a new run.
+survey a:I b:I c:I d:I e:I f:I
+tool "$builds" "$joins"
+excavate 0 --memory 256M --resume <<END
+Placed 6 of 6 photographs in 2 models.
+
+Model  Stage  Photographs  Folder
+    1  I                4  jobs/1/model
+    2  I                4  jobs/2/model
+
+Weak link  Shared  Near   Why they aren't joined
+1 and 2         2  b.jpg  the join wouldn't fit in the memory limit
+END
+
+# More memory, with the photographs in another order.
+survey f:I e:I d:I c:I b:I a:I
+tool 'exit 3' "$joins"
+excavate 0 --memory 1G --resume <<END
+Placed 6 of 6 photographs in 1 model.
+
+Model  Stage  Photographs  Folder
+    1  I                6  jobs/3/model
+END
+
+# A new photograph.
+survey g:I a:I b:I c:I d:I e:I f:I
+tool "$builds" "$joins"
+excavate 0 --memory 1G --retries 0 --resume <<END
+Placed 7 of 7 photographs in 1 model.
+
+Model  Stage  Photographs  Folder
+    1  I                7  jobs/5/model
+END
+
+# A corrected stage.
+survey a:I b:I c:I d:I e:I f:I g:II
+tool 'exit 3' 'exit 3'
+excavate 0 --memory 1G --resume <<END
+Placed 6 of 7 photographs in 1 model.
+Ignored 2 overlaps between different stages.
+
+Model  Stage  Photographs  Folder
+    1  I                6  jobs/3/model
+
+Left out  Reason
+       1  it overlaps no other photograph of its stage
+END
+diff - err <<END
+job 4: set aside, as g.jpg and e.jpg are now of different stages
+job 5: set aside, as g.jpg and e.jpg are now of different stages
+END
+
+# The wrong survey.
+survey b:I c:I d:I e:I f:I g:I
+tool "$builds" "$joins"
+snapshot > before
+excavate 2 --memory 1G --resume < /dev/null
+grep -q a.jpg err
+snapshot | cmp - before
+
+# The stage is put back, and renamed.
+survey a:upper b:upper c:upper d:upper e:upper f:upper g:upper
+tool 'exit 3' 'exit 3'
+excavate 0 --memory 1G --resume <<END
+Placed 7 of 7 photographs in 1 model.
+
+Model  Stage  Photographs  Folder
+    1  upper            7  jobs/5/model
+END
+
+# A crash is forgotten, and a bad fit is remembered.
+rm -r site
+survey a:I b:I x:II y:II
+tool 'if grep -q a.jpg "$1/photos.txt"; then exit 1; fi; exit 3' "$joins"
+excavate 1 --memory 1G <<END
+Placed 0 of 4 photographs in 0 models.
+
+Left out  Reason
+       2  its build failed: the tool crashed
+       2  its build failed: the tool found no good fit
+END
+tool "$builds" "$joins"
+excavate 0 --memory 1G --resume <<END
+Placed 2 of 4 photographs in 1 model.
+
+Model  Stage  Photographs  Folder
+    1  I                2  jobs/4/model
+
+Left out  Reason
+       2  its build failed: the tool found no good fit
+END
