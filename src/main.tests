@@ -344,3 +344,79 @@ test "whatever fails, a report lists every photograph and names only whole model
     }
   })
 }
+
+const resuming = "--memory 1000 --retries 0 --resume"
+
+fn placed_jobs(log: Str) -> List<Text> {
+  log.lines().filter(line => line.contains(": placed ")).map(line => copy line.words().list()[1])
+}
+
+test "however a run is stopped, no logged model is lost or made again" with scenarios {
+  with_trench(20, () => {
+    stopped = simulate(() => excavate("--memory 1000 --retries 0"))
+    resumed = excavate(resuming)
+    expect resumed.exit_code == 0 and not resumed.stderr.contains("set aside")
+    expect resumed.stdout.starts_with("Placed 20 of 20 photographs in 1 model.")
+
+    // It takes two builds and a join.
+    expect placed_jobs(stopped.stderr + resumed.stderr).size <= 3
+    scenarios.power_loss()
+    expect excavate(resuming) == CommandResult { stdout: resumed.stdout }
+  })
+}
+
+test "however a resume is stopped, it can be resumed in turn" with scenarios {
+  with_trench(20, () => {
+    expect excavate("--memory 1000 --join-memory 50").stdout.contains("in 2 models")
+    stopped = simulate(() => excavate(resuming))
+    resumed = excavate(resuming)
+    expect resumed.stdout.starts_with("Placed 20 of 20 photographs in 1 model.")
+    expect not resumed.stderr.contains("building")
+    expect placed_jobs(stopped.stderr + resumed.stderr).size <= 1
+  })
+}
+
+test "a job that was running is forgotten, even if it left a whole model" with scenarios {
+  with_trench(3, () => {
+    process = start_command("{usual} --memory 1000")
+    wait(30s)
+    process.signal(each(unix.SignalKind.kill, unix.SignalKind.int))
+    _ = process.wait_for_exit(1m)
+    write_file("out/jobs/1/model/placed.txt", "p0\np1\np2\n")
+    expect excavate(resuming).stdout.ends_with("3  jobs/2/model\n")
+  })
+}
+
+test "a job's number isn't used again, even if its folder is gone" with scenarios {
+  with_trench(3, () => {
+    expect excavate().exit_code == 0
+    scenarios.remove_file("out/jobs/1/model/placed.txt")
+    scenarios.main_host()
+      .edit_disk(disk => disk.files.retain((path, _) => not path.contains("jobs")))
+    resumed = excavate(resuming)
+    expect resumed.stderr.starts_with("job 1: set aside, as its placed.txt is missing")
+    expect resumed.stdout.ends_with("3  jobs/2/model\n")
+  })
+}
+
+test "a folder that can't be resumed is refused, and left untouched" with scenarios {
+  with_trench(3, () => {
+    write_file("out/report.txt", "from an older version")
+    expect excavate(resuming)
+      == refusal("out: the folder isn't empty, and has no record of a run to resume")
+    scenarios.remove_file("out/report.txt")
+    expect excavate(resuming).exit_code == 0
+    expect excavate() == refusal("out: the folder isn't empty")
+
+    write_file("out/record.jsonl", "")
+    expect excavate(resuming) == refusal("out: the record of its run is damaged")
+    expect read_file("out/record.jsonl") == ""
+  })
+}
+
+test "two resumes never share a folder" with scenarios {
+  with_trench(20, () => {
+    expect excavate("--memory 1000 --join-memory 50").exit_code == 0
+    expect tasks.map_index(2, _ => excavate(resuming).exit_code).sorted() == [0, 2]
+  })
+}
