@@ -16,10 +16,12 @@ pub data History {
   // For each photograph that a remembered build has left out, the latest reason.
   misses: Map<Photo, Reason> = Map(),
   // The remembered builds' groups, but for any that couldn't be built again as they were.
-  groups: List<Set<Photo>> = [],
+  groups: Map<Id, Set<Photo>> = Map(),
   retries: List<Retry<Photo>> = [],
   failed_joins: List<(Join, FailedJoin)> = [],
   heirs: Map<Id, Set<Id>> = Map(),
+  // The last run to finish had just these pieces, and none of its groups is forgotten.
+  is_settled: Bool = false,
 }
 
 // The pieces that now stand for a model.
@@ -68,9 +70,17 @@ fn listed(site: Survey, photos: [Text]) -> Set<Photo> {
 // `highest` is the highest job number in the folder, which may be that of a job that never ended.
 pub fn recall(site: Survey, entries: [Entry], judged: Judgment, highest: Id) -> History {
   var past = History { pieces: judged.pieces, heirs: judged.heirs }, last_id = highest
+  var forgotten = Set<List<Text>>()
   for entry in entries {
     match entry {
+      :finished(pieces) => {
+        past.is_settled = forgotten.is_empty() and Set.of(pieces) == Set.of(past.pieces.keys())
+        forgotten.clear()
+      }
       :build(build) => {
+        // A crash is made up for if its rerun is remembered.
+        forgotten.swap_remove(build.group)
+        if build.setback is some(setback) and setback.is_forgotten { forgotten.add(build.group) }
         last_id = max(last_id, build.id)
         if is_remembered(build, judged) { past.recall_build(site, build, judged) }
       }
@@ -102,7 +112,7 @@ fn History.recall_build(edit self, site: Survey, build: Build, judged: Judgment)
   group = listed(site, build.group)
   is_unchanged = group.size == build.group.size
     and group.all(photo => site.stages[photo] == site.stages[group.key_at(0)])
-  if is_unchanged { @groups.push(group) }
+  if is_unchanged { @groups[build.id] = group }
 
   // After a correction, a build may say nothing about a photograph that it left out: a wrong one
   // spoiled its group, or it was tried with the wrong ones. It's then built as if it were new.

@@ -13,7 +13,11 @@ const entries_name = "record.jsonl"
 const seal_name = "record.seal"
 
 // Photographs go by name here, since their positions in the survey may change.
-pub type Entry = build(Build) | join(Join)
+pub type Entry =
+  | build(Build)
+  | join(Join)
+  | finished(pieces: List<Id>)  // A run had nothing left to do.
+
 pub Entry is Json { is_saved = true }
 
 // A job that has ended. It made a model unless it has a setback.

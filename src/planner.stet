@@ -1,6 +1,7 @@
 // Decides which job to run next, from how the earlier ones went. It uses no files or processes.
 import ./counts
 import ./fates { Fate, Reason }
+import ./gaps
 import ./groups { is_buildable }
 import ./history { History }
 import ./ledger {
@@ -135,9 +136,7 @@ pub fn Planner.new(site: Survey, policy: Policy, past: History = History {}) -> 
 
   Policy { min_shared, memory_limit, max_jobs, .. } = policy
   rules = Rules { min_shared, memory_limit, max_jobs }
-  models = past.pieces.values().map(piece => piece.photos)
-  left_out = Set.of(past.misses.keys())
-  first_groups = groups.divide(site, policy.group_size(), policy.anchor_size(), models, left_out)
+  first_groups = plan_groups(site, policy, past)
   var known_seams = Seams.new(min_shared, 1 + Int(policy.retries))
   var regrouper = Regrouper.new(policy, first_groups)
   known_seams.recall(past)
@@ -152,6 +151,17 @@ pub fn Planner.new(site: Survey, policy: Policy, past: History = History {}) -> 
     misses: past.misses,
     site: proof_only(site),
   }
+}
+
+// The builds that use no retry.
+fn plan_groups(site: Survey, policy: Policy, past: History) -> List<Set<Photo>> {
+  proved require policy.is_workable() and past.fits(site)
+
+  models = past.pieces.values().map(piece => piece.photos)
+  left_out = Set.of(past.misses.keys())
+  new_groups = groups.divide(site, policy.group_size(), policy.anchor_size(), models, left_out)
+  if models.is_empty() or (past.is_settled and new_groups.is_empty()) { return new_groups }
+  new_groups + gaps.close(site, policy, models + new_groups, past.groups)
 }
 
 fn Planner.queue_builds(edit self, take new_groups: List<Set<Photo>>) {

@@ -101,7 +101,7 @@ fn Regrouper.note_retry(edit self, group: Set<Photo>, take retry: Retry<Photo>) 
 // Takes over the groups that earlier runs are remembered to have built, and the tries that they
 // used.
 pub fn Regrouper.recall(edit self, past: History) {
-  for group in past.groups { _ = @note_if_new(group) }
+  for _, group in past.groups { _ = @note_if_new(group) }
   for retry in past.retries {
     if retry.seam is some((a, b)) {
       @seam_tries.use_one(Set.of(retry.photos), Set())

@@ -64,6 +64,10 @@ pub fn Folder.resume(
     expect running.size <= policy.max_jobs
     expect running.sum(((_, job)) => job.memory) <= policy.memory_limit
     expect planner.is_finished == running.is_empty()
+    if planner.is_finished {
+      @entries.push(:finished(pieces: planner.record.pieces.keys()))
+    }
+
     if running.is_empty() or ended == stop_after { return planner }
 
     (id, job) = running.remove(order.below(running.size))

@@ -46,10 +46,14 @@ pub type Spot = Int where 0 <= it <= 70
 pub fn RoughSite.survey(self) -> Survey {
   stage_names: [Text] = ["I", "II", "I", ""]
   stages = List<Text>.filled_by(@size, photo => stage_names[@changes.count(at => at <= photo) % 4])
+  survey_of(stages, @overlaps())
+}
+
+pub fn RoughSite.overlaps(self) -> List<(Int, Int, Int)> {
   var overlaps = walk(@size).filter(((a, b, _)) => not @gaps.any(gap => a < gap <= b))
   for (a, b, matches) in @strays {
     if a < @size and b < @size { overlaps.push((a, b, Int(matches))) }
   }
 
-  survey_of(stages, overlaps)
+  overlaps
 }

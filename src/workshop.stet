@@ -4,7 +4,7 @@ import queue
 import system
 import tasks
 import ./history
-import ./journal { Journal }
+import ./journal { Entry, Journal }
 import ./ledger { Id, Job }
 import ./planner { Outcome, Planner }
 import ./survey { Survey }
@@ -66,13 +66,15 @@ fn direct(
       continue
     }
 
-    if plan.is_finished { return }
+    if plan.is_finished {
+      return keep(edit record, :finished(pieces: plan.record.pieces.keys()))
+    }
+
     must_hold(proof_only(not plan.record.running.is_empty()))  // So a result will come.
     :ok((id, outcome)) = next_result() else return
 
     // Nothing is logged, reported or built on until it's sure to outlast a stop.
-    entry = history.entry_for(site, plan, id, outcome)
-    tasks.uncanceled(forever, () => record.add(entry))
+    keep(edit record, history.entry_for(site, plan, id, outcome))
     if plan.finish(id, outcome) is some(setback) {
       Log.line("job {id}: {system.unquoted_line(setback.description)}")
     } else {
@@ -80,6 +82,9 @@ fn direct(
     }
   }
 }
+
+// A signal doesn't cut this short, as the entry may stand for days of work.
+fn keep(edit record: Journal, entry: Entry) { tasks.uncanceled(forever, () => record.add(entry)) }
 
 // Does nothing, but its caller has to prove the fact.
 fn must_hold(fact: ProofOnly<Bool>) {
