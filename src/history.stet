@@ -6,7 +6,7 @@ import ./ledger { Id, Join, Piece, can_begin_with }
 import ./models { Judgment }
 import ./planner { Outcome, Planner }
 import ./regroup { Retry }
-import ./seams { FailedJoin }
+import ./seams { FailedJoin, Sides }
 import ./survey { Photo, Survey }
 
 // What's kept from earlier runs. It's empty for a new one.
@@ -24,8 +24,10 @@ pub data History {
   is_settled: Bool = false,
 }
 
-// The pieces that now stand for a model.
-pub fn History.heirs_of(self, model: Id) -> Set<Id> { @heirs.get(model) else Set() }
+// The pieces that now stand for two models.
+pub fn History.sides(self, left: Id, right: Id) -> Sides {
+  Sides { left: @heirs.get(left) else Set(), right: @heirs.get(right) else Set() }
+}
 
 pub spec fn History.fits(self, site: Survey) -> Bool {
   can_begin_with(site.stages, @pieces, @next_id) and every photo, miss in @misses {
@@ -73,9 +75,9 @@ pub fn recall(site: Survey, entries: [Entry], judged: Judgment, highest: Id) -> 
   var forgotten = Set<List<Text>>()
   for entry in entries {
     match entry {
+      :began => forgotten.clear()
       :finished(pieces) => {
         past.is_settled = forgotten.is_empty() and Set.of(pieces) == Set.of(past.pieces.keys())
-        forgotten.clear()
       }
       :build(build) => {
         // A crash is made up for if its rerun is remembered.

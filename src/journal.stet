@@ -14,6 +14,7 @@ const seal_name = "record.seal"
 
 // Photographs go by name here, since their positions in the survey may change.
 pub type Entry =
+  | began
   | build(Build)
   | join(Join)
   | finished(pieces: List<Id>)  // A run had nothing left to do.

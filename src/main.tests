@@ -155,7 +155,7 @@ test "each job is recorded, with its photographs by name" with scenarios {
   with_trench(3, () => {
     expect excavate("--memory 1000 --retries 0").exit_code == 0
     expect read_file("out/record.jsonl") is some(entries)
-      and entries.lines()[0] == `{"build":{"id":1,"group":["p0","p1","p2"],"placed":["p0","p2"]}}`
+      and entries.lines()[1] == `{"build":{"id":1,"group":["p0","p1","p2"],"placed":["p0","p2"]}}`
   })
 }
 

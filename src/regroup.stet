@@ -5,7 +5,7 @@ import ./groups { Group, is_buildable }
 import ./history { History }
 import ./ledger { Id, Piece }
 import ./policy { Policy }
-import ./seams { Seams }
+import ./seams { Seams, Sides }
 import ./survey { Photo, Survey }
 
 // Each round of new groups uses up a try of some photograph's, so regrouping ends. The two kinds
@@ -14,9 +14,8 @@ pub type Regrouper {
   pub readonly policy: Policy,
   seam_tries: Tries = Tries {},
   stray_tries: Tries = Tries {},
-  // For each group that has been made across a seam, the pieces on each of its sides. A side only
-  // has several if a resume has set a model aside, or has restored one.
-  crossings: List<(Set<Id>, Set<Id>)> = [],
+  // For each group that has been made across a seam, the pieces on its sides.
+  crossings: List<Sides> = [],
   // For each stray, a photograph of the model that it was last tried with.
   last_anchors: Map<Photo, Photo> = Map(),
   built: Set<List<Photo>> = Set(),
@@ -84,10 +83,7 @@ pub fn Regrouper.new(policy: Policy, first_groups: [Set<Photo>]) -> Regrouper {
 pub fn Regrouper.note_join(edit self, parts: [Id], joined: Id) {
   claim every photos: Size { @tries_left(photos) == (old self).tries_left(photos) }
 
-  for edit sides in @crossings {
-    if parts.any(part => sides.0.has(part)) { sides.0.add(joined) }
-    if parts.any(part => sides.1.has(part)) { sides.1.add(joined) }
-  }
+  for edit sides in @crossings { sides.note_join(parts, joined) }
 }
 
 pub fn Regrouper.retry_for(self, group: Set<Photo>) -> Retry<Photo>? {
@@ -105,7 +101,7 @@ pub fn Regrouper.recall(edit self, past: History) {
   for retry in past.retries {
     if retry.seam is some((a, b)) {
       @seam_tries.use_one(Set.of(retry.photos), Set())
-      @crossings.push((past.heirs_of(a), past.heirs_of(b)))
+      @crossings.push(past.sides(a, b))
     } else {
       @stray_tries.use_one(Set.of(retry.photos), Set())
     }
@@ -179,7 +175,7 @@ pub fn Regrouper.cross_seams(
     spec before = @seam_tries
     @seam_tries.use_one(group.photos, base)
     proof has_fewer_left(before, @seam_tries, site.size(), @policy.retries, lead.seed)
-    @crossings.push((Set.of([seam.0]), Set.of([seam.1])))
+    @crossings.push(Sides { left: Set.of([seam.0]), right: Set.of([seam.1]) })
     @note_retry(group.photos, Retry { photos: group.photos.difference(base).keys(), seam })
     round[seam] = group.photos
   }
@@ -191,11 +187,8 @@ fn Regrouper.is_worth_crossing(self, pieces: Map<Id, Piece>, seam: (Id, Id)) -> 
   proved require pieces.has(seam.0) and pieces.has(seam.1)
 
   size = pieces[seam.0].photos.size + pieces[seam.1].photos.size
-  crossed = @crossings.count(((a, b)) => {
-    (a.has(seam.0) and b.has(seam.1)) or (a.has(seam.1) and b.has(seam.0))
-  })
-
-  @policy.join_memory(size) is not none and crossed < @policy.retries
+  @policy.join_memory(size) is not none
+    and @crossings.count(sides => sides.are(seam.0, seam.1)) < @policy.retries
 }
 
 // Puts each stray that has tries left in at most one group.

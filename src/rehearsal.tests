@@ -54,6 +54,7 @@ pub fn Folder.resume(
   var order = random.new(seed), ended = 0, running = List<(Id, Job)>()
   var made = Map.of_pairs(judged.pieces.map((id, piece) => (id, piece.photos)))
   earlier_jobs = @highest
+  @entries.push(:began)
   loop {
     while planner.start_next(site) is some(started) {
       expect started.0 == @highest + 1

@@ -17,6 +17,23 @@ pub data Seam {
   tries: Int = 0,
 }
 
+// The pieces on each side of a seam, and all that they've been joined into since. A side begins
+// with one, unless a resume has set a model aside or has restored one.
+pub data Sides { left: Set<Id>, right: Set<Id> }
+
+pub fn Sides.note_join(edit self, parts: [Id], joined: Id) {
+  if parts.any(part => @left.has(part)) { @left.add(joined) }
+  if parts.any(part => @right.has(part)) { @right.add(joined) }
+}
+
+pub fn Sides.are(self, a: Id, b: Id) -> Bool {
+  (@left.has(a) and @right.has(b)) or (@left.has(b) and @right.has(a))
+}
+
+// A join that failed in an earlier run. If one of its pieces has been set aside, it counts for the
+// parts of that piece, once they have some of its bridge.
+data RecalledFailure { sides: Sides, bridge: Set<Photo>, failure: FailedJoin }
+
 pub type Seams {
   pub readonly bridge_size: Size,
   pub readonly max_tries: Size,
@@ -26,6 +43,7 @@ pub type Seams {
   blame: Map<Photo, Int> = Map(),
   // How many joins each piece has failed.
   misfits: Map<Id, Int> = Map(),
+  recalled: List<RecalledFailure> = [],
 }
   claim every method {
     @bridge_size == old @bridge_size and @max_tries == old @max_tries
@@ -56,17 +74,15 @@ pub fn Seams.recall(edit self, past: History) {
   proved require @agree_with(past.pieces)
   claim @agree_with(past.pieces)
 
+  @recalled = past.failed_joins.map(((join, failure)) => {
+    RecalledFailure { sides: past.sides(join.left, join.right), bridge: join.bridge, failure }
+  })
+
   for id, _ in past.pieces { @add_piece(past.pieces, id, []) }
-  for (join, failure) in past.failed_joins {
+  for (join, _) in past.failed_joins {
     @assign_blame(join)
-    for left in past.heirs_of(join.left) {
-      for right in past.heirs_of(join.right) {
-        edit seam = @between.get(pair(left, right)) else continue
-        if not seam.shared.has_any(join.bridge) { continue }
-        seam.tried.add_all(join.bridge.intersection(seam.shared))
-        seam.failures.push_unique(failure)
-        if left == join.left and right == join.right { seam.tries = seam.tries.saturating_add(1) }
-      }
+    if edit @between.get(pair(join.left, join.right)) is some(seam) {
+      seam.tries = seam.tries.saturating_add(1)
     }
   }
 }
@@ -86,6 +102,7 @@ pub fn Seams.add_piece(edit self, pieces: Map<Id, Piece>, id: Id, parts: [Id]) {
     }
   }
 
+  for edit earlier in @recalled { earlier.sides.note_join(parts, id) }
   photos = pieces[id].photos
   for other_id, other in pieces {
     invariant every sides, seam in @between {
@@ -105,6 +122,13 @@ pub fn Seams.add_piece(edit self, pieces: Map<Id, Piece>, id: Id, parts: [Id]) {
       earlier = @between.get(pair(part, other_id)) else continue
       seam.tried.add_all(earlier.tried)
       for failure in earlier.failures { seam.failures.push_unique(failure) }
+    }
+
+    for earlier in @recalled {
+      if earlier.sides.are(id, other_id) and seam.shared.has_any(earlier.bridge) {
+        seam.tried.add_all(earlier.bridge.intersection(seam.shared))
+        seam.failures.push_unique(earlier.failure)
+      }
     }
 
     @between[pair(id, other_id)] = seam

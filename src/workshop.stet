@@ -52,6 +52,8 @@ fn direct(
   proved require identical(site, plan.site)
   claim identical(plan.site, old plan.site) and plan.policy == old plan.policy
 
+  keep(edit record, :began)
+
   // Each pass leaves less work than the one before, so the loop ends. `claim terminates` can't say
   // that here, since the waits have no limit.
   spec var earlier = (plan.work_left().0 + 1, 0, 0, 0, 0)

@@ -1,0 +1,136 @@
+// Takes one folder through many runs, with stops, corrections and other options, and checks it
+// against a slow account of its own, which is written from the rules for resuming.
+import random
+import ./ledger { Id, Job }
+import ./planner { Outcome, Planner }
+import ./policy { Policy }
+import ./rehearsal { Folder, misbehave, usual }
+import ./report
+import ./sites { RoughSite }
+import ./survey { Photo, Survey }
+
+// A job that has ended. Photographs keep their positions in these tests.
+data Ended { job: Job, given: Set<Photo>, outcome: Outcome }
+
+// The photographs of the job's model, if it made one.
+fn Ended.model(self) -> Set<Photo>? {
+  :placed(photos) = @outcome else return none
+  is_accepted = @given.has_all(photos)
+    and if @job.work is :join(_) { photos == @given } else { photos.size >= 2 }
+  if is_accepted { photos } else { none }
+}
+
+type Account { jobs: Map<Id, Ended> = Map(), missing: Set<Id> = Set() }
+
+fn Account.is_sound(self, site: Survey, id: Id) -> Bool {
+  photos = @jobs[id].model() else return false
+  stages = Set.of(photos.map(photo => site.stages[photo]))
+  stages.size == 1 and not stages.has("") and not @missing.has(id)
+}
+
+fn Account.is_inside_sound(self, site: Survey, id: Id) -> Bool {
+  @jobs.any((other, ended) => {
+    ended.job.takes(id)
+      and ended.model() is not none
+      and (@is_sound(site, other) or @is_inside_sound(site, other))
+  })
+}
+
+fn Account.is_remembered(self, site: Survey, id: Id) -> Bool {
+  ended = @jobs[id]
+  if ended.model() is not none { return @is_sound(site, id) }
+  match ended.outcome {
+    :placed(photos) => ended.given.has_all(photos)
+    :failed(setback) => setback is :bad_fit
+  }
+}
+
+fn Account.expect_is_new(self, site: Survey, job: Job) {
+  for id, ended in @jobs {
+    if not @is_remembered(site, id) { continue }
+    expect ended.job.work != job.work
+    if job.work is :join(join) and ended.job.work is :join(earlier) {
+      if ended.job.takes(join.left) and ended.job.takes(join.right) {
+        expect not join.bridge.has_any(earlier.bridge)
+      }
+    }
+  }
+}
+
+fn Account.expect_is_true(self, site: Survey, plan: Planner) {
+  tops = @jobs.keys().filter(id => @is_sound(site, id) and not @is_inside_sound(site, id))
+  expect Set.of(plan.record.pieces.keys()) == Set.of(tops)
+  for id, piece in plan.record.pieces { expect @jobs[id].model() == piece.photos }
+  for photo, fate in plan.fates(site) {
+    :left_out(reason) = fate else continue
+    expect not (plan.is_finished and reason is :not_reached)
+    ended = @jobs[reason.job() else continue]
+    expect ended.job.work is :build(group) and group.has(photo)
+    expect (reason is :not_placed(_)) == (ended.model() is some(placed) and not placed.has(photo))
+  }
+}
+
+fn choose_policy(edit chance: random.Rng) -> Policy {
+  Policy {
+    ..usual,
+    min_shared: 1 + chance.below(3),
+    max_group_size: 6 + chance.below(8),
+    retries: u8(chance.below(3)),
+    join_memory_per_photo: 1 + 40 * chance.below(2),
+  }
+}
+
+fn results(site: Survey, plan: Planner) -> Text {
+  written = report.write(site, plan)
+  written.summary + written.photographs_csv
+}
+
+test "the rules hold through any stops, corrections and options" (rough: RoughSite, seed: u64) {
+  live_through(rough, seed)
+}
+
+// The failed bridge of a model that was set aside came back onto a seam as the parts grew. That run
+// didn't count it, and the next one did.
+test "a set-aside model's failed join is reported the same by every run" {
+  live_through(RoughSite { size: 70, gaps: [], strays: [], changes: [] }, 0)
+}
+
+// A build that an earlier run had forgotten kept the gaps open after a later one had finished.
+test "a run that finishes settles what the stopped ones before it forgot" {
+  live_through(RoughSite { size: 70, gaps: [9], strays: [], changes: [0, 1] }, 1)
+}
+
+fn live_through(rough: RoughSite, seed: u64) {
+  var folder = Folder {}, account = Account {}, chance = random.new(seed)
+  stage_names: [Text] = ["I", "II", ""]
+  for _ in 0..5 {
+    // Each survey has mistakes of its own, and sometimes a model's list goes missing for a while.
+    stages = rough.survey().stages.map(stage => {
+      if chance.below(30) == 0 { copy stage_names[chance.below(3)] } else { copy stage }
+    })
+
+    site = sites.survey_of(stages, rough.overlaps())
+    account.missing = Set.of(folder.lists.keys().filter(_ => chance.below(10) == 0))
+    hidden = account.missing.map(id => (id, folder.lists.swap_remove(id) else panic("it's a key")))
+
+    policy = choose_policy(edit chance)
+    stop_after = if chance.below(2) == 0 { chance.below(12) } else { Int.max_value() }
+    is_reliable = chance.below(2) == 0
+    plan = folder.resume(site, policy, seed, stop_after: stop_after, tool: (id, job, given) => {
+      account.expect_is_new(site, job)
+      var outcome = misbehave(edit chance, site, given)
+      account.jobs[id] = Ended { job, given, outcome }
+      if is_reliable and not account.is_remembered(site, id) { outcome = :placed(given) }
+      account.jobs[id] = Ended { job, given, outcome }
+      outcome
+    })
+
+    account.expect_is_true(site, plan)
+    if plan.is_finished and is_reliable {
+      again = folder.resume(site, policy, seed, (_, _, _) => panic("no job is run"))
+      expect results(site, again) == results(site, plan)
+    }
+
+    for (id, list) in hidden { folder.lists[id] = list }
+  }
+}
