@@ -22,3 +22,16 @@ done
 # No model, finished or not, has photographs of both stages.
 awk -F- 'FNR == 1 { stage = $1 } $1 != stage { print FILENAME " mixes stages"; exit 1 }' \
   site/jobs/*/model/placed.txt
+
+# A resume with the last fiftieth of each stage withdrawn, and then put back, ends where it began.
+cp site/photographs.csv first.csv
+sed -E 's/^(.*-49[0-9][0-9][-.][^,]*),.*/\1,/' photos.csv > fewer.csv
+"$PROGRAM" fewer.csv overlaps.csv --tool "$demo/tool.sh" --out site --memory 64G --resume > out 2> err
+grep -q 'set aside' err
+grep -q '200  its digging stage' out
+grep ',left out,' site/photographs.csv | grep -v "isn't recorded" | cut -d, -f1,2 > left-out
+grep -E 'blurred|damaged' fewer.csv | grep -v ',$' | cmp - left-out
+"$PROGRAM" photos.csv overlaps.csv --tool "$demo/tool.sh" --out site --memory 64G --resume > out 2> err
+if grep 'set aside' err; then exit 1; fi
+cut -d, -f1-4 first.csv > expected
+cut -d, -f1-4 site/photographs.csv | cmp - expected
