@@ -76,7 +76,9 @@ Resuming
 - Where models or new groups touch but share too little, one group is built across the gap, and uses
   no retry. That isn't done if a remembered group has crossed there, or if the last run finished with
   nothing forgotten, and no model or group has been added or set aside since.
-- A failed bridge, or a group across a seam, still counts for the parts of a model that's set aside.
+- A failed bridge, or a group across a seam, still counts for the parts of a model that's set aside,
+  where they have its photographs.
+- Two pieces from earlier runs aren't joined if a third has all of their photographs.
 - What a forgotten job left stays on the disk, including a killed join's copies.
 - Until a resumed run ends, report.txt and photographs.csv are still those of the run before.
 

@@ -18,6 +18,7 @@ pub data History {
   // The remembered builds' groups, but for any that couldn't be built again as they were.
   groups: Map<Id, Set<Photo>> = Map(),
   retries: List<Retry<Photo>> = [],
+  crossings: List<Sides> = [],
   failed_joins: List<(Join, FailedJoin)> = [],
   heirs: Map<Id, Set<Id>> = Map(),
   // The last run to finish had just these pieces, and none of its groups is forgotten.
@@ -27,6 +28,14 @@ pub data History {
 // The pieces that now stand for two models.
 pub fn History.sides(self, left: Id, right: Id) -> Sides {
   Sides { left: @heirs.get(left) else Set(), right: @heirs.get(right) else Set() }
+}
+
+// A model that's set aside may have many parts, and only those that the group reached count.
+fn History.sides_of_crossing(self, seam: (Id, Id), group: Set<Photo>) -> Sides {
+  var sides = @sides(seam.0, seam.1)
+  sides.left.retain(id => @pieces[id].photos.has_any(group))
+  sides.right.retain(id => @pieces[id].photos.has_any(group))
+  sides
 }
 
 pub spec fn History.fits(self, site: Survey) -> Bool {
@@ -106,12 +115,13 @@ fn is_remembered(build: Build, judged: Judgment) -> Bool {
 }
 
 fn History.recall_build(edit self, site: Survey, build: Build, judged: Judgment) {
+  group = listed(site, build.group)
   if build.retry is some(retry) {
+    if retry.seam is some(seam) { @crossings.push(@sides_of_crossing(seam, group)) }
     anchor = if retry.anchor is some(name) { site.find(name) } else { none }
     @retries.push(Retry { photos: listed(site, retry.photos).keys(), seam: retry.seam, anchor })
   }
 
-  group = listed(site, build.group)
   is_unchanged = group.size == build.group.size
     and group.all(photo => site.stages[photo] == site.stages[group.key_at(0)])
   if is_unchanged { @groups[build.id] = group }

@@ -171,3 +171,29 @@ test "a failed bridge isn't repeated when its model is set aside and made again"
 
   expect sizes(work_well(edit folder, sites.trench(28))) == [28]
 }
+
+// Groups are 0..12, 8..20 and so on. Each seam that's at fault needs one group across it.
+test "a set-aside model's crossing only counts where it was made" {
+  var folder = Folder {}
+  policy = Policy { ..no_retries, retries: 1 }
+  _ = folder.resume(sites.trench(44), policy, 0, (_, job, given) => {
+    is_bad = job.work is :join(join) and join.bridge.any(photo => 32 <= photo < 36)
+    if is_bad { :failed(:bad_fit) } else { :placed(given) }
+  })
+
+  folder.lists.retain((_, names) => names.size <= 12)
+  plan = folder.resume(sites.trench(44), policy, 0, (_, job, given) => {
+    is_bad = job.work is :join(join) and join.bridge.any(photo => 8 <= photo < 12)
+    if is_bad { :failed(:bad_fit) } else { :placed(given) }
+  })
+
+  expect sizes(plan) == [44]
+}
+
+test "pieces that a restored model has made needless aren't joined" {
+  var folder = Folder {}
+  _ = work_well(edit folder, sites.trench(20))
+  tight = Policy { ..no_retries, join_memory_per_photo: 100, max_group_size: 6 }
+  expect sizes(work_well(edit folder, trench_but(20, 19, ""), tight)).size >= 3
+  _ = folder.resume(sites.trench(20), usual, 0, (_, _, _) => panic("no job is run"))
+}

@@ -126,6 +126,7 @@ fn live_through(rough: RoughSite, seed: u64) {
     })
 
     account.expect_is_true(site, plan)
+    expect not (plan.is_finished and results(site, plan).contains("stopped"))
     if plan.is_finished and is_reliable {
       again = folder.resume(site, policy, seed, (_, _, _) => panic("no job is run"))
       expect results(site, again) == results(site, plan)

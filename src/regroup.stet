@@ -98,14 +98,10 @@ fn Regrouper.note_retry(edit self, group: Set<Photo>, take retry: Retry<Photo>) 
 // used.
 pub fn Regrouper.recall(edit self, past: History) {
   for _, group in past.groups { _ = @note_if_new(group) }
+  @crossings.extend(past.crossings)
   for retry in past.retries {
-    if retry.seam is some((a, b)) {
-      @seam_tries.use_one(Set.of(retry.photos), Set())
-      @crossings.push(past.sides(a, b))
-    } else {
-      @stray_tries.use_one(Set.of(retry.photos), Set())
-    }
-
+    edit tries = if retry.seam is none { @stray_tries } else { @seam_tries }
+    tries.use_one(Set.of(retry.photos), Set())
     anchor = retry.anchor else continue
     for photo in retry.photos { @last_anchors[photo] = anchor }
   }

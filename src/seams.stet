@@ -10,7 +10,8 @@ pub data FailedJoin { job: Id, setback: Setback }
 // bridge that didn't fit them is no likelier to fit now. `tries` counts only for these two.
 pub data Seam {
   shared: Set<Photo>,
-  // One piece lies wholly inside the other, so joining them would add nothing.
+  // One piece lies wholly inside the other, or both inside a third from an earlier run, so joining
+  // them would add nothing.
   is_nested: Bool,
   tried: Set<Photo> = Set(),
   failures: List<FailedJoin> = [],
@@ -83,6 +84,26 @@ pub fn Seams.recall(edit self, past: History) {
     @assign_blame(join)
     if edit @between.get(pair(join.left, join.right)) is some(seam) {
       seam.tries = seam.tries.saturating_add(1)
+    }
+  }
+
+  @close_inner_seams(past.pieces)
+}
+
+// A model that's restored may cover all of those that were made in its place.
+fn Seams.close_inner_seams(edit self, pieces: Map<Id, Piece>) {
+  proved require @agree_with(pieces)
+  claim @agree_with(pieces)
+
+  var covers = Map<Id, Set<Id>>()
+  for (a, b), seam in @between {
+    if seam.shared.size == pieces[a].photos.size { covers.get_or_insert(a, Set()).add(b) }
+    if seam.shared.size == pieces[b].photos.size { covers.get_or_insert(b, Set()).add(a) }
+  }
+
+  for (a, b), edit seam in @between {
+    if covers.get(a) is some(around) and covers.get(b) is some(others) and around.has_any(others) {
+      seam.is_nested = true
     }
   }
 }
