@@ -7,7 +7,12 @@ import ./policy { Policy }
 import ./survey { Photo, Survey }
 
 // What the models and groups would become if every build and join worked.
-type Areas { min_shared: Size, sets: List<Set<Photo>> = [] }
+type Areas { min_shared: Size, photo_count: ProofOnly<Size>, sets: List<Set<Photo>> = [] }
+  claim every area in @sets {
+    every photo in area { photo < @photo_count }
+  }
+
+  claim every method { @photo_count == old @photo_count }
 
 // The two share enough to be joined, or one has all of the other.
 fn Areas.would_merge(self, a: Set<Photo>, b: Set<Photo>) -> Bool {
@@ -16,6 +21,8 @@ fn Areas.would_merge(self, a: Set<Photo>, b: Set<Photo>) -> Bool {
 }
 
 fn Areas.add(edit self, take photos: Set<Photo>) {
+  proved require every photo in photos { photo < @photo_count }
+
   var merged = photos
   while @sets.find_where(area => @would_merge(area, merged)) is some(at) {
     decreases @sets.size
@@ -32,6 +39,7 @@ fn Areas.add(edit self, take photos: Set<Photo>) {
 data Edge { seed: Photo, neighbor: Photo }
 
 fn Areas.edges(self, site: Survey) -> List<Edge> {
+  proved require @photo_count == site.size()
   claim every edge in result { edge.seed < site.size() and site.has_stage(edge.seed) }
 
   var edges = List<Edge>()
@@ -57,9 +65,14 @@ pub fn close(
   built: Map<Id, Set<Photo>>,
 ) -> List<Set<Photo>> {
   proved require policy.is_workable()
+  proved require every part in parts {
+    every photo in part { photo < site.size() }
+  }
+
   claim every group in result { is_buildable(site.stages, group, policy.group_size()) }
 
-  var areas = Areas { min_shared: policy.min_shared }, made = List<Set<Photo>>()
+  var areas = Areas { min_shared: policy.min_shared, photo_count: proof_only(site.size()) }
+  var made = List<Set<Photo>>()
   for part in parts { areas.add(part) }
   for edge in areas.edges(site) {
     near = areas.sets.first_where(area => area.has(edge.seed)) else continue

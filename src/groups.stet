@@ -93,9 +93,20 @@ pub fn divide(
   }
 
   var placed = Set<Photo>()
-  for model in models { placed.add_all(model) }
+  for model in models {
+    invariant every photo in placed {
+      any holder in models { holder.has(photo) }
+    }
+
+    placed.add_all(model)
+  }
+
   var groups = List<Set<Photo>>(), grouped = placed.union(left_out)
   spec earlier = grouped
+  prove every photo in earlier {
+    photo < site.size() and (left_out.has(photo) or any model in models { model.has(photo) })
+  }
+
   for seed in 0..site.size() {
     invariant every group in groups { is_buildable(site.stages, group, group_size) }
     invariant every photo in grouped { is_covered(earlier, groups, photo) and photo < site.size() }
@@ -158,6 +169,10 @@ pub fn divide(
     if first.photos.size == 1 { first.grow_to(site, 1 + anchor_size, _ => true) }
     grouped.add_all(first.photos)
     groups.push(first.photos)
+  }
+
+  prove every photo in 0..site.size() {
+    site.overlaps_of(photo).is_empty() or is_covered(earlier, groups, photo)
   }
 
   groups

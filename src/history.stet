@@ -7,7 +7,7 @@ import ./models { Judgment }
 import ./planner { Outcome, Planner }
 import ./regroup { Retry }
 import ./seams { FailedJoin, Sides }
-import ./survey { Photo, Survey }
+import ./survey { Photo, Survey, all_from }
 
 // What's kept from earlier runs. It's empty for a new one.
 pub data History {
@@ -17,15 +17,16 @@ pub data History {
   misses: Map<Photo, Reason> = Map(),
   // The remembered builds' groups, but for any that couldn't be built again as they were.
   groups: Map<Id, Set<Photo>> = Map(),
+  // The tries that those builds used, and the seams that they crossed.
   retries: List<Retry<Photo>> = [],
   crossings: List<Sides> = [],
   failed_joins: List<(Join, FailedJoin)> = [],
+  // For each model, the pieces that now stand for it.
   heirs: Map<Id, Set<Id>> = Map(),
   // The last run to finish had just these pieces, and none of its groups is forgotten.
   is_settled: Bool = false,
 }
 
-// The pieces that now stand for two models.
 pub fn History.sides(self, left: Id, right: Id) -> Sides {
   Sides { left: @heirs.get(left) else Set(), right: @heirs.get(right) else Set() }
 }
@@ -39,13 +40,21 @@ fn History.sides_of_crossing(self, seam: (Id, Id), group: Set<Photo>) -> Sides {
 }
 
 pub spec fn History.fits(self, site: Survey) -> Bool {
-  can_begin_with(site.stages, @pieces, @next_id) and every photo, miss in @misses {
+  can_begin_with(site.stages, @pieces, @next_id) and are_misses(site, @misses)
+}
+
+spec fn are_misses(site: Survey, misses: Map<Photo, Reason>) -> Bool {
+  every photo, miss in misses {
     photo < site.size() and miss is :not_placed(_) | :build_failed(_, _)
   }
 }
 
 // The entry for a running job that has just had this outcome.
 pub fn entry_for(site: Survey, plan: Planner, id: Id, outcome: Outcome) -> Entry {
+  claim every model: Id {
+    result.is_model(model) == (model == id and plan.verdict(id, outcome) is none)
+  }
+
   setback = plan.verdict(id, outcome)
   match plan.record.running[id].work {
     :build(group) => :build(Build {
@@ -75,14 +84,31 @@ fn names(site: Survey, photos: Set<Photo>) -> List<Text> {
 
 // Leaves out the photographs that are no longer listed.
 fn listed(site: Survey, photos: [Text]) -> Set<Photo> {
+  claim every photo in result { photo < site.size() }
+
   Set.of(photos.filter_map(name => site.find(name)))
 }
 
 // `highest` is the highest job number in the folder, which may be that of a job that never ended.
 pub fn recall(site: Survey, entries: [Entry], judged: Judgment, highest: Id) -> History {
+  proved require every _, piece in judged.pieces {
+    all_from(site.stages, piece.photos, piece.stage)
+  }
+
+  claim result.fits(site) and identical(result.pieces, judged.pieces)
+
+  // No number is used twice.
+  claim result.next_id > highest and every entry in entries {
+    (if entry is :build(build) { result.next_id > build.id })
+      and if entry is :join(join) { result.next_id > join.id }
+  }
+
   var past = History { pieces: judged.pieces, heirs: judged.heirs }, last_id = highest
+  for id, _ in past.pieces { last_id = max(last_id, id) }
   var forgotten = Set<List<Text>>()
   for entry in entries {
+    invariant are_misses(site, past.misses)
+
     match entry {
       :began => forgotten.clear()
       :finished(pieces) => {
@@ -115,6 +141,9 @@ fn is_remembered(build: Build, judged: Judgment) -> Bool {
 }
 
 fn History.recall_build(edit self, site: Survey, build: Build, judged: Judgment) {
+  proved require are_misses(site, @misses)
+  claim are_misses(site, @misses) and identical(@pieces, old @pieces)
+
   group = listed(site, build.group)
   if build.retry is some(retry) {
     if retry.seam is some(seam) { @crossings.push(@sides_of_crossing(seam, group)) }

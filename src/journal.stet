@@ -32,6 +32,14 @@ pub data Build {
 
 pub data Join { id: Id, setback: Setback?, left: Id, right: Id, bridge: List<Text> }
 
+pub spec fn Entry.is_model(self, id: Id) -> Bool {
+  match self {
+    :build(build) => build.id == id and build.setback is none
+    :join(join) => join.id == id and join.setback is none
+    :began | :finished(_) => false
+  }
+}
+
 data Seal { size: Size, checksum: u32 }
 Seal is Json { is_saved = true }
 
@@ -75,6 +83,10 @@ pub fn resume(out: Path) -> (Journal, List<Entry>) {
 
 // Once this returns, the entry outlasts a kill or a power cut.
 pub fn Journal.add(edit self, entry: Entry) {
+  // The seal never covers bytes that aren't safely on the disk.
+  claim before io.save(_, _, _) { io.Appender.sync returned _ }
+  claim if succeeds { io.save(_, _, true) returned _ }
+
   line = "{json.encode(entry)}\n"
   var file = io.open_appender("{@out}/{entries_name}")
   file.cut_to(@seal.size)

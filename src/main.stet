@@ -169,7 +169,7 @@ fn open_record(options: Options, site: Survey) -> (Journal, History) {
     message = match e {
       io.Error(error) => "{error.unquoted()}"
       Refusal(refusal) => "{out}: {refusal.description}"
-      Unlisted(photo) => "{options.photos.path()}: {photo.name} is in job {photo.job}'s model, but isn't listed. To withdraw it, leave its stage blank"
+      Unlisted(photo) => "{options.photos.path()}: {photo}"
     }
 
     fail CannotStart { message }

@@ -6,6 +6,12 @@ import ./survey { Photo, Survey, all_from }
 // The survey lacks a photograph that a model has, so it's probably the wrong one.
 pub data Unlisted { name: Text, job: Id }
 
+Unlisted is Shown {
+  fn text(self) -> Text {
+    "{@name} is in job {@job}'s model, but isn't listed. To withdraw it, blank its stage"
+  }
+}
+
 // Why a model isn't sound.
 pub type Defect = no_stage(Photo) | two_stages(Photo, Photo) | list_changed
 
@@ -31,6 +37,10 @@ pub data Judgment {
 
 type Origin = built(Set<Photo>) | joined(Id, Id)
 
+spec fn is_recorded(entries: [Entry], model: Id) -> Bool {
+  any entry in entries { entry.is_model(model) }
+}
+
 // `read_placed` returns what a model's placed.txt lists now.
 pub fn judge<E>(
   site: Survey,
@@ -39,6 +49,11 @@ pub fn judge<E>(
 ) -> Judgment {
   claim if succeeds {
     every _, piece in result.pieces { all_from(site.stages, piece.photos, piece.stage) }
+  }
+
+  // What a job left is never used unless its model was accepted.
+  claim if succeeds {
+    every id, _ in result.pieces { is_recorded(entries, id) }
   }
 
   origins = find_origins(site, entries)
@@ -82,6 +97,10 @@ fn inherit(edit heirs: Map<Id, Set<Id>>, model: Id, from: Id) {
 
 // How each model was made, in the order in which their jobs ended.
 fn find_origins(site: Survey, entries: [Entry]) -> Map<Id, Origin> {
+  claim if succeeds {
+    every id, _ in result { is_recorded(entries, id) }
+  }
+
   var origins = Map<Id, Origin>()
   for entry in entries {
     if entry is :build(build) and build.setback is none {

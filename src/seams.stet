@@ -1,4 +1,5 @@
 // Where pieces meet: the photographs that each two have in common, and how joining them has gone.
+import ./counts
 import ./history { History }
 import ./ledger { Id, Join, Piece, is_placed_in }
 import ./planner { Setback }
@@ -83,7 +84,7 @@ pub fn Seams.recall(edit self, past: History) {
   for (join, _) in past.failed_joins {
     @assign_blame(join)
     if edit @between.get(pair(join.left, join.right)) is some(seam) {
-      seam.tries = seam.tries.saturating_add(1)
+      seam.tries = seam.tries.checked_add(1) else counts.overflow()
     }
   }
 

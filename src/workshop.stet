@@ -52,6 +52,15 @@ fn direct(
   proved require identical(site, plan.site)
   claim identical(plan.site, old plan.site) and plan.policy == old plan.policy
 
+  // A job ends, and can then be logged, reported or built on, only once it's in the record.
+  claim before Planner.finish(_, id, outcome) {
+    last Journal.add(_, entry) returned _
+      and last history.entry_for(_, _, ended, how) returned made
+      and made == entry
+      and ended == id
+      and identical(how, outcome)
+  }
+
   keep(edit record, :began)
 
   // Each pass leaves less work than the one before, so the loop ends. `claim terminates` can't say
@@ -74,8 +83,6 @@ fn direct(
 
     must_hold(proof_only(not plan.record.running.is_empty()))  // So a result will come.
     :ok((id, outcome)) = next_result() else return
-
-    // Nothing is logged, reported or built on until it's sure to outlast a stop.
     keep(edit record, history.entry_for(site, plan, id, outcome))
     if plan.finish(id, outcome) is some(setback) {
       Log.line("job {id}: {system.unquoted_line(setback.description)}")
