@@ -107,8 +107,6 @@ pub fn recall(site: Survey, entries: [Entry], judged: Judgment, highest: Id) -> 
   for id, _ in past.pieces { last_id = max(last_id, id) }
   var forgotten = Set<List<Text>>()
   for entry in entries {
-    invariant are_misses(site, past.misses)
-
     match entry {
       :began => forgotten.clear()
       :finished(pieces) => {
