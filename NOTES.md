@@ -72,7 +72,8 @@ Resuming
   read and lists just those, in any order. Its other files aren't looked at.
 - A photograph of any model, even one that's set aside, has to be listed. Others may be dropped.
 - A photograph that isn't placed, and that no remembered build left out, is built as if it were new.
-  Its group borrows from the model next to it, and from a second one if there's room.
+  Its group borrows from the model next to it, and from a second one if there's room. If all of its
+  neighbors were left out, it borrows some of them, which uses none of their retries.
 - Where models or new groups touch but share too little, one group is built across the gap, and uses
   no retry. That isn't done if a remembered group has crossed there, or if the last run finished with
   nothing forgotten, and no model or group has been added or set aside since.
