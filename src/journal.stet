@@ -84,16 +84,16 @@ pub fn resume(out: Path) -> (Journal, List<Entry>) {
 // Once this returns, the entry outlasts a kill or a power cut.
 pub fn Journal.add(edit self, entry: Entry) {
   // The seal never covers bytes that aren't safely on the disk.
-  claim before io.save(_, _, _) { io.Appender.sync returned _ }
+  claim before io.save(_, _, _) { io.File.sync returned _ }
   claim if succeeds { io.save(_, _, true) returned _ }
 
   line = "{json.encode(entry)}\n"
-  var file = io.open_appender("{@out}/{entries_name}")
-  file.cut_to(@seal.size)
-  file.add(line)
+  file = io.open_to_write("{@out}/{entries_name}")
+  file.resize(@seal.size)
+  file.write_at(@seal.size, line)
   file.sync()
 
-  seal = Seal { size: file.size, checksum: crc.crc32(@seal.checksum, line) }
+  seal = Seal { size: @seal.size + line.size, checksum: crc.crc32(@seal.checksum, line) }
   io.save("{@out}/{seal_name}", json.encode(seal))
   @seal = seal
 }
