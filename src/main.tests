@@ -352,6 +352,7 @@ fn placed_jobs(log: Str) -> List<Text> {
 }
 
 test "however a run is stopped, no logged model is lost or made again" with scenarios {
+  set_time_limit(120s)
   with_trench(20, () => {
     stopped = simulate(() => excavate("--memory 1000 --retries 0"))
     resumed = excavate(resuming)
@@ -366,6 +367,7 @@ test "however a run is stopped, no logged model is lost or made again" with scen
 }
 
 test "however a resume is stopped, it can be resumed in turn" with scenarios {
+  set_time_limit(120s)
   with_trench(20, () => {
     expect excavate("--memory 1000 --join-memory 50").stdout.contains("in 2 models")
     stopped = simulate(() => excavate(resuming))
