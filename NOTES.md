@@ -1,15 +1,14 @@
 # Notes
 
 ## Open questions
-The ticket for `--resume` settled the earlier ones, whose answers are now among the rules below. These
+The ticket for `--clean` settled the earlier ones, whose answers are now among the rules below. These
 were decided without the owner.
-- **Does a correction give a photograph that was left out another first build?** Yes, if the builds
-  that left it out are no longer of its stage, or had a bad fit and now have a photograph that's
-  withdrawn or of another stage. The retries that it used still count.
-- **Should a resume with `--retries 0` rebuild a photograph that only a set-aside model had placed, if
-  a remembered build left it out?** It doesn't, since that's a retry. Any higher number does.
-- **Is a join that lost photographs forgotten, like one that left an unusable model?** No. It's
-  remembered like a bad fit, and so is a build that placed fewer than two.
+- **Does `--resume --clean` remove a model that's set aside?** Yes, since the report doesn't list it. So
+  a mistyped stage can cost a whole model, which putting the stage back no longer restores.
+- **Is rule 7 broken when a correction needs pieces that `--clean` has removed?** It's taken not to be.
+  A removed model is no longer sound, so its photographs are built again.
+- **Does a run that finished, but couldn't save or print its report, clean up at its end?** No. It counts
+  as stopped.
 
 ## Rules that must always hold
 1. Pictures from different digging stages never enter the same model. No model that's joined or
@@ -21,7 +20,10 @@ were decided without the owner.
 5. The jobs that run at once are never given more memory than the limit.
 6. The run ends however often the tool fails, as long as each job ends or `--timeout` is set.
 7. However often a run is stopped and resumed, no sound model whose result was logged is lost or made
-   again, and no half-made model is ever used.
+   again, and no half-made model is ever used. One that `--clean` has begun to remove isn't sound.
+8. Every model that a run reports is whole on the disk when that run ends.
+9. Cleaning removes nothing outside the jobs' own folders.
+10. Without `--clean`, no model is removed.
 
 ## Other rules
 Input
@@ -66,11 +68,18 @@ Resuming
 - A record that's cut short, changed or partly missing is damaged. What a stop left after its last
   whole entry is ignored, and a folder with only an unfinished first save counts as empty.
 - A job is forgotten if it was running, crashed, timed out or left an unusable model, or if its model
-  is set aside. All others are remembered, with their groups, failed bridges and retries.
+  is set aside. All others are remembered, with their groups, failed bridges and retries. That includes
+  a join that lost photographs, and a build that placed fewer than two.
 - New jobs are numbered after the highest in jobs/ or in the record, so no number is used twice.
 - A model is set aside unless its photographs now have one recorded stage, and its placed.txt can be
   read and lists just those, in any order. Its other files aren't looked at.
-- A photograph of any model, even one that's set aside, has to be listed. Others may be dropped.
+- A photograph of any model, even one that's set aside or removed, has to be listed. Others may be
+  dropped.
+- A correction gives a photograph that was left out another first build, if the builds that left it
+  out are no longer of its stage, or had a bad fit and now have a photograph that's withdrawn or of
+  another stage. The retries that it used still count.
+- With `--retries 0`, a photograph that only a set-aside model had placed isn't rebuilt if a remembered
+  build left it out.
 - A photograph that isn't placed, and that no remembered build left out, is built as if it were new.
   Its group borrows from the model next to it, and from a second one if there's room. If all of its
   neighbors were left out, it borrows some of them, which uses none of their retries.
@@ -80,8 +89,23 @@ Resuming
 - A failed bridge, or a group across a seam, still counts for the parts of a model that's set aside,
   where they have its photographs.
 - Two pieces from earlier runs aren't joined if a third has all of their photographs.
-- What a forgotten job left stays on the disk, including a killed join's copies.
-- Until a resumed run ends, report.txt and photographs.csv are still those of the run before.
+- What a forgotten job left stays on the disk, but for its model under `--clean`. A killed join's
+  copies always stay.
+- Until a resumed run ends, report.txt and photographs.csv are still those of the run before. With
+  `--clean`, they may name models that have since been joined and removed.
+
+Cleaning
+- A removal is recorded before it begins. No later run uses that model, even if some or all of it is
+  still there. If the last step's removals can't be recorded, that's logged and they're skipped.
+- A removed model's job is still remembered while the model that it was joined into is sound. Otherwise
+  it's set aside.
+- A piece that was removed because the report didn't list it is remembered too, while the models that
+  were listed are sound and have all of its photographs. It's set aside, so that it can be made again,
+  once there's memory for a join that it was waiting for.
+- The last step comes after the report, and is done even if no model could be built. A signal cuts it
+  short.
+- Only jobs/N counts as a job's folder, where N is written as the program writes it. If that is itself
+  a link, it's left alone, and that's logged.
 
 Output
 - Models that weren't joined may have photographs in common. Such a photograph counts in each model's
@@ -92,4 +116,3 @@ Output
   A build doesn't count if the run was stopped during it, or before it could be run again.
 - photographs.csv is meant for a spreadsheet. A cell that could run as a formula gets a ' in front,
   and the file has a byte-order mark unless it's all ASCII.
-- No model is ever removed, including those that were joined into larger ones.
