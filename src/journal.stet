@@ -30,7 +30,23 @@ pub data Build {
   retry: Retry<Text>? = none,
 }
 
-pub data Join { id: Id, setback: Setback?, left: Id, right: Id, bridge: List<Text> }
+pub data Join {
+  id: Id,
+  setback: Setback?,
+  left: Id,
+  right: Id,
+  bridge: List<Text>,
+  removes_pieces: Bool = false,
+}
+
+// The jobs whose models may be removed once this entry is in the record. A stop can leave any part
+// of those, so no later run uses them.
+pub fn Entry.removals(self) -> List<Id> {
+  match self {
+    :join(join) if join.removes_pieces => [join.left, join.right]
+    else => []
+  }
+}
 
 pub spec fn Entry.is_model(self, id: Id) -> Bool {
   match self {

@@ -50,3 +50,8 @@ test "a folder that has other things, and no record, is refused" {
   expect resume("out") fails Refusal.no_record
   expect io.list_names("out") == ["report.txt"]
 }
+
+test "a join that was recorded before there was --clean removed nothing" {
+  entry = json.decode_saved<Entry>(`{"join":{"id":3,"left":1,"right":2,"bridge":["a"]}}`)
+  expect entry is :join(_) and entry.removals().is_empty()
+}

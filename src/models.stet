@@ -13,13 +13,14 @@ Unlisted is Shown {
 }
 
 // Why a model isn't sound.
-pub type Defect = no_stage(Photo) | two_stages(Photo, Photo) | list_changed
+pub type Defect = no_stage(Photo) | two_stages(Photo, Photo) | list_changed | removed
 
 pub fn Defect.description(self, site: Survey) -> Text {
   match self {
     :no_stage(photo) => "{site.name(photo)} now has no stage"
     :two_stages(a, b) => "{site.name(a)} and {site.name(b)} are now of different stages"
     :list_changed => "its placed.txt is missing, unreadable or changed"
+    :removed => "--clean has removed its model"
   }
 }
 
@@ -28,7 +29,7 @@ pub data Judgment {
   pieces: Map<Id, Piece> = Map(),
   // The models that aren't sound, and haven't been joined into one that is.
   set_aside: Map<Id, Defect> = Map(),
-  // The stage of each sound build.
+  // The stage of each build that's sound, or was only removed once a sound model had taken it in.
   build_stages: Map<Id, Text> = Map(),
   // For each model, the pieces that it is or has been joined into. One that's set aside has those
   // of its parts.
@@ -57,14 +58,18 @@ pub fn judge<E>(
   }
 
   origins = find_origins(site, entries)
+  removed = Set.of(entries.flat_map(entry => entry.removals()))
   var judged = Judgment {}
 
   // A join comes after its parts, so going backward settles it before them.
   for _, id in reverse origins.keys() {
     is_joined = judged.heirs.has(id)
-    if not is_joined or origins[id] is :built(_) {
+    if removed.has(id) and not is_joined {
+      judged.set_aside[id] = :removed
+    } else if not is_joined or origins[id] is :built(_) {
       photos = photos_of(origins, id)
-      match check(site, photos, read_placed(id)) {
+      listed: Set<Photo>? = if removed.has(id) { photos } else { read_placed(id) }
+      match check(site, photos, listed) {
         :sound(stage) => {
           if origins[id] is :built(_) { judged.build_stages[id] = stage }
           if not is_joined {

@@ -6,13 +6,20 @@ fn build(id: Id, photos: [Int]) -> Entry {
   :build(Build { id, setback: none, group: names, placed: names })
 }
 
-fn join(id: Id, left: Id, right: Id) -> Entry {
-  :join(Join { id, setback: none, left, right, bridge: [] })
+fn join(id: Id, left: Id, right: Id, removes_pieces: Bool = false) -> Entry {
+  :join(Join { id, setback: none, left, right, bridge: [], removes_pieces })
 }
 
-// Models 1 and 2 were joined into 4, and that and 3 into 5.
-fn judge_tree(stages: [Text], changed: [Id] = []) -> Judgment {
-  entries = [build(1, [0, 1]), build(2, [1, 2]), build(3, [2, 3]), join(4, 1, 2), join(5, 4, 3)]
+// Models 1 and 2 were joined into 4, and that and 3 into 5. The joins in `cleaning` removed their
+// pieces.
+fn judge_tree(stages: [Text], changed: [Id] = [], cleaning: [Id] = []) -> Judgment {
+  entries = [
+    build(1, [0, 1]),
+    build(2, [1, 2]),
+    build(3, [2, 3]),
+    join(4, 1, 2, cleaning.has(4)),
+    join(5, 4, 3, cleaning.has(5)),
+  ]
   lists: List<List<Photo>> = [[1, 0], [1, 2], [2, 3], [0, 1, 2], [0, 1, 2, 3]]
   judge(sites.survey_of(stages, []), entries, id => {
     Set.of(lists[id - 1][Int(changed.has(id))..])
@@ -44,4 +51,17 @@ test "a model whose list has changed is set aside, silently if it's inside a sou
 
 test "a survey that lacks a model's photograph is refused" {
   expect judge_tree(["I", "I", "II"]) fails Unlisted { name: "p3", job: 3 }
+}
+
+test "a build that was removed still counts while it's inside a sound model" {
+  judged = judge_tree(["I", "I", "I", "I"], changed: [1, 2, 3, 4], cleaning: [4, 5])
+  expect pieces(judged) == [5] and judged.set_aside.is_empty() and judged.build_stages.size == 3
+}
+
+test "a model whose removal was recorded is never used, even if its list is still there" {
+  corrected: List<Text> = ["I", "I", "I", "II"]
+  judged = judge_tree(corrected, cleaning: [4, 5])
+  expect pieces(judged).is_empty() and judged.build_stages.is_empty()
+  expect judged.set_aside[4] == :removed and judged.set_aside[5] == :two_stages(2, 3)
+  expect pieces(judge_tree(corrected, cleaning: [5])) == [1, 2]
 }
