@@ -49,8 +49,8 @@ spec fn are_misses(site: Survey, misses: Map<Photo, Reason>) -> Bool {
   }
 }
 
-// The entry for a running job that has just had this outcome.
-pub fn entry_for(site: Survey, plan: Planner, id: Id, outcome: Outcome) -> Entry {
+// The entry for a running job that has just had this outcome. `cleans` is --clean.
+pub fn entry_for(site: Survey, plan: Planner, id: Id, outcome: Outcome, cleans: Bool) -> Entry {
   claim every model: Id {
     result.is_model(model) == (model == id and plan.verdict(id, outcome) is none)
   }
@@ -74,6 +74,7 @@ pub fn entry_for(site: Survey, plan: Planner, id: Id, outcome: Outcome) -> Entry
       left: join.left,
       right: join.right,
       bridge: names(site, join.bridge),
+      removes_pieces: cleans and setback is none,
     })
   }
 }

@@ -17,7 +17,7 @@ import ./tool { Tool }
 import ./workshop
 
 // The work and the report go by the limits on the command line, and the survey that it names.
-claim before workshop.work(plan, site, modeler, _) {
+claim before workshop.work(plan, site, modeler, _, _) {
   any cli.read<Options>(_, _, _, _, _) returned options {
     is_as_asked(plan, site, options) and modeler.time_limit == (options.timeout else forever)
   }
@@ -29,8 +29,8 @@ claim before report.write(site, plan) {
 
 // The report is of the plan as the work left it.
 claim before report.write(_, plan) {
-  (every workshop.work(worked, _, _, _) returned _ { identical(worked, plan) })
-    and every workshop.work(worked, _, _, _) failed _ { identical(worked, plan) }
+  (every workshop.work(worked, _, _, _, _) returned _ { identical(worked, plan) })
+    and every workshop.work(worked, _, _, _, _) failed _ { identical(worked, plan) }
 }
 
 // No job starts but in that work, and no other code runs a program.
@@ -56,6 +56,7 @@ data Options {
   tool: cli.Setting,  // the program that builds and joins models
   out: cli.File,  // a folder for the models and the report, new or empty unless resuming
   resume: Bool,  // go on from what the folder holds
+  clean: Bool,  // remove pieces once they're joined
   memory: ByteSize,  // the memory for all jobs together, such as 16G
   jobs: Count = 4,  // the most jobs to run at once
   group_size: Count = 40,  // the most photographs in one build
@@ -180,8 +181,8 @@ fn run(options: Options) -> u8 {
   claim workshop.work.calls.size <= 1
 
   // However the work ends, what it achieved is published.
-  claim after workshop.work(_, _, _, _) returned _ { publish called }
-  claim after workshop.work(_, _, _, _) failed _ { publish called }
+  claim after workshop.work(_, _, _, _, _) returned _ { publish called }
+  claim after workshop.work(_, _, _, _, _) failed _ { publish called }
   claim before publish(results, _) {
     last report.write returned written and identical(written, results)
   }
@@ -198,7 +199,7 @@ fn run(options: Options) -> u8 {
   modeler = Tool { program: options.tool, out, time_limit: options.timeout else forever }
   var plan = Planner.new(site, chosen, past)
   var exit_code: u8 = 0
-  workshop.work(edit plan, site, modeler, edit record) catch e {
+  workshop.work(edit plan, site, modeler, edit record, options.clean) catch e {
     // A signal also makes calls fail, which isn't worth reporting.
     if not tasks.is_canceled() { exit_code = complain(1, "{e}") }
   }

@@ -422,3 +422,65 @@ test "two resumes never share a folder" with scenarios {
     expect tasks.map_index(2, _ => excavate(resuming).exit_code).sorted() == [0, 2]
   })
 }
+
+const cleaning = "--memory 1000 --retries 0 --clean"
+
+// The jobs that have anything at all in the place of a model.
+fn jobs_with_models() -> List<Int> {
+  var jobs = List<Int>()
+  scenarios.main_host().edit_disk(disk => {
+    for id in 1..30 {
+      if disk.files.any((path, _) => "{path}/".contains("out/jobs/{id}/model/")) { jobs.push(id) }
+    }
+  })
+
+  jobs
+}
+
+fn is_whole(job: Str) -> Bool {
+  read_file("out/jobs/{job}/model/placed.txt") is not none
+    and read_file("out/jobs/{job}/model/mesh/points") == "points"
+}
+
+test "--clean removes a join's pieces as soon as it succeeds, and keeps their lists"
+    with scenarios {
+  with_trench(28, () => {
+    process = start_command("{usual} {cleaning} --jobs 1")
+    wait(210s)
+    expect jobs_with_models() == [3] and process.stderr().contains("job 4: building")
+    expect process.wait_for_exit(1h) == 0
+    expect jobs_with_models() == [5] and is_whole("5")
+    for id in 1..=4 {
+      expect process.stderr().count("job {id}: removed its model\n") == 1
+    }
+
+    for name in ["1/photos.txt", "1/log.txt", "3/bridge.txt", "3/log.txt"] {
+      expect read_file("out/jobs/{name}") is not none
+    }
+  })
+}
+
+test "--clean keeps the pieces of a join that failed" with scenarios {
+  Bench.set_quirk(each(Quirk.wrecks_joins, Quirk.hangs_in_joins))
+  with_trench(20, () => {
+    expect excavate("{cleaning} --timeout 5m").stdout.contains("in 2 models")
+    expect is_whole("1") and is_whole("2")
+  })
+}
+
+test "a model that can't be removed is logged, and what's left of it is never used" with scenarios {
+  Bench.set_quirk(:spoils(Mess { job: 1, path: "/model", harm: :read_only }))
+  with_trench(20, () => {
+    result = excavate(cleaning)
+    expect result.exit_code == 0 and result.stdout.ends_with("20  jobs/3/model\n")
+    expect result.stderr.contains("job 1: couldn't remove its model: ")
+    expect not result.stderr.contains("job 1: removed")
+    expect result.stderr.contains("job 2: removed its model")
+
+    expect read_file("out/jobs/1/model/placed.txt") is not none and not is_whole("1")
+    scenarios.remove_file("out/jobs/3/model/placed.txt")
+    resumed = excavate(resuming)
+    expect resumed.stderr.contains("job 1: set aside, as --clean has removed its model")
+    expect resumed.stdout.ends_with("20  jobs/6/model\n")
+  })
+}

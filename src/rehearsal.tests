@@ -77,7 +77,7 @@ pub fn Folder.resume(
     expect given.all(photo => site.stages[photo] == job.stage and site.has_stage(photo))
 
     outcome = tool(id, job, given)
-    @entries.push(history.entry_for(site, planner, id, outcome))
+    @entries.push(history.entry_for(site, planner, id, outcome, cleans: false))
     ended += 1
     if planner.finish(id, outcome) is none {
       :placed(photos) = outcome else panic("a failed job made a piece")

@@ -3,6 +3,7 @@ import printf
 import queue
 import system
 import tasks
+import ./cleaning
 import ./history
 import ./journal { Entry, Journal }
 import ./ledger { Id, Job }
@@ -10,8 +11,9 @@ import ./planner { Outcome, Planner }
 import ./survey { Survey }
 import ./tool { Tool }
 
-// Works until the planner has nothing left. A failure stops the jobs that are running.
-pub fn work(edit plan: Planner, site: Survey, modeler: Tool, edit record: Journal) {
+// Works until the planner has nothing left. A failure stops the jobs that are running. If
+// `cleans` is set, the pieces of each join that succeeds are removed.
+pub fn work(edit plan: Planner, site: Survey, modeler: Tool, edit record: Journal, cleans: Bool) {
   proved require identical(site, plan.site)
   claim identical(plan.site, old plan.site) and plan.policy == old plan.policy
 
@@ -26,6 +28,8 @@ pub fn work(edit plan: Planner, site: Survey, modeler: Tool, edit record: Journa
             edit plan,
             site,
             edit record,
+            modeler.out,
+            cleans,
             order => queue.put(orders, order),
             () => queue.pop(results),
           )
@@ -46,6 +50,8 @@ fn direct(
   edit plan: Planner,
   site: Survey,
   edit record: Journal,
+  out: Path,
+  cleans: Bool,
   hand_out: fn(take (Id, Job)) -> Bool,
   next_result: fn() -> tasks.Next<(Id, Outcome)>,
 ) {
@@ -55,7 +61,7 @@ fn direct(
   // A job ends, and can then be logged, reported or built on, only once it's in the record.
   claim before Planner.finish(_, id, outcome) {
     last Journal.add(_, entry) returned _
-      and last history.entry_for(_, _, ended, how) returned made
+      and last history.entry_for(_, _, ended, how, _) returned made
       and made == entry
       and ended == id
       and identical(how, outcome)
@@ -83,12 +89,15 @@ fn direct(
 
     must_hold(proof_only(not plan.record.running.is_empty()))  // So a result will come.
     :ok((id, outcome)) = next_result() else return
-    keep(edit record, history.entry_for(site, plan, id, outcome))
+    ending = history.entry_for(site, plan, id, outcome, cleans)
+    keep(edit record, ending)
     if plan.finish(id, outcome) is some(setback) {
       Log.line("job {id}: {system.unquoted_line(setback.description)}")
     } else {
       Log.line("job {id}: placed {plan.record.pieces[id].photos.size} photographs")
     }
+
+    as_cleanup(() => cleaning.carry_out(out, ending))
   }
 }
 
