@@ -2,13 +2,36 @@
 // logged, and never stops the run.
 import cores
 import io
-import ./journal { Entry }
+import tasks
+import ./journal { Cleaning, Entry, Journal }
 import ./ledger { Id }
 import ./tool
 
+// Removes the model of every job but those that a finished run has reported. If this fails, it has
+// removed nothing, and nothing more may be added to the record.
+pub fn sweep(out: Path, reported: Set<Id>, edit record: Journal) {
+  folder = io.Folder.open_to_read(out)
+  removed = tool.list_jobs(folder).keys().sorted().filter(id => {
+    id > 0 and not reported.has(id) and may_have_model(folder, id)
+  })
+
+  if removed.is_empty() { return }
+  entry = Entry.cleaned(Cleaning { removed })
+  record.add(entry)
+  carry_out(out, entry)
+}
+
+// If it can't be looked at, the attempt to remove it will say why.
+fn may_have_model(out: io.Folder, id: Id) -> Bool {
+  (out.stat(tool.model_folder(id)) is not none) catch _ { true }
+}
+
 // Removes the models that an entry names. It has to be in the record already.
 pub fn carry_out(out: Path, entry: Entry) {
-  for id in entry.removals() { remove_model(out, id) }
+  for id in entry.removals() {
+    if tasks.is_canceled() { return }
+    remove_model(out, id)
+  }
 }
 
 fn remove_model(out: Path, id: Id) {
@@ -17,7 +40,7 @@ fn remove_model(out: Path, id: Id) {
     // A Folder follows no link, not even one in the place of the job's own folder.
     folder = io.Folder.open_to_edit(out)
     if folder.stat(tool.model_folder(id)) is none { return false }
-    folder.remove_tree(tool.model_folder(id), durable: false)
+    folder.remove_tree(tool.model_folder(id))
     true
   }) catch e {
     return Log.line("job {id}: couldn't remove its model: {e}")

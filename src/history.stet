@@ -113,6 +113,8 @@ pub fn recall(site: Survey, entries: [Entry], judged: Judgment, highest: Id) -> 
       :finished(pieces) => {
         past.is_settled = forgotten.is_empty() and Set.of(pieces) == Set.of(past.pieces.keys())
       }
+      // These may include a job that never ended, whose folder has since been deleted.
+      :cleaned(cleaning) => for id in cleaning.removed { last_id = max(last_id, id) }
       :build(build) => {
         // A crash is made up for if its rerun is remembered.
         forgotten.swap_remove(build.group)

@@ -18,6 +18,7 @@ pub type Entry =
   | build(Build)
   | join(Join)
   | finished(pieces: List<Id>)  // A run had nothing left to do.
+  | cleaned(Cleaning)           // It then removed the models that its report didn't list.
 
 pub Entry is Json { is_saved = true }
 
@@ -39,11 +40,14 @@ pub data Join {
   removes_pieces: Bool = false,
 }
 
+pub data Cleaning { removed: List<Id> }
+
 // The jobs whose models may be removed once this entry is in the record. A stop can leave any part
 // of those, so no later run uses them.
 pub fn Entry.removals(self) -> List<Id> {
   match self {
     :join(join) if join.removes_pieces => [join.left, join.right]
+    :cleaned(cleaning) => cleaning.removed
     else => []
   }
 }
@@ -52,7 +56,7 @@ pub spec fn Entry.is_model(self, id: Id) -> Bool {
   match self {
     :build(build) => build.id == id and build.setback is none
     :join(join) => join.id == id and join.setback is none
-    :began | :finished(_) => false
+    :began | :finished(_) | :cleaned(_) => false
   }
 }
 

@@ -6,6 +6,7 @@ import settings
 import sockets
 import system
 import tasks
+import ./cleaning
 import ./history { History }
 import ./journal { Journal, Refusal }
 import ./models { Unlisted }
@@ -56,7 +57,7 @@ data Options {
   tool: cli.Setting,  // the program that builds and joins models
   out: cli.File,  // a folder for the models and the report, new or empty unless resuming
   resume: Bool,  // go on from what the folder holds
-  clean: Bool,  // remove pieces once they're joined
+  clean: Bool,  // remove pieces once they're joined, and at the end every model that isn't reported
   memory: ByteSize,  // the memory for all jobs together, such as 16G
   jobs: Count = 4,  // the most jobs to run at once
   group_size: Count = 40,  // the most photographs in one build
@@ -154,7 +155,7 @@ fn begin(out: Path) -> (Journal, History) {
 fn resume(out: Path, site: Survey) -> (Journal, History) {
   (record, entries) = journal.resume(out)
   folder = io.Folder.open_to_read(out)
-  highest = tool.highest_job(folder)
+  highest = tool.list_jobs(folder).keys().max() else 0
   judged = models.judge(site, entries, id => tool.read_placed(folder, site, id))
   for id in judged.set_aside.keys().sorted() {
     why = judged.set_aside[id].description(site)
@@ -210,7 +211,13 @@ fn run(options: Options) -> u8 {
     return complain(1, e.unquoted())
   }
 
-  if plan.is_finished and results.model_count == 0 {
+  if options.clean and plan.is_finished and exit_code == 0 and not tasks.is_canceled() {
+    cleaning.sweep(out, results.models, edit record) catch e {
+      Log.line("couldn't remove the models that aren't reported: {e}")
+    }
+  }
+
+  if plan.is_finished and results.models.is_empty() {
     complain(1, "no model could be built")
   } else {
     exit_code

@@ -11,7 +11,7 @@ import ./tool
 pub data Report {
   summary: Text,
   photographs_csv: Text,
-  model_count: Size,
+  models: Set<Id>,  // The jobs whose models it lists.
   rows: ProofOnly<List<List<Text>>>,
 }
 
@@ -34,7 +34,7 @@ pub fn write(site: Survey, plan: Planner) -> Report {
     rows: proof_only(rows),
     summary: sections.filter(section => not section.is_empty()).join("\n"),
     photographs_csv: spreadsheet(rows),
-    model_count: models.size,
+    models,
   }
 }
 

@@ -105,6 +105,6 @@ test "photographs whose stage only looks empty aren't built together" {
   blank: Text = each("\u{3000}", "\u{a0}", "\u{200b}")
   site = sites.survey_of([blank, blank], [(0, 1, 9)])
   report = write(site, rehearse(site, usual, 0, (_, _, given) => :placed(given)))
-  expect report.model_count == 0
+  expect report.models.is_empty()
   expect report.summary.ends_with("2  its digging stage isn't recorded\n")
 }

@@ -22,10 +22,10 @@ pub data Tool { program: cli.Setting, out: Path, time_limit: Duration }
 pub fn job_folder(id: Id) -> Text { "jobs/{id}" }
 pub fn model_folder(id: Id) -> Text { "{job_folder(id)}/model" }
 
-// The highest number that a job's folder has, or 0 if there's none.
-pub fn highest_job(out: io.Folder) -> Id {
-  names = out.list_names("jobs") catch io.Error { reason: :missing, .. } { return 0 }
-  names.filter_map(name => Id.of(try name.parse_digits(10))).max() else 0
+// The numbers that the jobs' folders have.
+pub fn list_jobs(out: io.Folder) -> Set<Id> {
+  names = out.list_names("jobs") catch io.Error { reason: :missing, .. } { return Set() }
+  Set.of(names.filter_map(name => Id.of(try name.parse_digits(10))))
 }
 
 // Fails only for trouble that isn't this job's fault, such as a full disk or a missing tool.

@@ -1,0 +1,156 @@
+#!/bin/sh
+# Runs the built program, $PROGRAM, with --clean. The tool is sh, which runs the files build and join.
+set -eu
+
+# survey NAME:STAGE... lists these photographs. Each overlaps the next two of the alphabet.
+survey() {
+  echo photo,stage > photos.csv
+  echo first,second,matches > overlaps.csv
+  for photo; do echo "${photo%:*}.jpg,${photo#*:}" >> photos.csv; done
+  for pair in a,b,900 a,c,300 b,c,900 b,d,300 c,d,900 c,e,300 d,e,900 d,f,300 e,f,900 e,g,300 \
+    f,g,900 f,h,300 g,h,900 x,y,900; do
+    first=${pair%%,*} rest=${pair#*,}
+    if grep -q "^$first.jpg" photos.csv && grep -q "^${rest%,*}.jpg" photos.csv; then
+      echo "$first.jpg,${rest%,*}.jpg,${rest#*,}" >> overlaps.csv
+    fi
+  done
+}
+
+builds='cp "$1/photos.txt" "$1/model/placed.txt"
+echo mesh > "$1/model/mesh.txt"'
+joins='[ -f "$1/left/mesh.txt" ] && [ -f "$1/right/mesh.txt" ] || exit 3
+sort -u "$1/left/placed.txt" "$1/right/placed.txt" > "$1/model/placed.txt"
+echo mesh > "$1/model/mesh.txt"'
+tool() { echo "$1" > build; echo "$2" > join; }
+
+# excavate EXIT_CODE OPTIONS... expects the summary that's on its standard input.
+excavate() {
+  expected=$1 code=0
+  shift
+  "$PROGRAM" photos.csv overlaps.csv --tool sh --out site --jobs 1 --min-shared 2 --group-size 4 \
+    --base-memory 64M --build-memory 1M --join-memory 32M "$@" < /dev/null > out 2> err || code=$?
+  [ "$code" = "$expected" ] && diff - out || { echo "exited with $code: $(cat err)"; exit 1; }
+}
+
+# one_model PHOTOGRAPHS JOB prints the summary of a run that joined everything.
+one_model() {
+  printf 'Placed %s of %s photographs in 1 model.\n\nModel  Stage  Photographs  Folder\n' "$1" "$1"
+  printf '    1  I      %11s  jobs/%s/model\n' "$1" "$2"
+}
+
+# expect_jobs REMOVED KEPT checks whose models the last run removed, and whose are on the disk.
+expect_jobs() {
+  removed=$(sed -n 's/^job \([0-9]*\): removed its model$/\1/p' err | sort -n | xargs)
+  kept=$(find site/jobs -maxdepth 2 -name model | cut -d/ -f3 | sort -n | xargs)
+  [ "$removed" = "$1" ] && [ "$kept" = "$2" ] || { echo "removed $removed, kept $kept"; exit 1; }
+}
+
+snapshot() { find "$@" -printf '%p %s %T@\n' | sort; }
+
+"$PROGRAM" --help | grep -q -- '--clean .*remove'
+
+# A join's pieces are removed.
+survey a:I b:I c:I d:I e:I f:I
+tool "$builds" "$joins"
+one_model 6 3 | excavate 0 --memory 1G --clean
+expect_jobs '1 2' 3
+
+# Their logs and lists stay, and a resume without --clean removes nothing.
+survey a:I b:I c:I d:I e:I f:I g:I
+tool 'for n in 1 2; do [ ! -e "$1/../$n/model" ] || exit 3; done
+for f in 1/log.txt 1/photos.txt 2/log.txt 2/photos.txt 3/bridge.txt; do [ -f "$1/../$f" ] || exit 3; done
+'"$builds" "$joins"
+one_model 7 5 | excavate 0 --memory 1G --resume
+expect_jobs '' '3 4 5'
+
+# Nor does a run that's refused.
+snapshot site > before
+excavate 2 --memory 1G --clean < /dev/null
+survey b:I c:I d:I e:I f:I g:I
+excavate 2 --memory 1G --resume --clean < /dev/null
+snapshot site | cmp - before
+
+# Earlier runs' models are removed too.
+survey a:I b:I c:I d:I e:I f:I g:I
+tool 'exit 3' 'exit 3'
+one_model 7 5 | excavate 0 --memory 1G --resume --clean
+expect_jobs '3 4' 5
+
+# After a correction, the pieces have to be made again, and the model that's set aside is removed.
+survey a:I b:I c:I d:I e:I f:I g:
+tool "$builds" "$joins"
+excavate 0 --memory 1G --resume --clean <<END
+Placed 6 of 7 photographs in 1 model.
+
+Model  Stage  Photographs  Folder
+    1  I                6  jobs/8/model
+
+Left out  Reason
+       1  its digging stage isn't recorded
+END
+expect_jobs '5 6 7' 8
+
+# The disk doesn't fill during the run.
+rm -r site
+survey a:I b:I c:I d:I e:I f:I g:I h:I
+tool "$builds" '[ "$(ls -d "$1"/../*/model | wc -l)" -le 4 ] || exit 3
+'"$joins"
+one_model 8 5 | excavate 0 --memory 1G --clean
+expect_jobs '1 2 3 4' 5
+
+# Pieces that weren't joined are kept for a run with more memory.
+rm -r site
+survey a:I b:I c:I d:I e:I f:I
+tool "$builds" "$joins"
+excavate 0 --memory 256M --clean <<END
+Placed 6 of 6 photographs in 2 models.
+
+Model  Stage  Photographs  Folder
+    1  I                4  jobs/1/model
+    2  I                4  jobs/2/model
+
+Weak link  Shared  Near   Why they aren't joined
+1 and 2         2  b.jpg  the join wouldn't fit in the memory limit
+END
+expect_jobs '' '1 2'
+tool 'exit 3' "$joins"
+one_model 6 3 | excavate 0 --memory 1G --resume --clean
+expect_jobs '1 2' 3
+
+# What a failed job left is removed.
+rm -r site
+survey a:I b:I x:II y:II
+tool "$builds"'
+if grep -q x.jpg "$1/photos.txt"; then exit 3; fi' "$joins"
+cat > summary <<END
+Placed 2 of 4 photographs in 1 model.
+
+Model  Stage  Photographs  Folder
+    1  I                2  jobs/1/model
+
+Left out  Reason
+       2  its build failed: the tool found no good fit
+END
+excavate 0 --memory 1G --clean < summary
+expect_jobs 2 1
+
+# No link is followed, wherever it leads, and folders that aren't jobs' are left alone.
+for folder in outside site/jobs/notes site/jobs/0 site/jobs/002; do
+  mkdir -p "$folder/model"
+  echo keep > "$folder/model/file"
+done
+mkdir -p site/jobs/3 site/jobs/4 site/jobs/5/model/deep site/jobs/6
+ln -s "$PWD/outside" site/jobs/2/model
+ln -s ../1/model site/jobs/3/model
+ln -s nowhere site/jobs/4/model
+ln -s "$PWD/outside" site/jobs/5/model/deep/link
+: > site/jobs/6/model
+ln -s "$PWD/outside" site/jobs/7
+ln -s 1 site/jobs/8
+: > site/jobs/9
+others='outside site/jobs/notes site/jobs/0 site/jobs/002 site/jobs/1'
+snapshot $others > before
+excavate 0 --memory 1G --resume --clean < summary
+snapshot $others | cmp - before
+expect_jobs '2 3 4 5 6' '0 notes 1 002'
+[ "$(grep -c "^job [78]: couldn't remove its model: " err)" = 2 ] && [ "$(wc -l < err)" = 7 ]
