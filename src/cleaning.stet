@@ -3,20 +3,19 @@
 import cores
 import io
 import tasks
-import ./journal { Cleaning, Entry, Journal }
+import ./history
+import ./journal { Entry, Journal }
 import ./ledger { Id }
+import ./planner { Planner }
 import ./tool
 
 // Removes the model of every job but those that a finished run has reported. If this fails, it has
 // removed nothing, and nothing more may be added to the record.
-pub fn sweep(out: Path, reported: Set<Id>, edit record: Journal) {
+pub fn sweep(out: Path, plan: Planner, reported: Set<Id>, edit record: Journal) {
   folder = io.Folder.open_to_read(out)
-  removed = tool.list_jobs(folder).keys().sorted().filter(id => {
-    id > 0 and not reported.has(id) and may_have_model(folder, id)
-  })
-
-  if removed.is_empty() { return }
-  entry = Entry.cleaned(Cleaning { removed })
+  present = tool.list_jobs(folder).keys().filter(id => id > 0 and may_have_model(folder, id))
+  entry = history.entry_for_sweep(plan, reported, present.sorted())
+  if entry.removals().is_empty() { return }
   record.add(entry)
   carry_out(out, entry)
 }

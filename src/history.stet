@@ -1,7 +1,7 @@
 // Turns jobs into entries for the record, and entries into what a resumed run goes on from.
 import ./counts
 import ./fates { Reason }
-import ./journal { Build, Entry }
+import ./journal { Build, Cleaning, Entry, Spare }
 import ./ledger { Id, Join, Piece, can_begin_with }
 import ./models { Judgment }
 import ./planner { Outcome, Planner }
@@ -23,7 +23,9 @@ pub data History {
   failed_joins: List<(Join, FailedJoin)> = [],
   // For each model, the pieces that now stand for it.
   heirs: Map<Id, Set<Id>> = Map(),
-  // The last run to finish had just these pieces, and none of its groups is forgotten.
+  // The pieces that were removed as needless, and still are.
+  spares: List<Id> = [],
+  // The last run to finish had just these pieces and spares, and none of its groups is forgotten.
   is_settled: Bool = false,
 }
 
@@ -79,6 +81,17 @@ pub fn entry_for(site: Survey, plan: Planner, id: Id, outcome: Outcome, cleans: 
   }
 }
 
+// The entry for cleaning up after a finished run. `present` are the jobs that have models on the
+// disk.
+pub fn entry_for_sweep(plan: Planner, reported: Set<Id>, present: [Id]) -> Entry {
+  spares = plan.record.pieces.keys().filter(id => not reported.has(id))
+  :cleaned(Cleaning {
+    removed: present.filter(id => not reported.has(id)),
+    reported: reported.keys(),
+    spares: spares.map(id => Spare { id, awaited_join: plan.awaited_join(id) }),
+  })
+}
+
 fn names(site: Survey, photos: Set<Photo>) -> List<Text> {
   photos.keys().sorted().map(photo => copy site.name(photo))
 }
@@ -104,15 +117,15 @@ pub fn recall(site: Survey, entries: [Entry], judged: Judgment, highest: Id) -> 
       and if entry is :join(join) { result.next_id > join.id }
   }
 
-  var past = History { pieces: judged.pieces, heirs: judged.heirs }, last_id = highest
+  var past = History { pieces: judged.pieces, heirs: judged.heirs, spares: judged.spares }
+  var last_id = highest
   for id, _ in past.pieces { last_id = max(last_id, id) }
   var forgotten = Set<List<Text>>()
+  kept = Set.of(judged.pieces.keys() + judged.spares)
   for entry in entries {
     match entry {
       :began => forgotten.clear()
-      :finished(pieces) => {
-        past.is_settled = forgotten.is_empty() and Set.of(pieces) == Set.of(past.pieces.keys())
-      }
+      :finished(pieces) => past.is_settled = forgotten.is_empty() and Set.of(pieces) == kept
       // These may include a job that never ended, whose folder has since been deleted.
       :cleaned(cleaning) => for id in cleaning.removed { last_id = max(last_id, id) }
       :build(build) => {

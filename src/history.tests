@@ -197,3 +197,88 @@ test "pieces that a restored model has made needless aren't joined" {
   expect sizes(work_well(edit folder, trench_but(20, 19, ""), tight)).size >= 3
   _ = folder.resume(sites.trench(20), usual, 0, (_, _, _) => panic("no job is run"))
 }
+
+test "--clean changes no job and no result, however often the run is stopped and resumed" (
+  rough: RoughSite,
+  seed: u64,
+) {
+  site = rough.survey()
+  var plain = Folder {}, cleaned = Folder {}, chance = random.new(seed)
+  policy = Policy {
+    ..usual,
+    retries: u8(chance.below(4)),
+    max_group_size: 4 + chance.below(9),
+    join_memory_per_photo: 1 + 60 * chance.below(3),
+  }
+
+  for stop_after in [chance.below(9), chance.below(9), 9999, 9999, 9999] {
+    var one = copy chance, other = copy chance
+    expected =
+      plain.resume(site, policy, seed, (_, _, given) => fit_badly(edit one, given), stop_after)
+    plan = cleaned.resume(
+      site,
+      policy,
+      seed,
+      (_, _, given) => fit_badly(edit other, given),
+      stop_after,
+      true,
+    )
+    expect results(site, plan) == results(site, expected) and cleaned.highest == plain.highest
+    if plan.is_finished {
+      expect Set.of(cleaned.lists.keys()) == report.write(site, plan).models
+    }
+
+    chance = one
+  }
+}
+
+// Twelve photographs, which each overlap only the next.
+fn chain(first_stage: Str = "I") -> Survey {
+  var stages = List<Text>.filled(12, "I")
+  stages[0] = first_stage
+  sites.survey_of(stages, sites.walk(12).filter(((a, b, _)) => b == a + 1))
+}
+
+const short_of_memory = Policy {
+  ..usual,
+  max_jobs: 5,
+  max_group_size: 4,
+  join_memory_per_photo: 120,
+}
+
+// Of five groups, the first two are joined and so are the last two. Between them they have all the
+// photographs of job 3's piece, and there's no memory to join it to either.
+fn folder_with_a_spare(retries: u8) -> Folder {
+  policy = Policy { ..short_of_memory, retries }
+  for seed in 0..100 {
+    var folder = Folder {}
+    plan = folder.resume(chain(), policy, u64(seed), (_, _, given) => :placed(given), cleans: true)
+    if plan.record.pieces.has(3) and not folder.lists.has(3) { return folder }
+  }
+
+  panic("in some order, job 3 ends too late to be joined")
+}
+
+test "a removed piece that wasn't reported is made again only once it can be joined" {
+  retries = u8(each(0..3))
+  var folder = folder_with_a_spare(retries)
+  for _ in 0..each(0..3) {
+    plan = work_well(edit folder, chain(), Policy { ..short_of_memory, retries })
+    expect sizes(plan) == [6, 6] and folder.highest == 7
+  }
+
+  roomy = Policy { ..short_of_memory, retries, join_memory_per_photo: 1 }
+  expect sizes(work_well(edit folder, chain(), roomy)) == [12] and folder.highest == 10
+}
+
+test "a removed piece is set aside with a model that had its photographs" {
+  folder = folder_with_a_spare(0)
+  site = chain(first_stage: "")
+  judged = models.judge(
+    site,
+    short_of_memory,
+    folder.entries,
+    id => listed(site, try folder.lists.get(id)),
+  )
+  expect judged.spares.is_empty() and judged.set_aside[3] == :removed
+}

@@ -40,7 +40,11 @@ pub data Join {
   removes_pieces: Bool = false,
 }
 
-pub data Cleaning { removed: List<Id> }
+pub data Cleaning { removed: List<Id>, reported: List<Id>, spares: List<Spare> }
+
+// A piece that wasn't reported, as larger ones had all of its photographs. `awaited_join` is how
+// many photographs went into the smallest join that it only lacked the memory for.
+pub data Spare { id: Id, awaited_join: Size? }
 
 // The jobs whose models may be removed once this entry is in the record. A stop can leave any part
 // of those, so no later run uses them.

@@ -1,6 +1,7 @@
 // Takes one folder through many runs, with stops, corrections and other options, and checks it
 // against a slow account of its own, which is written from the rules for resuming.
 import random
+import ./fates { Fate }
 import ./ledger { Id, Job }
 import ./planner { Outcome, Planner }
 import ./policy { Policy }
@@ -20,12 +21,12 @@ fn Ended.model(self) -> Set<Photo>? {
   if is_accepted { photos } else { none }
 }
 
-type Account { jobs: Map<Id, Ended> = Map(), missing: Set<Id> = Set() }
+type Account { jobs: Map<Id, Ended> = Map(), missing: Set<Id> = Set(), removed: Set<Id> = Set() }
 
 fn Account.is_sound(self, site: Survey, id: Id) -> Bool {
   photos = @jobs[id].model() else return false
   stages = Set.of(photos.map(photo => site.stages[photo]))
-  stages.size == 1 and not stages.has("") and not @missing.has(id)
+  stages.size == 1 and not stages.has("") and not @missing.has(id) and not @removed.has(id)
 }
 
 fn Account.is_inside_sound(self, site: Survey, id: Id) -> Bool {
@@ -38,6 +39,7 @@ fn Account.is_inside_sound(self, site: Survey, id: Id) -> Bool {
 
 fn Account.is_remembered(self, site: Survey, id: Id) -> Bool {
   ended = @jobs[id]
+  if @removed.has(id) { return @is_inside_sound(site, id) }
   if ended.model() is not none { return @is_sound(site, id) }
   match ended.outcome {
     :placed(photos) => ended.given.has_all(photos)
@@ -70,6 +72,16 @@ fn Account.expect_is_true(self, site: Survey, plan: Planner) {
   }
 }
 
+fn Account.on_disk(self) -> List<Id> {
+  made = @jobs.keys().filter(id => @jobs[id].model() is not none)
+  made.filter(id => not @missing.has(id) and not @removed.has(id))
+}
+
+// The models that the report lists are those that some photograph is listed under.
+fn Account.sweep(edit self, all_fates: [Fate]) {
+  @removed.extend(@on_disk().filter(id => not all_fates.has(:placed(id))))
+}
+
 fn choose_policy(edit chance: random.Rng) -> Policy {
   Policy {
     ..usual,
@@ -89,6 +101,10 @@ test "the rules hold through any stops, corrections and options" (rough: RoughSi
   live_through(rough, seed)
 }
 
+test "the rules hold when some of the runs have --clean" (rough: RoughSite, seed: u64) {
+  live_through(rough, seed, may_clean: true)
+}
+
 // The failed bridge of a model that was set aside came back onto a seam as the parts grew. That run
 // didn't count it, and the next one did.
 test "a set-aside model's failed join is reported the same by every run" {
@@ -100,7 +116,7 @@ test "a run that finishes settles what the stopped ones before it forgot" {
   live_through(RoughSite { size: 70, gaps: [9], strays: [], changes: [0, 1] }, 1)
 }
 
-fn live_through(rough: RoughSite, seed: u64) {
+fn live_through(rough: RoughSite, seed: u64, may_clean: Bool = false) {
   var folder = Folder {}, account = Account {}, chance = random.new(seed)
   stage_names: [Text] = ["I", "II", ""]
   for _ in 0..5 {
@@ -116,16 +132,30 @@ fn live_through(rough: RoughSite, seed: u64) {
     policy = choose_policy(edit chance)
     stop_after = if chance.below(2) == 0 { chance.below(12) } else { Int.max_value() }
     is_reliable = chance.below(2) == 0
-    plan = folder.resume(site, policy, seed, stop_after: stop_after, tool: (id, job, given) => {
-      account.expect_is_new(site, job)
-      var outcome = misbehave(edit chance, site, given)
-      account.jobs[id] = Ended { job, given, outcome }
-      if is_reliable and not account.is_remembered(site, id) { outcome = :placed(given) }
-      account.jobs[id] = Ended { job, given, outcome }
-      outcome
-    })
+    cleans = may_clean and chance.below(2) == 0
+    plan = folder.resume(
+      site,
+      policy,
+      seed,
+      stop_after: stop_after,
+      cleans: cleans,
+      tool: (id, job, given) => {
+        account.expect_is_new(site, job)
+        var outcome = misbehave(edit chance, site, given)
+        account.jobs[id] = Ended { job, given, outcome }
+        if is_reliable and not account.is_remembered(site, id) { outcome = :placed(given) }
+        account.jobs[id] = Ended { job, given, outcome }
+        if cleans and job.work is :join(join) and account.jobs[id].model() is not none {
+          account.removed.extend([join.left, join.right])
+        }
+
+        outcome
+      },
+    )
 
     account.expect_is_true(site, plan)
+    if cleans and plan.is_finished { account.sweep(plan.fates(site)) }
+    expect Set.of(folder.lists.keys()) == Set.of(account.on_disk())
     expect not (plan.is_finished and results(site, plan).contains("stopped"))
     if plan.is_finished and is_reliable {
       again = folder.resume(site, policy, seed, (_, _, _) => panic("no job is run"))

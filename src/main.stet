@@ -152,11 +152,11 @@ fn begin(out: Path) -> (Journal, History) {
   (journal.begin(out), History {})
 }
 
-fn resume(out: Path, site: Survey) -> (Journal, History) {
+fn resume(out: Path, site: Survey, chosen: Policy) -> (Journal, History) {
   (record, entries) = journal.resume(out)
   folder = io.Folder.open_to_read(out)
   highest = tool.list_jobs(folder).keys().max() else 0
-  judged = models.judge(site, entries, id => tool.read_placed(folder, site, id))
+  judged = models.judge(site, chosen, entries, id => tool.read_placed(folder, site, id))
   for id in judged.set_aside.keys().sorted() {
     why = judged.set_aside[id].description(site)
     Log.line("job {id}: set aside, as {system.unquoted_line(why)}")
@@ -165,9 +165,9 @@ fn resume(out: Path, site: Survey) -> (Journal, History) {
   (record, history.recall(site, entries, judged, highest))
 }
 
-fn open_record(options: Options, site: Survey) -> (Journal, History) {
+fn open_record(options: Options, site: Survey, chosen: Policy) -> (Journal, History) {
   out = options.out.path()
-  (if options.resume { resume(out, site) } else { begin(out) }) catch e {
+  (if options.resume { resume(out, site, chosen) } else { begin(out) }) catch e {
     message = match e {
       io.Error(error) => "{error.unquoted()}"
       Refusal(refusal) => "{out}: {refusal.description}"
@@ -196,7 +196,7 @@ fn run(options: Options) -> u8 {
 
   out = options.out.path()
   _lock = claim_folder(out)
-  var (record, past) = open_record(options, site)
+  var (record, past) = open_record(options, site, chosen)
   modeler = Tool { program: options.tool, out, time_limit: options.timeout else forever }
   var plan = Planner.new(site, chosen, past)
   var exit_code: u8 = 0
@@ -212,7 +212,7 @@ fn run(options: Options) -> u8 {
   }
 
   if options.clean and plan.is_finished and exit_code == 0 and not tasks.is_canceled() {
-    cleaning.sweep(out, results.models, edit record) catch e {
+    cleaning.sweep(out, plan, results.models, edit record) catch e {
       Log.line("couldn't remove the models that aren't reported: {e}")
     }
   }

@@ -1,6 +1,7 @@
 // Judges the models that earlier runs made, by the survey as it's now given.
-import ./journal { Entry }
+import ./journal { Cleaning, Entry }
 import ./ledger { Id, Piece }
+import ./policy { Policy }
 import ./survey { Photo, Survey, all_from }
 
 // The survey lacks a photograph that a model has, so it's probably the wrong one.
@@ -27,9 +28,11 @@ pub fn Defect.description(self, site: Survey) -> Text {
 pub data Judgment {
   // The sound models that haven't been joined into a sound one. The run goes on from these.
   pieces: Map<Id, Piece> = Map(),
-  // The models that aren't sound, and haven't been joined into one that is.
+  // The pieces that were removed as needless, and still are.
+  spares: List<Id> = [],
+  // The models that aren't sound or spare, and haven't been joined into one that is.
   set_aside: Map<Id, Defect> = Map(),
-  // The stage of each build that's sound, or was only removed once a sound model had taken it in.
+  // The stage of each build that's sound, or that was removed and isn't set aside.
   build_stages: Map<Id, Text> = Map(),
   // For each model, the pieces that it is or has been joined into. One that's set aside has those
   // of its parts.
@@ -45,6 +48,7 @@ spec fn is_recorded(entries: [Entry], model: Id) -> Bool {
 // `read_placed` returns what a model's placed.txt lists now.
 pub fn judge<E>(
   site: Survey,
+  policy: Policy,
   entries: [Entry],
   read_placed: fn(Id) -> Set<Photo>? fails E,
 ) -> Judgment {
@@ -86,6 +90,11 @@ pub fn judge<E>(
     }
   }
 
+  // The models that cover a spare may have become spares later, so this goes backward too.
+  for _, entry in reverse entries {
+    if entry is :cleaned(cleaning) { judged.keep_spares(site, policy, origins, removed, cleaning) }
+  }
+
   for id, origin in origins {
     if origin is :joined(left, right) and judged.set_aside.has(id) {
       for part in [left, right] { inherit(edit judged.heirs, id, part) }
@@ -93,6 +102,35 @@ pub fn judge<E>(
   }
 
   judged
+}
+
+// Setting a spare aside forgets its jobs, and lets them be run again. That's only worth it if the
+// spare would now be of use.
+fn Judgment.keep_spares(
+  edit self,
+  site: Survey,
+  policy: Policy,
+  origins: Map<Id, Origin>,
+  removed: Set<Id>,
+  cleaning: Cleaning,
+) {
+  if cleaning.spares.is_empty() { return }
+  var covered = Set<Photo>()
+  for id in cleaning.reported {
+    if not @set_aside.has(id) { covered.add_all(photos_of(origins, id)) }
+  }
+
+  for spare in cleaning.spares {
+    photos = photos_of(origins, spare.id)
+    if @set_aside.get(spare.id) != :removed or not covered.has_all(photos) { continue }
+    if spare.awaited_join is some(size) and policy.join_memory(size) is not none { continue }
+    :sound(stage) = check(site, photos, photos) else continue
+    @spares.push(spare.id)
+    for part in parts_of(origins, spare.id) {
+      _ = @set_aside.swap_remove(part)
+      if removed.has(part) and origins[part] is :built(_) { @build_stages[part] = stage }
+    }
+  }
 }
 
 fn inherit(edit heirs: Map<Id, Set<Id>>, model: Id, from: Id) {
@@ -121,17 +159,23 @@ fn find_origins(site: Survey, entries: [Entry]) -> Map<Id, Origin> {
 
 // A join was only accepted with exactly the photographs of its parts.
 fn photos_of(origins: Map<Id, Origin>, model: Id) -> Set<Photo> {
-  var photos = Set<Photo>(), parts = Set.of([model]), searched = 0
-  while searched < parts.size {
-    match origins[parts.key_at(searched)] {
-      :built(placed) => photos.add_all(placed)
-      :joined(left, right) => parts.extend([left, right])
-    }
-
-    searched += 1
+  var photos = Set<Photo>()
+  for part in parts_of(origins, model) {
+    if origins[part] is :built(placed) { photos.add_all(placed) }
   }
 
   photos
+}
+
+// The model, and all that have been joined into it.
+fn parts_of(origins: Map<Id, Origin>, model: Id) -> Set<Id> {
+  var parts = Set.of([model]), searched = 0
+  while searched < parts.size {
+    if origins[parts.key_at(searched)] is :joined(left, right) { parts.extend([left, right]) }
+    searched += 1
+  }
+
+  parts
 }
 
 type Soundness = sound(stage: Text) | unsound(Defect)

@@ -1,4 +1,5 @@
 import ./journal { Build, Join }
+import ./rehearsal { usual }
 import ./sites
 
 fn build(id: Id, photos: [Int]) -> Entry {
@@ -21,7 +22,7 @@ fn judge_tree(stages: [Text], changed: [Id] = [], cleaning: [Id] = []) -> Judgme
     join(5, 4, 3, cleaning.has(5)),
   ]
   lists: List<List<Photo>> = [[1, 0], [1, 2], [2, 3], [0, 1, 2], [0, 1, 2, 3]]
-  judge(sites.survey_of(stages, []), entries, id => {
+  judge(sites.survey_of(stages, []), usual, entries, id => {
     Set.of(lists[id - 1][Int(changed.has(id))..])
   })
 }

@@ -35,6 +35,8 @@ pub type Planner {
   reruns: Deque<Job> = Deque(),
   // For each photograph that a build has left out, the latest reason.
   pub readonly misses: Map<Photo, Reason> = Map(),
+  // Pieces of earlier runs that were removed as needless, and still count as having been made.
+  spares: List<Id> = [],
   // The survey that the plan was made for, which every later call has to pass.
   pub readonly site: ProofOnly<Survey>,
 }
@@ -149,6 +151,7 @@ pub fn Planner.new(site: Survey, policy: Policy, past: History = History {}) -> 
     regrouper,
     waiting: Deque.of(first_groups),
     misses: past.misses,
+    spares: past.spares,
     site: proof_only(site),
   }
 }
@@ -318,6 +321,17 @@ pub fn Planner.join_memory(self, left: Id, right: Id) -> Size? {
 
   @policy.join_memory(@size_of_both(left, right))
 }
+
+// How many photographs would go into the piece's smallest join that's still worth trying.
+pub fn Planner.awaited_join(self, piece: Id) -> Size? {
+  untried = @seams.between.keys().filter(((left, right)) => {
+    (left == piece or right == piece) and @seams.is_worth_trying(left, right)
+  })
+
+  untried.map(((left, right)) => @size_of_both(left, right)).min()
+}
+
+pub fn Planner.pieces_and_spares(self) -> List<Id> { @record.pieces.keys() + @spares }
 
 // Returns none for one of the first groups.
 pub fn Planner.retry_for(self, group: Set<Photo>) -> Retry<Photo>? { @regrouper.retry_for(group) }

@@ -7,6 +7,7 @@ import ./ledger { Id, Job }
 import ./models
 import ./planner { Outcome, Planner }
 import ./policy { Policy }
+import ./report
 import ./survey { Photo, Survey }
 
 pub const usual = Policy {
@@ -35,6 +36,11 @@ pub fn rehearse(
 // Stands for an output folder. `lists` has what each model's placed.txt says.
 pub data Folder { entries: List<Entry> = [], lists: Map<Id, List<Text>> = Map(), highest: Id = 0 }
 
+fn Folder.add(edit self, entry: Entry) {
+  @entries.push(entry)
+  for id in entry.removals() { _ = @lists.swap_remove(id) }
+}
+
 // Goes on from what the folder holds, and is stopped once `stop_after` more jobs have ended.
 pub fn Folder.resume(
   edit self,
@@ -43,8 +49,9 @@ pub fn Folder.resume(
   seed: u64,
   tool: fn(Id, Job, Set<Photo>) -> Outcome,
   stop_after: Int = Int.max_value(),
+  cleans: Bool = false,
 ) -> Planner {
-  judged = models.judge(site, @entries, id => {
+  judged = models.judge(site, policy, @entries, id => {
     Set.of((try @lists.get(id)).filter_map(name => site.find(name)))
   }) catch e {
     panic("{e.name} isn't listed")
@@ -66,7 +73,10 @@ pub fn Folder.resume(
     expect running.sum(((_, job)) => job.memory) <= policy.memory_limit
     expect planner.is_finished == running.is_empty()
     if planner.is_finished {
-      @entries.push(:finished(pieces: planner.record.pieces.keys()))
+      @entries.push(:finished(pieces: planner.pieces_and_spares()))
+      if cleans {
+        @add(history.entry_for_sweep(planner, report.write(site, planner).models, @lists.keys()))
+      }
     }
 
     if running.is_empty() or ended == stop_after { return planner }
@@ -77,7 +87,7 @@ pub fn Folder.resume(
     expect given.all(photo => site.stages[photo] == job.stage and site.has_stage(photo))
 
     outcome = tool(id, job, given)
-    @entries.push(history.entry_for(site, planner, id, outcome, cleans: false))
+    @add(history.entry_for(site, planner, id, outcome, cleans))
     ended += 1
     if planner.finish(id, outcome) is none {
       :placed(photos) = outcome else panic("a failed job made a piece")

@@ -84,7 +84,7 @@ fn direct(
     }
 
     if plan.is_finished {
-      return keep(edit record, :finished(pieces: plan.record.pieces.keys()))
+      return keep(edit record, :finished(pieces: plan.pieces_and_spares()))
     }
 
     must_hold(proof_only(not plan.record.running.is_empty()))  // So a result will come.
