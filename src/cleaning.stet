@@ -12,6 +12,8 @@ import ./tool
 // Removes the model of every job but those that a finished run has reported. If this fails, it has
 // removed nothing, and nothing more may be added to the record.
 pub fn sweep(out: Path, plan: Planner, reported: Set<Id>, edit record: Journal) {
+  claim every remove_model(_, id) returned _ { not reported.has(id) }
+
   folder = io.Folder.open_to_read(out)
   present = tool.list_jobs(folder).keys().filter(id => id > 0 and may_have_model(folder, id))
   entry = history.entry_for_sweep(plan, reported, present.sorted())
@@ -27,6 +29,8 @@ fn may_have_model(out: io.Folder, id: Id) -> Bool {
 
 // Removes the models that an entry names. It has to be in the record already.
 pub fn carry_out(out: Path, entry: Entry) {
+  claim every remove_model(_, id) returned _ { entry.removals().has(id) }
+
   for id in entry.removals() {
     if tasks.is_canceled() { return }
     remove_model(out, id)
@@ -34,6 +38,12 @@ pub fn carry_out(out: Path, entry: Entry) {
 }
 
 fn remove_model(out: Path, id: Id) {
+  claim before io.Folder.remove_tree(folder, path, _) {
+    path == "jobs/{id}/model" and any io.Folder.open_to_edit(place) returned opened {
+      place == out and identical(opened, folder)
+    }
+  }
+
   // Models can be large, and removing one mustn't hold up the running jobs' time limits.
   was_there = cores.without_blocking(() => {
     // A Folder follows no link, not even one in the place of the job's own folder.

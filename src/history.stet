@@ -57,6 +57,12 @@ pub fn entry_for(site: Survey, plan: Planner, id: Id, outcome: Outcome, cleans: 
     result.is_model(model) == (model == id and plan.verdict(id, outcome) is none)
   }
 
+  // With --clean, a join that succeeds removes its two pieces. No other job removes anything.
+  claim every piece: Id {
+    result.removals().has(piece)
+      == (cleans and plan.verdict(id, outcome) is none and plan.record.running[id].takes(piece))
+  }
+
   setback = plan.verdict(id, outcome)
   match plan.record.running[id].work {
     :build(group) => :build(Build {
@@ -84,6 +90,10 @@ pub fn entry_for(site: Survey, plan: Planner, id: Id, outcome: Outcome, cleans: 
 // The entry for cleaning up after a finished run. `present` are the jobs that have models on the
 // disk.
 pub fn entry_for_sweep(plan: Planner, reported: Set<Id>, present: [Id]) -> Entry {
+  claim every id: Id {
+    result.removals().has(id) == (present.has(id) and not reported.has(id))
+  }
+
   spares = plan.record.pieces.keys().filter(id => not reported.has(id))
   :cleaned(Cleaning {
     removed: present.filter(id => not reported.has(id)),

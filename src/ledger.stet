@@ -48,8 +48,20 @@ pub type Ledger {
     }
   }
 
+  // A piece that has been joined never comes back.
+  claim every method {
+    every id: Id {
+      if (old self).is_gone(id) { @is_gone(id) }
+    }
+  }
+
   // The rules and the stages are always those that the ledger began with.
   claim every method { @rules == old @rules and @stages == old @stages }
+
+// The job has ended, and its model isn't a piece.
+pub spec fn Ledger.is_gone(self, id: Id) -> Bool {
+  id < @next_id and not @pieces.has(id) and not @running.has(id)
+}
 
 // A job keeps to one stage, and a join's pieces have both placed enough of the same photographs.
 spec fn is_sound(job: Job, stages: [Text], pieces: Map<Id, Piece>, min_shared: Int) -> Bool {

@@ -18,9 +18,11 @@ import ./tool { Tool }
 import ./workshop
 
 // The work and the report go by the limits on the command line, and the survey that it names.
-claim before workshop.work(plan, site, modeler, _, _) {
+claim before workshop.work(plan, site, modeler, _, cleans) {
   any cli.read<Options>(_, _, _, _, _) returned options {
-    is_as_asked(plan, site, options) and modeler.time_limit == (options.timeout else forever)
+    is_as_asked(plan, site, options)
+      and modeler.time_limit == (options.timeout else forever)
+      and cleans == options.clean
   }
 }
 
@@ -37,6 +39,20 @@ claim before report.write(_, plan) {
 // No job starts but in that work, and no other code runs a program.
 claim never uses Tool.run except [workshop.work]
 claim never uses programs except [Tool.run, exec.check_exists]
+
+// A model is only removed with --clean, and once the record says that it may be gone.
+claim before cleaning.remove_model(out, id) {
+  (any cli.read<Options>(_, _, _, _, _) returned options {
+    options.clean and out == options.out.path()
+  }) and any Journal.add(_, entry) returned _ { entry.removals().has(id) }
+}
+
+// The last step of cleaning waits until a finished run has published its report.
+claim before cleaning.sweep(_, plan, _, _) { plan.is_finished and publish returned _ }
+
+// Nothing else removes a tree, but for a join's copies.
+claim never uses io.Folder.remove_tree except [cleaning.remove_model]
+claim never uses io.remove_tree except [Tool.remove_copies]
 
 spec fn is_as_asked(plan: Planner, site: Survey, options: Options) -> Bool {
   plan.record.rules.min_shared == options.min_shared
@@ -186,6 +202,11 @@ fn run(options: Options) -> u8 {
   claim after workshop.work(_, _, _, _, _) failed _ { publish called }
   claim before publish(results, _) {
     last report.write returned written and identical(written, results)
+  }
+
+  // No model that the report lists is removed, whether before it's written or after.
+  claim every cleaning.remove_model(_, id) returned _ {
+    every report.write(_, _) returned written { not written.models.has(id) }
   }
 
   chosen = choose_policy(options)

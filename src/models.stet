@@ -61,6 +61,13 @@ pub fn judge<E>(
     every id, _ in result.pieces { is_recorded(entries, id) }
   }
 
+  // Nor is a model that --clean may have begun to remove.
+  claim if succeeds {
+    every id, _ in result.pieces {
+      every entry in entries { not entry.removals().has(id) }
+    }
+  }
+
   origins = find_origins(site, entries)
   removed = Set.of(entries.flat_map(entry => entry.removals()))
   var judged = Judgment {}
@@ -114,6 +121,8 @@ fn Judgment.keep_spares(
   removed: Set<Id>,
   cleaning: Cleaning,
 ) {
+  claim identical(@pieces, old @pieces)
+
   if cleaning.spares.is_empty() { return }
   var covered = Set<Photo>()
   for id in cleaning.reported {

@@ -190,6 +190,10 @@ pub fn Planner.start_next(edit self, site: Survey) -> (Id, Job)? {
   claim terminates
   claim identical(@record.pieces, old @record.pieces) and identical(@misses, old @misses)
   claim if result is some((id, job)) { identical(@record.running.get(id), some(job)) }
+  claim every id: Id {
+    if (old @record).is_gone(id) { @record.is_gone(id) }
+  }
+
   claim if result is none {
     @work_left() <= (old self).work_left()
   } else {
@@ -366,6 +370,13 @@ pub fn Planner.finish(edit self, id: Id, outcome: Outcome) -> Setback? {
   claim match outcome {
     :placed(photos) => (result is none) == is_acceptable(ending, old @record.pieces, photos)
     :failed(setback) => result == setback
+  }
+
+  // The pieces of a join that succeeded are gone, like those of earlier ones.
+  claim every other: Id {
+    if (old @record).is_gone(other) or (result is none and ending.takes(other)) {
+      @record.is_gone(other)
+    }
   }
 
   // A build is the reason for each photograph that it leaves out, unless it's to be run again.

@@ -20,6 +20,15 @@ pub fn write(site: Survey, plan: Planner) -> Report {
   claim never panics
   claim are_true(result.rows, site, plan) and spells(result.photographs_csv, result.rows)
 
+  // The models are pieces, and include each one that a photograph is listed under.
+  claim every id in result.models { plan.record.pieces.has(id) }
+  claim every photo: Photo, id: Id {
+    if photo < site.size()
+        and fates.is_true(site, plan.record.pieces, plan.misses, photo, :placed(id)) {
+      result.models.has(id)
+    }
+  }
+
   all_fates = plan.fates(site)
   models = rank_models(plan, all_fates)
   sections: List<Text> = [

@@ -17,6 +17,8 @@ pub fn work(edit plan: Planner, site: Survey, modeler: Tool, edit record: Journa
   proved require identical(site, plan.site)
   claim identical(plan.site, old plan.site) and plan.policy == old plan.policy
 
+  claim every cleaning.remove_model(_, id) returned _ { plan.record.is_gone(id) }
+
   // Each worker is a task, and more of them than there are photographs would be idle.
   workers = Size(min(plan.policy.max_jobs, site.size()))
   room = Size(plan.policy.max_jobs)
@@ -67,12 +69,16 @@ fn direct(
       and identical(how, outcome)
   }
 
+  claim every cleaning.remove_model(_, id) returned _ { plan.record.is_gone(id) }
+
   keep(edit record, :began)
 
   // Each pass leaves less work than the one before, so the loop ends. `claim terminates` can't say
   // that here, since the waits have no limit.
   spec var earlier = (plan.work_left().0 + 1, 0, 0, 0, 0)
   loop {
+    invariant every cleaning.remove_model(_, id) returned _ { plan.record.is_gone(id) }
+
     must_hold(proof_only(plan.work_left() < earlier))
     spec earlier = plan.work_left()
 
