@@ -35,3 +35,15 @@ grep -E 'blurred|damaged' fewer.csv | grep -v ',$' | cmp - left-out
 if grep 'set aside' err; then exit 1; fi
 cut -d, -f1-4 first.csv > expected
 cut -d, -f1-4 site/photographs.csv | cmp - expected
+
+# --clean then leaves just the three models. Neither that run nor the next, which both try the damaged
+# photographs again, differs from a run on a copy that keeps everything.
+cp -r site plain
+for _ in 1 2; do
+  set -- photos.csv overlaps.csv --tool "$demo/tool.sh" --memory 64G --jobs 1 --resume
+  "$PROGRAM" "$@" --out plain > expected 2> plain-err
+  "$PROGRAM" "$@" --out site --clean > out 2> err
+  cmp out expected
+  cmp site/photographs.csv plain/photographs.csv
+  [ "$(cd site && ls -d jobs/*/model | sort)" = "$(grep -o 'jobs/.*/model' out | sort)" ]
+done
