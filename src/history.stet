@@ -82,7 +82,7 @@ pub fn entry_for(site: Survey, plan: Planner, id: Id, outcome: Outcome, cleans: 
       left: join.left,
       right: join.right,
       bridge: names(site, join.bridge),
-      removes_pieces: cleans and setback is none,
+      removed: if cleans and setback is none { (join.left, join.right) } else { none },
     })
   }
 }

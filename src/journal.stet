@@ -37,7 +37,7 @@ pub data Join {
   left: Id,
   right: Id,
   bridge: List<Text>,
-  removes_pieces: Bool = false,
+  removed: (Id, Id)? = none,  // Its two pieces, if it succeeded under --clean.
 }
 
 pub data Cleaning { removed: List<Id>, reported: List<Id>, spares: List<Spare> }
@@ -50,7 +50,7 @@ pub data Spare { id: Id, awaited_join: Size? }
 // of those, so no later run uses them.
 pub fn Entry.removals(self) -> List<Id> {
   match self {
-    :join(join) if join.removes_pieces => [join.left, join.right]
+    :join(join) if join.removed is some((left, right)) => [left, right]
     :cleaned(cleaning) => cleaning.removed
     else => []
   }

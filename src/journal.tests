@@ -51,7 +51,8 @@ test "a folder that has other things, and no record, is refused" {
   expect io.list_names("out") == ["report.txt"]
 }
 
-test "a join that was recorded before there was --clean removed nothing" {
-  entry = json.decode_saved<Entry>(`{"join":{"id":3,"left":1,"right":2,"bridge":["a"]}}`)
-  expect entry is :join(_) and entry.removals().is_empty()
+test "a join that removes nothing is recorded as it was before there was --clean" {
+  line = `{"join":{"id":3,"left":1,"right":2,"bridge":["a"]}}`
+  entry = json.decode_saved<Entry>(line)
+  expect entry.removals().is_empty() and json.encode(entry) == line
 }

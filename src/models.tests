@@ -7,8 +7,9 @@ fn build(id: Id, photos: [Int]) -> Entry {
   :build(Build { id, setback: none, group: names, placed: names })
 }
 
-fn join(id: Id, left: Id, right: Id, removes_pieces: Bool = false) -> Entry {
-  :join(Join { id, setback: none, left, right, bridge: [], removes_pieces })
+fn join(id: Id, left: Id, right: Id, cleans: Bool = false) -> Entry {
+  removed: (Id, Id)? = if cleans { (left, right) } else { none }
+  :join(Join { id, setback: none, left, right, bridge: [], removed })
 }
 
 // Models 1 and 2 were joined into 4, and that and 3 into 5. The joins in `cleaning` removed their
