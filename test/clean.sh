@@ -154,3 +154,22 @@ excavate 0 --memory 1G --resume --clean < summary
 snapshot $others | cmp - before
 expect_jobs '2 3 4 5 6' '0 notes 1 002'
 [ "$(grep -c "^job [78]: couldn't remove its model: " err)" = 2 ] && [ "$(wc -l < err)" = 7 ]
+
+# A slip in the stages costs no model, and putting them back costs no job.
+rm -r site
+survey a:I b:I c:I d:I e:I f:I
+tool "$builds" "$joins"
+one_model 6 3 | excavate 0 --memory 1G
+survey a: b: c: d: e: f:
+tool 'exit 3' 'exit 3'
+excavate 1 --memory 1G --resume --clean <<END
+Placed 0 of 6 photographs in 0 models.
+
+Left out  Reason
+       6  its digging stage isn't recorded
+END
+expect_jobs '' '1 2 3'
+for job in 1 2 3; do grep -qx "job $job: kept its set-aside model" err; done
+survey a:I b:I c:I d:I e:I f:I
+one_model 6 3 | excavate 0 --memory 1G --resume --clean
+expect_jobs '1 2' 3
