@@ -232,6 +232,59 @@ test "--clean changes no job and no result, however often the run is stopped and
   }
 }
 
+test "putting wrong stages back restores every model that they set aside" (
+  rough: RoughSite,
+  seed: u64,
+) {
+  site = rough.survey()
+  var folder = Folder {}, chance = random.new(seed)
+  cleans = chance.below(2) == 0
+  _ = folder.resume(
+    site,
+    usual,
+    seed,
+    (_, _, given) => fit_badly(edit chance, given),
+    cleans: cleans,
+  )
+
+  share = 1 + chance.below(20)
+  stage_names: [Text] = ["III", ""]
+  stages = site.stages.map(stage => {
+    if chance.below(share) == 0 { copy stage_names[chance.below(2)] } else { copy stage }
+  })
+
+  slipped = sites.survey_of(stages, rough.overlaps())
+  spoiled = folder.lists.filter((_, names) => {
+    found = Set.of(listed(site, names).map(photo => stages[photo]))
+    found.size > 1 or found.has("")
+  })
+
+  _ = folder.resume(slipped, usual, seed, (_, _, given) => :placed(given), cleans: true)
+  restored = folder.resume(site, usual, seed, (_, _, given) => :placed(given), stop_after: 0)
+  for id, names in spoiled {
+    expect folder.lists.get(id) == names
+    expect restored.record.pieces.any((_, piece) => piece.photos.has_all(listed(site, names)))
+  }
+}
+
+test "putting a blank stage column back costs no job" (rough: RoughSite, seed: u64) {
+  site = rough.survey()
+  var folder = Folder {}, chance = random.new(seed)
+  policy = Policy { ..usual, retries: u8(chance.below(4)) }
+  cleans = chance.below(2) == 0
+  first = folder.resume(
+    site,
+    policy,
+    seed,
+    (_, _, given) => fit_badly(edit chance, given),
+    cleans: cleans,
+  )
+  blank = sites.survey_of(site.stages.map(_ => ""), rough.overlaps())
+  _ = folder.resume(blank, policy, seed, (_, _, _) => panic("no job is run"), cleans: true)
+  again = folder.resume(site, policy, seed, (_, _, _) => panic("no job is run"))
+  expect results(site, again) == results(site, first)
+}
+
 // Twelve photographs, which each overlap only the next.
 fn chain(first_stage: Str = "I") -> Survey {
   var stages = List<Text>.filled(12, "I")

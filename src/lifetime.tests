@@ -21,12 +21,18 @@ fn Ended.model(self) -> Set<Photo>? {
   if is_accepted { photos } else { none }
 }
 
-type Account { jobs: Map<Id, Ended> = Map(), missing: Set<Id> = Set(), removed: Set<Id> = Set() }
+type Account {
+  jobs: Map<Id, Ended> = Map(),
+  missing: Set<Id> = Set(),
+  damaged: Set<Id> = Set(),
+  removed: Set<Id> = Set(),
+}
 
 fn Account.is_sound(self, site: Survey, id: Id) -> Bool {
   photos = @jobs[id].model() else return false
   stages = Set.of(photos.map(photo => site.stages[photo]))
-  stages.size == 1 and not stages.has("") and not @missing.has(id) and not @removed.has(id)
+  is_whole = not @missing.has(id) and not @damaged.has(id) and not @removed.has(id)
+  stages.size == 1 and not stages.has("") and is_whole
 }
 
 fn Account.is_inside_sound(self, site: Survey, id: Id) -> Bool {
@@ -77,9 +83,11 @@ fn Account.on_disk(self) -> List<Id> {
   made.filter(id => not @missing.has(id) and not @removed.has(id))
 }
 
-// The models that the report lists are those that some photograph is listed under.
-fn Account.sweep(edit self, all_fates: [Fate]) {
-  @removed.extend(@on_disk().filter(id => not all_fates.has(:placed(id))))
+// The models that the report lists are those that some photograph is listed under. Those that
+// aren't sound are set aside, and stay.
+fn Account.sweep(edit self, site: Survey, all_fates: [Fate]) {
+  needless = @on_disk().filter(id => @is_sound(site, id) and not all_fates.has(:placed(id)))
+  @removed.extend(needless)
 }
 
 fn choose_policy(edit chance: random.Rng) -> Policy {
@@ -120,7 +128,7 @@ fn live_through(rough: RoughSite, seed: u64, may_clean: Bool = false) {
   var folder = Folder {}, account = Account {}, chance = random.new(seed)
   stage_names: [Text] = ["I", "II", ""]
   for _ in 0..5 {
-    // Each survey has mistakes of its own, and sometimes a model's list goes missing for a while.
+    // Each survey has mistakes of its own, and sometimes a model is missing or damaged for a while.
     stages = rough.survey().stages.map(stage => {
       if chance.below(30) == 0 { copy stage_names[chance.below(3)] } else { copy stage }
     })
@@ -128,6 +136,8 @@ fn live_through(rough: RoughSite, seed: u64, may_clean: Bool = false) {
     site = sites.survey_of(stages, rough.overlaps())
     account.missing = Set.of(folder.lists.keys().filter(_ => chance.below(10) == 0))
     hidden = account.missing.map(id => (id, folder.lists.swap_remove(id) else panic("it's a key")))
+    account.damaged = Set.of(folder.lists.keys().filter(_ => chance.below(10) == 0))
+    folder.damaged = account.damaged
 
     policy = choose_policy(edit chance)
     stop_after = if chance.below(2) == 0 { chance.below(12) } else { Int.max_value() }
@@ -154,7 +164,7 @@ fn live_through(rough: RoughSite, seed: u64, may_clean: Bool = false) {
     )
 
     account.expect_is_true(site, plan)
-    if cleans and plan.is_finished { account.sweep(plan.fates(site)) }
+    if cleans and plan.is_finished { account.sweep(site, plan.fates(site)) }
     expect Set.of(folder.lists.keys()) == Set.of(account.on_disk())
     expect not (plan.is_finished and results(site, plan).contains("stopped"))
     if plan.is_finished and is_reliable {

@@ -33,8 +33,13 @@ pub fn rehearse(
   folder.resume(site, policy, seed, tool)
 }
 
-// Stands for an output folder. `lists` has what each model's placed.txt says.
-pub data Folder { entries: List<Entry> = [], lists: Map<Id, List<Text>> = Map(), highest: Id = 0 }
+// Stands for an output folder.
+pub data Folder {
+  entries: List<Entry> = [],
+  lists: Map<Id, List<Text>> = Map(),  // What each model's placed.txt says.
+  damaged: Set<Id> = Set(),            // The models that are there, but aren't whole.
+  highest: Id = 0,
+}
 
 fn Folder.add(edit self, entry: Entry) {
   @entries.push(entry)
@@ -52,6 +57,7 @@ pub fn Folder.resume(
   cleans: Bool = false,
 ) -> Planner {
   judged = models.judge(site, policy, @entries, id => {
+    if @damaged.has(id) { return none }
     Set.of((try @lists.get(id)).filter_map(name => site.find(name)))
   }) catch e {
     panic("{e.name} isn't listed")
