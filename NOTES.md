@@ -1,10 +1,9 @@
 # Notes
 
 ## Open questions
-The ticket for `--clean` settled the earlier ones, whose answers are now among the rules below. These
-were decided without the owner.
-- **Does `--resume --clean` remove a model that's set aside?** Yes, since the report doesn't list it. So
-  a mistyped stage can cost a whole model, which putting the stage back no longer restores.
+These were decided without the owner.
+- **Does `--clean` keep a damaged piece that had been joined into a sound model?** Yes. It's set aside,
+  though the log doesn't say why, and cleaning keeps every model that's set aside.
 - **Is rule 7 broken when a correction needs pieces that `--clean` has removed?** It's taken not to be.
   A removed model is no longer sound, so its photographs are built again.
 - **Does a run that finished, but couldn't save or print its report, clean up at its end?** No. It counts
@@ -24,6 +23,8 @@ were decided without the owner.
 8. Every model that a run reports is whole on the disk when that run ends.
 9. Cleaning removes nothing outside the jobs' own folders.
 10. Without `--clean`, no model is removed.
+11. Putting a wrong stage back restores every model that it set aside, unless that model had already
+    been removed.
 
 ## Other rules
 Input
@@ -84,13 +85,14 @@ Resuming
   Its group borrows from the model next to it, and from a second one if there's room. If all of its
   neighbors were left out, it borrows some of them, which uses none of their retries.
 - Where models or new groups touch but share too little, one group is built across the gap, and uses
-  no retry. That isn't done if a remembered group has crossed there, or if the last run finished with
-  nothing forgotten, and no model or group has been added or set aside since.
+  no retry. That isn't done if a remembered group has crossed there, or if a run has finished with
+  just these models and nothing forgotten, no later one has finished with a group forgotten, and there's
+  no new group.
 - A failed bridge, or a group across a seam, still counts for the parts of a model that's set aside,
   where they have its photographs.
 - Two pieces from earlier runs aren't joined if a third has all of their photographs.
-- What a forgotten job left stays on the disk, but for its model under `--clean`. A killed join's
-  copies always stay.
+- What a forgotten job left stays on the disk, but `--clean` removes its model unless that's set
+  aside. A killed join's copies always stay.
 - Until a resumed run ends, report.txt and photographs.csv are still those of the run before. With
   `--clean`, they may name models that have since been joined and removed.
 

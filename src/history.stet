@@ -25,7 +25,10 @@ pub data History {
   heirs: Map<Id, Set<Id>> = Map(),
   // The pieces that were removed as needless, and still are.
   spares: List<Id> = [],
-  // The last run to finish had just these pieces and spares, and none of its groups is forgotten.
+  // The models that are set aside, and that cleaning has to keep.
+  to_keep: Set<Id> = Set(),
+  // A run has finished with just these pieces and spares, and neither it nor any that has finished
+  // since has a group that's forgotten.
   is_settled: Bool = false,
 }
 
@@ -89,14 +92,14 @@ pub fn entry_for(site: Survey, plan: Planner, id: Id, outcome: Outcome, cleans: 
 
 // The entry for cleaning up after a finished run. `present` are the jobs that have models on the
 // disk.
-pub fn entry_for_sweep(plan: Planner, reported: Set<Id>, present: [Id]) -> Entry {
+pub fn entry_for_sweep(plan: Planner, reported: Set<Id>, to_keep: Set<Id>, present: [Id]) -> Entry {
   claim every id: Id {
-    result.removals().has(id) == (present.has(id) and not reported.has(id))
+    result.removals().has(id) == (present.has(id) and not reported.has(id) and not to_keep.has(id))
   }
 
   spares = plan.record.pieces.keys().filter(id => not reported.has(id))
   :cleaned(Cleaning {
-    removed: present.filter(id => not reported.has(id)),
+    removed: present.filter(id => not reported.has(id) and not to_keep.has(id)),
     reported: reported.keys(),
     spares: spares.map(id => Spare { id, awaited_join: plan.awaited_join(id) }),
   })
@@ -120,6 +123,7 @@ pub fn recall(site: Survey, entries: [Entry], judged: Judgment, highest: Id) -> 
   }
 
   claim result.fits(site) and identical(result.pieces, judged.pieces)
+  claim identical(result.to_keep, judged.to_keep)
 
   // No number is used twice.
   claim result.next_id > highest and every entry in entries {
@@ -127,7 +131,13 @@ pub fn recall(site: Survey, entries: [Entry], judged: Judgment, highest: Id) -> 
       and if entry is :join(join) { result.next_id > join.id }
   }
 
-  var past = History { pieces: judged.pieces, heirs: judged.heirs, spares: judged.spares }
+  var past = History {
+    pieces: judged.pieces,
+    heirs: judged.heirs,
+    spares: judged.spares,
+    to_keep: judged.to_keep,
+  }
+
   var last_id = highest
   for id, _ in past.pieces { last_id = max(last_id, id) }
   var forgotten = Set<List<Text>>()
@@ -135,7 +145,9 @@ pub fn recall(site: Survey, entries: [Entry], judged: Judgment, highest: Id) -> 
   for entry in entries {
     match entry {
       :began => forgotten.clear()
-      :finished(pieces) => past.is_settled = forgotten.is_empty() and Set.of(pieces) == kept
+      :finished(pieces) => {
+        past.is_settled = forgotten.is_empty() and (past.is_settled or Set.of(pieces) == kept)
+      }
       // These may include a job that never ended, whose folder has since been deleted.
       :cleaned(cleaning) => for id in cleaning.removed { last_id = max(last_id, id) }
       :build(build) => {

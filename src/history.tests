@@ -268,6 +268,15 @@ test "putting wrong stages back restores every model that they set aside" (
 }
 
 test "putting a blank stage column back costs no job" (rough: RoughSite, seed: u64) {
+  blank_and_put_back(rough, seed)
+}
+
+// The run with no stages finished with no pieces, which had the next one look for gaps again.
+test "a run that a slip left with nothing to do unsettles no gap" {
+  blank_and_put_back(RoughSite { size: 37, gaps: [], strays: [(36, 0, 1)], changes: [] }, 2)
+}
+
+fn blank_and_put_back(rough: RoughSite, seed: u64) {
   site = rough.survey()
   var folder = Folder {}, chance = random.new(seed)
   policy = Policy { ..usual, retries: u8(chance.below(4)) }

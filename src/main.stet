@@ -22,6 +22,7 @@ claim before workshop.work(plan, site, modeler, _, cleans) {
   any cli.read<Options>(_, _, _, _, _) returned options {
     is_as_asked(plan, site, options)
       and modeler.time_limit == (options.timeout else forever)
+      and modeler.out == options.out.path()
       and cleans == options.clean
   }
 }
@@ -40,15 +41,17 @@ claim before report.write(_, plan) {
 claim never uses Tool.run except [workshop.work]
 claim never uses programs except [Tool.run, exec.check_exists]
 
-// A model is only removed with --clean, and once the record says that it may be gone.
-claim before cleaning.remove_model(out, id) {
-  (any cli.read<Options>(_, _, _, _, _) returned options {
-    options.clean and out == options.out.path()
-  }) and any Journal.add(_, entry) returned _ { entry.removals().has(id) }
-}
+// A model is only removed by these two, which each claim that it's recorded first.
+claim never uses cleaning.remove_model except [workshop.work, cleaning.sweep]
 
-// The last step of cleaning waits until a finished run has published its report.
-claim before cleaning.sweep(_, plan, _, _) { plan.is_finished and publish returned _ }
+// The last step of cleaning needs --clean, and waits until a finished run has published its report.
+claim before cleaning.sweep(out, plan, _, _, _) {
+  plan.is_finished
+    and publish returned _
+    and any cli.read<Options>(_, _, _, _, _) returned options {
+      options.clean and out == options.out.path()
+    }
+}
 
 // Nothing else removes a tree, but for a join's copies.
 claim never uses io.Folder.remove_tree except [cleaning.remove_model]
@@ -73,7 +76,7 @@ data Options {
   tool: cli.Setting,  // the program that builds and joins models
   out: cli.File,  // a folder for the models and the report, new or empty unless resuming
   resume: Bool,  // go on from what the folder holds
-  clean: Bool,  // remove pieces once they're joined, and at the end every model that isn't reported
+  clean: Bool,  // remove joined pieces, and at the end all models but those reported or set aside
   memory: ByteSize,  // the memory for all jobs together, such as 16G
   jobs: Count = 4,  // the most jobs to run at once
   group_size: Count = 40,  // the most photographs in one build
@@ -209,6 +212,11 @@ fn run(options: Options) -> u8 {
     every report.write(_, _) returned written { not written.models.has(id) }
   }
 
+  // The last step is told which models the resume has set aside.
+  claim before cleaning.sweep(_, _, _, to_keep, _) {
+    last open_record returned opened and identical(opened.1.to_keep, to_keep)
+  }
+
   chosen = choose_policy(options)
   site = read_survey(options.photos.path(), options.overlaps.path())
   exec.check_exists("{options.tool.setting()}") catch e {
@@ -233,7 +241,7 @@ fn run(options: Options) -> u8 {
   }
 
   if options.clean and plan.is_finished and exit_code == 0 and not tasks.is_canceled() {
-    cleaning.sweep(out, plan, results.models, edit record) catch e {
+    cleaning.sweep(out, plan, results.models, past.to_keep, edit record) catch e {
       Log.line("couldn't remove the models that aren't reported: {e}")
     }
   }

@@ -483,6 +483,11 @@ test "a model that can't be removed is logged, and what's left of it is never us
     resumed = excavate(resuming)
     expect resumed.stderr.contains("job 1: set aside, as --clean has removed its model")
     expect resumed.stdout.ends_with("20  jobs/6/model\n")
+
+    // Its removal had begun, so it isn't kept as job 3's is.
+    log = excavate("{resuming} --clean").stderr
+    expect log.contains("job 1: couldn't remove its model: ") and not log.contains("job 1: kept")
+    expect log.contains("job 3: kept its set-aside model")
   })
 }
 
@@ -506,6 +511,26 @@ test "--resume --clean shrinks a folder, and logs only the models that were ther
     }
 
     expect jobs_with_models() == [3] and is_whole("3")
+    expect excavate("{resuming} --clean") == CommandResult { stdout: summary }
+  })
+}
+
+test "--clean keeps a set-aside model, and logs it for as long as it's there" with scenarios {
+  with_trench(20, () => {
+    summary = excavate().stdout
+
+    // This one is inside a sound model, so the log doesn't say why it's set aside.
+    scenarios.remove_file("out/jobs/1/model/placed.txt")
+    kept = "job 1: kept its set-aside model\n"
+    expect excavate("{resuming} --clean").stderr == "{kept}job 2: removed its model\n"
+    expect excavate("{resuming} --clean") == CommandResult { stdout: summary, stderr: kept }
+    expect jobs_with_models() == [1, 3]
+
+    scenarios.main_host().edit_disk(disk => {
+      disk.files.retain((path, _) => not path.contains("jobs/1/model"))
+      disk.folders.retain((path, _) => not path.contains("jobs/1/model"))
+    })
+
     expect excavate("{resuming} --clean") == CommandResult { stdout: summary }
   })
 }
@@ -574,6 +599,7 @@ test "however a cleaning run is stopped, only whole models are reported" with sc
     // again.
     scenarios.power_loss()
     expect excavate("{resuming} --join-memory 50 --clean").stdout == apart.stdout
-    expect jobs_with_models().size == 2 and pieces.all(piece => is_whole(piece))
+    expect Set.of(jobs_with_models().map(id => "{id}")) == Set.of(pieces + [job])
+    expect pieces.all(piece => is_whole(piece))
   })
 }

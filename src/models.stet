@@ -32,6 +32,9 @@ pub data Judgment {
   spares: List<Id> = [],
   // The models that aren't sound or spare, and haven't been joined into one that is.
   set_aside: Map<Id, Defect> = Map(),
+  // The models that aren't sound, even inside one that is, unless their removal has begun. A
+  // correction may restore them, so cleaning leaves them alone.
+  to_keep: Set<Id> = Set(),
   // The stage of each build that's sound, or that was removed and isn't set aside.
   build_stages: Map<Id, Text> = Map(),
   // For each model, the pieces that it is or has been joined into. One that's set aside has those
@@ -77,7 +80,7 @@ pub fn judge<E>(
     is_joined = judged.heirs.has(id)
     if removed.has(id) and not is_joined {
       judged.set_aside[id] = :removed
-    } else if not is_joined or origins[id] is :built(_) {
+    } else if not removed.has(id) or origins[id] is :built(_) {
       photos = photos_of(origins, id)
       listed: Set<Photo>? = if removed.has(id) { photos } else { read_placed(id) }
       match check(site, photos, listed) {
@@ -88,7 +91,10 @@ pub fn judge<E>(
             judged.heirs[id] = Set.of([id])
           }
         }
-        :unsound(defect) => if not is_joined { judged.set_aside[id] = defect }
+        :unsound(defect) => {
+          if not removed.has(id) { judged.to_keep.add(id) }
+          if not is_joined { judged.set_aside[id] = defect }
+        }
       }
     }
 

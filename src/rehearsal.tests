@@ -81,7 +81,8 @@ pub fn Folder.resume(
     if planner.is_finished {
       @entries.push(:finished(pieces: planner.pieces_and_spares()))
       if cleans {
-        @add(history.entry_for_sweep(planner, report.write(site, planner).models, @lists.keys()))
+        reported = report.write(site, planner).models
+        @add(history.entry_for_sweep(planner, reported, judged.to_keep, @lists.keys()))
       }
     }
 

@@ -17,6 +17,13 @@ pub fn work(edit plan: Planner, site: Survey, modeler: Tool, edit record: Journa
   proved require identical(site, plan.site)
   claim identical(plan.site, old plan.site) and plan.policy == old plan.policy
 
+  // A model is only removed if `cleans` is set, and once the record says that it may be gone.
+  claim before cleaning.remove_model(out, id) {
+    cleans
+      and out == modeler.out
+      and any Journal.add(_, entry) returned _ { entry.removals().has(id) }
+  }
+
   claim every cleaning.remove_model(_, id) returned _ { plan.record.is_gone(id) }
 
   // Each worker is a task, and more of them than there are photographs would be idle.

@@ -76,7 +76,7 @@ tool 'exit 3' 'exit 3'
 one_model 7 5 | excavate 0 --memory 1G --resume --clean
 expect_jobs '3 4' 5
 
-# After a correction, the pieces have to be made again, and the model that's set aside is removed.
+# After a correction, the pieces have to be made again, and the model that's set aside is kept.
 survey a:I b:I c:I d:I e:I f:I g:
 tool "$builds" "$joins"
 excavate 0 --memory 1G --resume --clean <<END
@@ -88,7 +88,7 @@ Model  Stage  Photographs  Folder
 Left out  Reason
        1  its digging stage isn't recorded
 END
-expect_jobs '5 6 7' 8
+expect_jobs '6 7' '5 8'
 
 # The disk doesn't fill during the run.
 rm -r site
