@@ -173,3 +173,15 @@ for job in 1 2 3; do grep -qx "job $job: kept its set-aside model" err; done
 survey a:I b:I c:I d:I e:I f:I
 one_model 6 3 | excavate 0 --memory 1G --resume --clean
 expect_jobs '1 2' 3
+
+# A model whose mesh is cut short or missing isn't reported, and is made again from its pieces.
+for harm in 'truncate -s 0' rm; do
+  rm -r site
+  tool "$builds" "$joins"
+  one_model 6 3 | excavate 0 --memory 1G
+  $harm site/jobs/3/model/mesh.txt
+  tool 'exit 3' "$joins"
+  one_model 6 4 | excavate 0 --memory 1G --resume --clean
+  grep -q '^job 3: set aside, .*mesh.txt' err
+  expect_jobs '1 2' '3 4'
+done
