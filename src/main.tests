@@ -402,6 +402,66 @@ test "a job's number isn't used again, even if its folder is gone" with scenario
   })
 }
 
+fn remove_tree(folder: Str) {
+  scenarios.main_host().edit_disk(disk => {
+    disk.files.retain((path, _) => not "{path}/".contains("{folder}/"))
+    disk.folders.retain((path, _) => not "{path}/".contains("{folder}/"))
+  })
+}
+
+// What may happen to one of a model's files between two runs.
+type Loss = gone | emptied | cut_short | grown | now_a_folder | folder_gone
+
+fn lose(model: Str, file: Str, loss: Loss) {
+  path = "{model}/{file}"
+  whole = read_file(path) else panic("the model has this file")
+  scenarios.remove_file(path)
+  match loss {
+    :gone => {}
+    :emptied => write_file(path, "")
+    :cut_short => write_file(path, whole[..whole.size - 1])
+    :grown => write_file(path, "{whole}\n")
+    :now_a_folder => write_file("{path}/inside", whole)
+    :folder_gone => remove_tree(path.cut_last('/').0)
+  }
+}
+
+const model_files: List<Text> = ["placed.txt", "mesh/points"]
+
+// Jobs 1 and 2 are builds, which are only joined in job 3 if there's the memory.
+test "whatever a model's files lose, it's never joined or reported" with scenarios {
+  (job, options) = each((1, "--join-memory 50"), (2, "--join-memory 50"), (3, ""))
+  (file, loss) = (model_files[each(0..model_files.size)], each(Loss.all))
+  with_trench(20, () => {
+    expect excavate("--memory 1000 {options}").exit_code == 0
+    lose("out/jobs/{job}/model", file, loss)
+    resumed = excavate("{resuming} {each("", "--clean")}")
+    expect resumed.stderr.lines().any(line => {
+      line.starts_with("job {job}: set aside, as ") and line.contains(file)
+    })
+
+    // Just that job is done again, and the pieces are then joined.
+    expect placed_jobs(resumed.stderr) == if job == 3 { ["4:"] } else { ["3:", "4:"] }
+    expect resumed.stdout.ends_with("20  jobs/4/model\n") and is_whole("4")
+  })
+}
+
+test "added files and changed dates set no model aside" with scenarios {
+  with_trench(20, () => {
+    summary = excavate().stdout
+    wait(1h)
+    for file in model_files {
+      write_file(
+        "out/jobs/3/model/{file}",
+        read_file("out/jobs/3/model/{file}") else panic("it's there"),
+      )
+      write_file("out/jobs/3/model/{file}.bak", "added")
+    }
+
+    expect excavate(resuming) == CommandResult { stdout: summary }
+  })
+}
+
 test "a folder that can't be resumed is refused, and left untouched" with scenarios {
   with_trench(3, () => {
     write_file("out/report.txt", "from an older version")
@@ -526,11 +586,7 @@ test "--clean keeps a set-aside model, and logs it for as long as it's there" wi
     expect excavate("{resuming} --clean") == CommandResult { stdout: summary, stderr: kept }
     expect jobs_with_models() == [1, 3]
 
-    scenarios.main_host().edit_disk(disk => {
-      disk.files.retain((path, _) => not path.contains("jobs/1/model"))
-      disk.folders.retain((path, _) => not path.contains("jobs/1/model"))
-    })
-
+    remove_tree("out/jobs/1/model")
     expect excavate("{resuming} --clean") == CommandResult { stdout: summary }
   })
 }
