@@ -72,8 +72,9 @@ Resuming
   is set aside. All others are remembered, with their groups, failed bridges and retries. That includes
   a join that lost photographs, and a build that placed fewer than two.
 - New jobs are numbered after the highest in jobs/ or in the record, so no number is used twice.
-- A model is set aside unless its photographs now have one recorded stage, and its placed.txt can be
-  read and lists just those, in any order. Its other files aren't looked at.
+- A model is set aside unless its photographs now have one recorded stage, its placed.txt can be
+  read and lists just those, in any order, and its files are whole as README.md says. A link or a folder
+  in a file's place counts as missing. If several files are wrong, the log names one.
 - A photograph of any model, even one that's set aside or removed, has to be listed. Others may be
   dropped.
 - A correction gives a photograph that was left out another first build, if the builds that left it

@@ -1,7 +1,7 @@
 // Turns jobs into entries for the record, and entries into what a resumed run goes on from.
 import ./counts
 import ./fates { Reason }
-import ./journal { Build, Cleaning, Entry, Spare }
+import ./journal { Build, Cleaning, Entry, File, Spare }
 import ./ledger { Id, Join, Piece, can_begin_with }
 import ./models { Judgment }
 import ./planner { Outcome, Planner }
@@ -54,8 +54,16 @@ spec fn are_misses(site: Survey, misses: Map<Photo, Reason>) -> Bool {
   }
 }
 
-// The entry for a running job that has just had this outcome. `cleans` is --clean.
-pub fn entry_for(site: Survey, plan: Planner, id: Id, outcome: Outcome, cleans: Bool) -> Entry {
+// The entry for a running job that has just had this outcome, and has left these files in its
+// model. `cleans` is --clean.
+pub fn entry_for(
+  site: Survey,
+  plan: Planner,
+  id: Id,
+  outcome: Outcome,
+  files: List<File>,
+  cleans: Bool,
+) -> Entry {
   claim every model: Id {
     result.is_model(model) == (model == id and plan.verdict(id, outcome) is none)
   }
@@ -78,6 +86,7 @@ pub fn entry_for(site: Survey, plan: Planner, id: Id, outcome: Outcome, cleans: 
         seam: retry.seam,
         anchor: retry.anchor.map(photo => copy site.name(photo)),
       }),
+      files: if setback is none { files } else { none },
     })
     :join(join) => :join(journal.Join {
       id,
@@ -86,6 +95,7 @@ pub fn entry_for(site: Survey, plan: Planner, id: Id, outcome: Outcome, cleans: 
       right: join.right,
       bridge: names(site, join.bridge),
       removed: if cleans and setback is none { (join.left, join.right) } else { none },
+      files: if setback is none { files } else { none },
     })
   }
 }

@@ -335,12 +335,6 @@ test "a removed piece that wasn't reported is made again only once it can be joi
 
 test "a removed piece is set aside with a model that had its photographs" {
   folder = folder_with_a_spare(0)
-  site = chain(first_stage: "")
-  judged = models.judge(
-    site,
-    short_of_memory,
-    folder.entries,
-    id => listed(site, try folder.lists.get(id)),
-  )
+  judged = folder.judge(chain(first_stage: ""), short_of_memory)
   expect judged.spares.is_empty() and judged.set_aside[3] == :removed
 }

@@ -22,13 +22,15 @@ pub type Entry =
 
 pub Entry is Json { is_saved = true }
 
-// A job that has ended. It made a model unless it has a setback.
+// A job that has ended. It made a model unless it has a setback. Older versions didn't record that
+// model's `files`.
 pub data Build {
   id: Id,
   setback: Setback?,
   group: List<Text>,
   placed: List<Text>,
   retry: Retry<Text>? = none,
+  files: List<File>? = none,
 }
 
 pub data Join {
@@ -38,7 +40,11 @@ pub data Join {
   right: Id,
   bridge: List<Text>,
   removed: (Id, Id)? = none,  // Its two pieces, if it succeeded under --clean.
+  files: List<File>? = none,
 }
+
+// A file that a model had when its job ended. `name` is its path within the model's folder.
+pub data File { name: Text, size: Int }
 
 pub data Cleaning { removed: List<Id>, reported: List<Id>, spares: List<Spare> }
 

@@ -175,7 +175,13 @@ fn resume(out: Path, site: Survey, chosen: Policy) -> (Journal, History) {
   (record, entries) = journal.resume(out)
   folder = io.Folder.open_to_read(out)
   highest = tool.list_jobs(folder).keys().max() else 0
-  judged = models.judge(site, chosen, entries, id => tool.read_placed(folder, site, id))
+  judged = models.judge(
+    site,
+    chosen,
+    entries,
+    id => tool.read_placed(folder, site, id),
+    (id, name) => tool.file_size(folder, id, name),
+  )
   for id in judged.set_aside.keys().sorted() {
     why = judged.set_aside[id].description(site)
     Log.line("job {id}: set aside, as {system.unquoted_line(why)}")

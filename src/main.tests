@@ -1,4 +1,5 @@
 // These tests run the real main on a simulated machine, with a pretend tool.
+import crc
 import file_details
 import io
 import system
@@ -151,12 +152,14 @@ test "a trench becomes one model, and the copies for joins are removed" with sce
   })
 }
 
-test "each job is recorded, with its photographs by name" with scenarios {
+test "each job is recorded, with its photographs by name and its model's files" with scenarios {
   Bench.set_quirk(:says("p0\np2\n"))
   with_trench(3, () => {
     expect excavate("--memory 1000 --retries 0").exit_code == 0
+    photos = `"group":["p0","p1","p2"],"placed":["p0","p2"]`
+    files = `"files":[{"name":"mesh/points","size":6},{"name":"placed.txt","size":6}]`
     expect read_file("out/record.jsonl") is some(entries)
-      and entries.lines()[1] == `{"build":{"id":1,"group":["p0","p1","p2"],"placed":["p0","p2"]}}`
+      and entries.lines()[1] == `{"build":{"id":1,` + "{photos},{files}" + `}}`
   })
 }
 
@@ -443,6 +446,20 @@ test "whatever a model's files lose, it's never joined or reported" with scenari
     // Just that job is done again, and the pieces are then joined.
     expect placed_jobs(resumed.stderr) == if job == 3 { ["4:"] } else { ["3:", "4:"] }
     expect resumed.stdout.ends_with("20  jobs/4/model\n") and is_whole("4")
+  })
+}
+
+test "the models of an older version's folder are judged by their lists alone" with scenarios {
+  entries = `{"build":{"id":1,"group":["p0","p1","p2"],"placed":["p0","p1","p2"]}}` + "\n"
+  with_trench(3, () => {
+    write_file("out/record.jsonl", entries)
+    write_file(
+      "out/record.seal",
+      `{"size":` + "{entries.size}" + `,"checksum":` + "{crc.crc32(0, entries)}" + `}`,
+    )
+    write_file("out/jobs/1/model/placed.txt", "p2\r\np1\r\np0")
+    resumed = excavate("{resuming} --clean")
+    expect resumed.stdout.ends_with("3  jobs/1/model\n") and resumed.stderr == ""
   })
 }
 

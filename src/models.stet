@@ -1,5 +1,5 @@
 // Judges the models that earlier runs made, by the survey as it's now given.
-import ./journal { Cleaning, Entry }
+import ./journal { Cleaning, Entry, File }
 import ./ledger { Id, Piece }
 import ./policy { Policy }
 import ./survey { Photo, Survey, all_from }
@@ -14,13 +14,19 @@ Unlisted is Shown {
 }
 
 // Why a model isn't sound.
-pub type Defect = no_stage(Photo) | two_stages(Photo, Photo) | list_changed | removed
+pub type Defect =
+  | no_stage(Photo)
+  | two_stages(Photo, Photo)
+  | list_changed
+  | file_changed(name: Text)
+  | removed
 
 pub fn Defect.description(self, site: Survey) -> Text {
   match self {
     :no_stage(photo) => "{site.name(photo)} now has no stage"
     :two_stages(a, b) => "{site.name(a)} and {site.name(b)} are now of different stages"
     :list_changed => "its placed.txt is missing, unreadable or changed"
+    :file_changed(name) => "its {name} is missing, or has changed size"
     :removed => "--clean has removed its model"
   }
 }
@@ -48,12 +54,14 @@ spec fn is_recorded(entries: [Entry], model: Id) -> Bool {
   any entry in entries { entry.is_model(model) }
 }
 
-// `read_placed` returns what a model's placed.txt lists now.
+// `read_placed` returns what a model's placed.txt lists now, and `file_size` the size that one of
+// its files has now.
 pub fn judge<E>(
   site: Survey,
   policy: Policy,
   entries: [Entry],
   read_placed: fn(Id) -> Set<Photo>? fails E,
+  file_size: fn(Id, Str) -> Int? fails E,
 ) -> Judgment {
   claim if succeeds {
     every _, piece in result.pieces { all_from(site.stages, piece.photos, piece.stage) }
@@ -73,6 +81,7 @@ pub fn judge<E>(
 
   origins = find_origins(site, entries)
   removed = Set.of(entries.flat_map(entry => entry.removals()))
+  files = find_files(entries)
   var judged = Judgment {}
 
   // A join comes after its parts, so going backward settles it before them.
@@ -82,8 +91,19 @@ pub fn judge<E>(
       judged.set_aside[id] = :removed
     } else if not removed.has(id) or origins[id] is :built(_) {
       photos = photos_of(origins, id)
-      listed: Set<Photo>? = if removed.has(id) { photos } else { read_placed(id) }
-      match check(site, photos, listed) {
+      soundness = if removed.has(id) {
+        check(site, photos, photos, [])
+      } else {
+        recorded: [File] = files.get(id) else []
+        check(
+          site,
+          photos,
+          read_placed(id),
+          recorded.map(file => (copy file, file_size(id, file.name))),
+        )
+      }
+
+      match soundness {
         :sound(stage) => {
           if origins[id] is :built(_) { judged.build_stages[id] = stage }
           if not is_joined {
@@ -139,7 +159,7 @@ fn Judgment.keep_spares(
     photos = photos_of(origins, spare.id)
     if @set_aside.get(spare.id) != :removed or not covered.has_all(photos) { continue }
     if spare.awaited_join is some(size) and policy.join_memory(size) is not none { continue }
-    :sound(stage) = check(site, photos, photos) else continue
+    :sound(stage) = check(site, photos, photos, []) else continue
     @spares.push(spare.id)
     for part in parts_of(origins, spare.id) {
       _ = @set_aside.swap_remove(part)
@@ -172,6 +192,17 @@ fn find_origins(site: Survey, entries: [Entry]) -> Map<Id, Origin> {
   origins
 }
 
+// The files that each model had when its job ended, where those were recorded.
+fn find_files(entries: [Entry]) -> Map<Id, List<File>> {
+  var files = Map<Id, List<File>>()
+  for entry in entries {
+    if entry is :build(build) and build.files is some(had) { files[build.id] = had }
+    if entry is :join(join) and join.files is some(had) { files[join.id] = had }
+  }
+
+  files
+}
+
 // A join was only accepted with exactly the photographs of its parts.
 fn photos_of(origins: Map<Id, Origin>, model: Id) -> Set<Photo> {
   var photos = Set<Photo>()
@@ -195,12 +226,19 @@ fn parts_of(origins: Map<Id, Origin>, model: Id) -> Set<Id> {
 
 type Soundness = sound(stage: Text) | unsound(Defect)
 
-fn check(site: Survey, photos: Set<Photo>, listed: Set<Photo>?) -> Soundness {
-  claim if result is :sound(stage) { all_from(site.stages, photos, stage) and listed == photos }
+// `sizes` has each file that the model had when its job ended, with the size that it has now.
+fn check(
+  site: Survey,
+  photos: Set<Photo>,
+  listed: Set<Photo>?,
+  sizes: [(File, Int?)],
+) -> Soundness {
+  spec is_whole = listed == photos and every found in sizes { found.1 == found.0.size }
+  claim if result is :sound(stage) { all_from(site.stages, photos, stage) and is_whole }
 
   // Nothing else sets a model aside.
   claim every stage: Text {
-    if all_from(site.stages, photos, stage) and listed == photos { result is :sound(_) }
+    if all_from(site.stages, photos, stage) and is_whole { result is :sound(_) }
   }
 
   first = photos.key_at(0)
@@ -209,5 +247,10 @@ fn check(site: Survey, photos: Set<Photo>, listed: Set<Photo>?) -> Soundness {
     if site.stages[photo] != site.stages[first] { return :unsound(:two_stages(first, photo)) }
   }
 
-  if listed == photos { :sound(stage: site.stages[first]) } else { :unsound(:list_changed) }
+  if listed != photos { return :unsound(:list_changed) }
+  for (file, size) in sizes {
+    if size != file.size { return :unsound(:file_changed(name: file.name)) }
+  }
+
+  :sound(stage: site.stages[first])
 }

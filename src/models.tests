@@ -23,9 +23,13 @@ fn judge_tree(stages: [Text], changed: [Id] = [], cleaning: [Id] = []) -> Judgme
     join(5, 4, 3, cleaning.has(5)),
   ]
   lists: List<List<Photo>> = [[1, 0], [1, 2], [2, 3], [0, 1, 2], [0, 1, 2, 3]]
-  judge(sites.survey_of(stages, []), usual, entries, id => {
-    Set.of(lists[id - 1][Int(changed.has(id))..])
-  })
+  judge(
+    sites.survey_of(stages, []),
+    usual,
+    entries,
+    id => Set.of(lists[id - 1][Int(changed.has(id))..]),
+    (_, _) => panic("these entries record no files, like those of an older version"),
+  )
 }
 
 fn pieces(judged: Judgment) -> List<Id> { judged.pieces.keys().sorted() }

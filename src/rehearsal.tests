@@ -2,7 +2,7 @@
 // its own account of what the tool has made, and doesn't rely on the ledger's.
 import random
 import ./history
-import ./journal { Entry }
+import ./journal { Entry, File }
 import ./ledger { Id, Job }
 import ./models
 import ./planner { Outcome, Planner }
@@ -37,13 +37,28 @@ pub fn rehearse(
 pub data Folder {
   entries: List<Entry> = [],
   lists: Map<Id, List<Text>> = Map(),  // What each model's placed.txt says.
-  damaged: Set<Id> = Set(),            // The models that are there, but aren't whole.
+  damaged: Set<Id> = Set(),            // The models whose mesh has been cut short.
   highest: Id = 0,
 }
 
 fn Folder.add(edit self, entry: Entry) {
   @entries.push(entry)
   for id in entry.removals() { _ = @lists.swap_remove(id) }
+}
+
+// Every model has this file.
+const mesh = File { name: "mesh.txt", size: 100 }
+
+pub fn Folder.judge(self, site: Survey, policy: Policy) -> models.Judgment {
+  models.judge(
+    site,
+    policy,
+    @entries,
+    id => Set.of((try @lists.get(id)).filter_map(name => site.find(name))),
+    (id, _) => mesh.size - Int(@damaged.has(id)),
+  ) catch e {
+    panic("{e.name} isn't listed")
+  }
 }
 
 // Goes on from what the folder holds, and is stopped once `stop_after` more jobs have ended.
@@ -56,13 +71,7 @@ pub fn Folder.resume(
   stop_after: Int = Int.max_value(),
   cleans: Bool = false,
 ) -> Planner {
-  judged = models.judge(site, policy, @entries, id => {
-    if @damaged.has(id) { return none }
-    Set.of((try @lists.get(id)).filter_map(name => site.find(name)))
-  }) catch e {
-    panic("{e.name} isn't listed")
-  }
-
+  judged = @judge(site, policy)
   var planner = Planner.new(site, policy, history.recall(site, @entries, judged, @highest))
   var order = random.new(seed), ended = 0, running = List<(Id, Job)>()
   var made = Map.of_pairs(judged.pieces.map((id, piece) => (id, piece.photos)))
@@ -94,7 +103,7 @@ pub fn Folder.resume(
     expect given.all(photo => site.stages[photo] == job.stage and site.has_stage(photo))
 
     outcome = tool(id, job, given)
-    @add(history.entry_for(site, planner, id, outcome, cleans))
+    @add(history.entry_for(site, planner, id, outcome, [mesh], cleans))
     ended += 1
     if planner.finish(id, outcome) is none {
       :placed(photos) = outcome else panic("a failed job made a piece")

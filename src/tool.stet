@@ -4,6 +4,7 @@ import cores
 import exec
 import io
 import unix
+import ./journal { File }
 import ./ledger { Id, Job }
 import ./planner { Outcome }
 import ./survey { Photo, Survey }
@@ -28,8 +29,9 @@ pub fn list_jobs(out: io.Folder) -> Set<Id> {
   Set.of(names.filter_map(name => Id.of(try name.parse_digits(10))))
 }
 
-// Fails only for trouble that isn't this job's fault, such as a full disk or a missing tool.
-pub fn Tool.run(self, site: Survey, id: Id, job: Job) -> Outcome {
+// Returns how the job ended, and the files of any model that it made. Fails only for trouble that
+// isn't this job's fault, such as a full disk or a missing tool.
+pub fn Tool.run(self, site: Survey, id: Id, job: Job) -> (Outcome, List<File>) {
   // The tool is run once, and is held to the time limit and to the job's allowance.
   claim exec.run.calls.size <= 1
   claim before exec.run(_, start, timeout, _, _, _) {
@@ -51,18 +53,19 @@ pub fn Tool.run(self, site: Survey, id: Id, job: Job) -> Outcome {
   @remove_copies(id)
   match status {
     :exited(0) => {
-      placed = read_model(io.Folder.open_to_read(out), site, id) else return :failed(:unusable)
+      (placed, files) =
+        read_model(io.Folder.open_to_read(out), site, id) else return (:failed(:unusable), [])
 
       // The report mustn't name a model that a power cut could take away. The tool may have moved
       // either folder into place, so their names are synced too.
       io.sync_tree("{out}/jobs/{id}/model")
       io.sync_parent("{out}/jobs/{id}/model")
       io.sync_parent("{out}/jobs/{id}")
-      :placed(placed)
+      (:placed(placed), files)
     }
-    :exited(code) if code == bad_fit_code => :failed(:bad_fit)
-    :timed_out => :failed(:timed_out)
-    else => :failed(:crashed)
+    :exited(code) if code == bad_fit_code => (:failed(:bad_fit), [])
+    :timed_out => (:failed(:timed_out), [])
+    else => (:failed(:crashed), [])
   }
 }
 
@@ -154,10 +157,10 @@ fn memory_cap(allowance: Size) -> Int {
 data Unusable {}
 
 // Returns none unless the model says which known photographs it placed, and can be copied.
-fn read_model(out: io.Folder, site: Survey, id: Id) -> Set<Photo>? {
+fn read_model(out: io.Folder, site: Survey, id: Id) -> (Set<Photo>, List<File>)? {
   if_usable(() => {
-    check_files(out, model_folder(id))
-    read_names(out, site, id)
+    files = list_files(out, model_folder(id))
+    (read_names(out, site, id), files)
   })
 }
 
@@ -166,8 +169,17 @@ pub fn read_placed(out: io.Folder, site: Survey, id: Id) -> Set<Photo>? {
   if_usable(() => read_names(out, site, id))
 }
 
+// The size that one of an earlier model's files has now, or none if no plain file has that name.
+pub fn file_size(out: io.Folder, id: Id, name: Str) -> Int? {
+  if_usable(() => {
+    stat = out.stat("{model_folder(id)}/{name}") else fail Unusable {}
+    if stat.kind is not :file { fail Unusable {} }
+    stat.size
+  })
+}
+
 // Fails only for trouble that isn't the model's fault.
-fn if_usable(read: fn() -> Set<Photo> fails Unusable | io.Error) -> Set<Photo>? {
+fn if_usable<T>(read: fn() -> T fails Unusable | io.Error) -> T? {
   read() catch Unusable(_) | io.Error {
     reason: :missing | :link | :is_folder | :not_folder | :not_file | :too_large | :denied,
     ..,
@@ -189,12 +201,18 @@ fn read_names(out: io.Folder, site: Survey, id: Id) -> Set<Photo> {
 
 // Fails unless the model is made of folders, and of plain files that can be read. A link could lead
 // into a join's copies, which are removed, or let a later join change this piece.
-fn check_files(out: io.Folder, model: Str) {
+fn list_files(out: io.Folder, model: Str) -> List<File> {
+  var files = List<File>()
   for entry in out.walk(model, _ => true) {
     match entry.stat.kind {
-      :file => _ = out.open("{model}/{entry.name}")
+      :file => {
+        _ = out.open("{model}/{entry.name}")
+        files.push(File { name: entry.name, size: entry.stat.size })
+      }
       :folder => {}
       else => fail Unusable {}
     }
   }
+
+  files
 }

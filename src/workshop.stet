@@ -5,7 +5,7 @@ import system
 import tasks
 import ./cleaning
 import ./history
-import ./journal { Entry, Journal }
+import ./journal { Entry, File, Journal }
 import ./ledger { Id, Job }
 import ./planner { Outcome, Planner }
 import ./survey { Survey }
@@ -30,7 +30,7 @@ pub fn work(edit plan: Planner, site: Survey, modeler: Tool, edit record: Journa
   workers = Size(min(plan.policy.max_jobs, site.size()))
   room = Size(plan.policy.max_jobs)
   queue.Queue<(Id, Job)>.new(room).with_handle(orders => {
-    queue.Queue<(Id, Outcome)>.new(room).with_handle(results => {
+    queue.Queue<(Id, Outcome, List<File>)>.new(room).with_handle(results => {
       _ = tasks.all(
         () => {
           direct(
@@ -46,7 +46,8 @@ pub fn work(edit plan: Planner, site: Survey, modeler: Tool, edit record: Journa
         },
         () => tasks.each_index(workers, _ => {
           while queue.pop(orders) is :ok((id, job)) {
-            _ = queue.put(results, (id, modeler.run(site, id, job)))
+            (outcome, files) = modeler.run(site, id, job)
+            _ = queue.put(results, (id, outcome, files))
           }
         }),
       )
@@ -62,7 +63,7 @@ fn direct(
   out: Path,
   cleans: Bool,
   hand_out: fn(take (Id, Job)) -> Bool,
-  next_result: fn() -> tasks.Next<(Id, Outcome)>,
+  next_result: fn() -> tasks.Next<(Id, Outcome, List<File>)>,
 ) {
   proved require identical(site, plan.site)
   claim identical(plan.site, old plan.site) and plan.policy == old plan.policy
@@ -70,7 +71,7 @@ fn direct(
   // A job ends, and can then be logged, reported or built on, only once it's in the record.
   claim before Planner.finish(_, id, outcome) {
     last Journal.add(_, entry) returned _
-      and last history.entry_for(_, _, ended, how, _) returned made
+      and last history.entry_for(_, _, ended, how, _, _) returned made
       and made == entry
       and ended == id
       and identical(how, outcome)
@@ -101,8 +102,8 @@ fn direct(
     }
 
     must_hold(proof_only(not plan.record.running.is_empty()))  // So a result will come.
-    :ok((id, outcome)) = next_result() else return
-    ending = history.entry_for(site, plan, id, outcome, cleans)
+    :ok((id, outcome, files)) = next_result() else return
+    ending = history.entry_for(site, plan, id, outcome, files, cleans)
     keep(edit record, ending)
     if plan.finish(id, outcome) is some(setback) {
       Log.line("job {id}: {system.unquoted_line(setback.description)}")

@@ -122,3 +122,20 @@ Model  Stage  Photographs  Folder
 Left out  Reason
        2  its build failed: the tool found no good fit
 END
+
+# A model's files are found again whatever their names, and a link doesn't stand in for one.
+rm -r site
+survey a:I b:I
+odd=$(printf 'deep/\377"\n北')
+tool "$builds"'
+mkdir "$1/model/deep"; echo mesh > "$1/model/$(printf "deep/\377\"\n北")"' "$joins"
+one_model() {
+  printf 'Placed 2 of 2 photographs in 1 model.\n\nModel  Stage  Photographs  Folder\n'
+  printf '    1  I                2  jobs/%s/model\n' "$1"
+}
+one_model 1 | excavate 0 --memory 1G
+one_model 1 | excavate 0 --memory 1G --resume
+mv "site/jobs/1/model/$odd" site/jobs/1/model/deep/other
+ln -s other "site/jobs/1/model/$odd"
+one_model 2 | excavate 0 --memory 1G --resume
+grep -q '^job 1: set aside, as its deep/.*北 is missing, or has changed size$' err
