@@ -25,6 +25,7 @@ These were decided without the owner.
 10. Without `--clean`, no model is removed.
 11. Putting a wrong stage back restores every model that it set aside, unless that model had already
     been removed.
+12. Ignoring overlaps never cuts off a photograph or an area.
 
 ## Other rules
 Input

@@ -191,6 +191,8 @@ fn resume(out: Path, site: Survey, chosen: Policy) -> (Journal, History) {
 }
 
 fn open_record(options: Options, site: Survey, chosen: Policy) -> (Journal, History) {
+  claim if succeeds { result.1.fits(site) }
+
   out = options.out.path()
   (if options.resume { resume(out, site, chosen) } else { begin(out) }) catch e {
     message = match e {

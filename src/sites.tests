@@ -51,8 +51,10 @@ pub fn RoughSite.survey(self) -> Survey {
 
 pub fn RoughSite.overlaps(self) -> List<(Int, Int, Int)> {
   var overlaps = walk(@size).filter(((a, b, _)) => not @gaps.any(gap => a < gap <= b))
+
+  // Beside the walk's 300 matches, up to 15 would be ignored, and leave the site regular.
   for (a, b, matches) in @strays {
-    if a < @size and b < @size { overlaps.push((a, b, Int(matches))) }
+    if a < @size and b < @size { overlaps.push((a, b, 15 + Int(matches))) }
   }
 
   overlaps

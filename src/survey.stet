@@ -1,6 +1,7 @@
 // What's known before any model is built: the photographs, their digging stages and their overlaps.
 import csv
 import unicode
+import ./chance { Pair }
 
 // A photograph's position in the list of photographs.
 pub type Photo = Size
@@ -84,7 +85,7 @@ fn without_spaces(cell: Str) -> Str {
 fn has_control_char(text: Str) -> Bool { text.chars.any(char => char.is_unsafe_to_print()) }
 
 // Reads a CSV file with the columns `first`, `second` and `matches`. A pair that's listed more than
-// once, in either order, counts once with its highest number.
+// once, in either order, counts once with its highest number. Chance matches are left out.
 pub fn Survey.with_overlaps(take self, text: Str) -> Survey {
   var strongest = Map<(Photo, Photo), u32>(), reader = csv.named_reader(text, ',')
   while reader.next() {
@@ -96,14 +97,19 @@ pub fn Survey.with_overlaps(take self, text: Str) -> Survey {
     matches = max(matches, row.matches)
   }
 
+  var pairs = List<Pair>()
   for (first, second), matches in strongest {
     if not @has_stage(first) or not @has_stage(second) { continue }
     if @stages[first] == @stages[second] {
-      @overlaps[first].push(Overlap { other: second, matches })
-      @overlaps[second].push(Overlap { other: first, matches })
+      pairs.push(Pair { first, second, matches, position: pairs.size })
     } else {
       @overlaps_across_stages += 1
     }
+  }
+
+  for Pair { first, second, matches, .. } in chance.leave_out(pairs) {
+    @overlaps[first].push(Overlap { other: second, matches })
+    @overlaps[second].push(Overlap { other: first, matches })
   }
 
   self
