@@ -136,7 +136,7 @@ fn live_through(rough: RoughSite, seed: u64, may_clean: Bool = false) {
     site = sites.survey_of(stages, rough.overlaps())
     account.missing = Set.of(folder.lists.keys().filter(_ => chance.below(10) == 0))
     hidden = account.missing.map(id => (id, folder.lists.swap_remove(id) else panic("it's a key")))
-    account.damaged = Set.of(folder.lists.keys().filter(_ => chance.below(10) == 0))
+    account.damaged = Set.of(folder.lists.keys().filter(_ => may_clean and chance.below(10) == 0))
     folder.damaged = account.damaged
 
     policy = choose_policy(edit chance)
