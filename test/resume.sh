@@ -139,3 +139,21 @@ mv "site/jobs/1/model/$odd" site/jobs/1/model/deep/other
 ln -s other "site/jobs/1/model/$odd"
 one_model 2 | excavate 0 --memory 1G --resume
 grep -q '^job 1: set aside, as its deep/.*北 is missing, or has changed size$' err
+
+# A wrapper that left placed.txt empty is mended.
+rm -r site
+survey a:I b:I c:I d:I e:I f:I
+tool ': > "$1/model/placed.txt"' "$joins"
+excavate 1 --memory 1G --retries 0 <<END
+Placed 0 of 6 photographs in 0 models.
+
+Left out  Reason
+       6  its build failed: the tool's model was unusable
+END
+tool "$builds" "$joins"
+excavate 0 --memory 1G --retries 0 --resume <<END
+Placed 6 of 6 photographs in 1 model.
+
+Model  Stage  Photographs  Folder
+    1  I                6  jobs/5/model
+END
