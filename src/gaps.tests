@@ -63,6 +63,21 @@ test "stops cost a perfect tool nothing, with no retries" (rough: RoughSite, see
   expect is_whole(site, work_well(edit folder, site))
 }
 
+test "builds and joins that named no photograph cost nothing once the wrapper is mended" (
+  rough: RoughSite,
+  seed: u64,
+) {
+  site = rough.survey()
+  var folder = Folder {}, chance = random.new(seed)
+  policy = Policy { ..usual, retries: u8(chance.below(4)) }
+  share = 1 + chance.below(4)
+  _ = folder.resume(site, policy, seed, (_, _, given) => {
+    :placed(if chance.below(share) == 0 { Set() } else { given })
+  })
+
+  expect is_whole(site, work_well(edit folder, site, policy))
+}
+
 test "a survey that comes in parts ends as whole as one that came at once" (
   rough: RoughSite,
   seed: u64,

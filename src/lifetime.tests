@@ -48,7 +48,7 @@ fn Account.is_remembered(self, site: Survey, id: Id) -> Bool {
   if @removed.has(id) { return @is_inside_sound(site, id) }
   if ended.model() is not none { return @is_sound(site, id) }
   match ended.outcome {
-    :placed(photos) => ended.given.has_all(photos)
+    :placed(photos) => ended.given.has_all(photos) and not photos.is_empty()
     :failed(setback) => setback is :bad_fit
   }
 }

@@ -344,6 +344,15 @@ pub fn Planner.retry_for(self, group: Set<Photo>) -> Retry<Photo>? { @regrouper.
 pub fn Planner.verdict(self, id: Id, outcome: Outcome) -> Setback? {
   require @record.running.has(id)
 
+  // A model is only held against its photographs for good if it names one. A build that places just
+  // one is a bad fit.
+  claim if outcome is :placed(photos) and photos.is_empty() { result == :unusable }
+  claim if outcome is :placed(photos)
+      and photos.size == 1
+      and @record.running[id].builds(photos.key_at(0)) {
+    result == :bad_fit
+  }
+
   match outcome {
     :placed(photos) => setback_for(try @record.flaw(id, photos))
     :failed(setback) => setback
