@@ -51,8 +51,8 @@ Builds and joins
 - A join that wouldn't fit in the memory limit isn't tried, and is reported as a weak link.
 - A job that crashes is run once more, alone, with all of the memory. There's no time limit unless
   `--timeout` gives one, and a job that reaches it isn't run again.
-- A build that places fewer than two photographs is a bad fit. A model is unusable if it has a link
-  or a file that can't be read, has no placed.txt, or lists a photograph that its job wasn't given.
+- A model is unusable if it has a link or a file that can't be read, has no placed.txt, or lists no
+  photograph or one that its job wasn't given.
 - Nothing that a job does to its own folder stops the run. If a join's copies can't be removed, that's
   logged, and they stay on the disk.
 - A job counts as crashed if a process that it started is still running 3 seconds after it exits.
@@ -71,7 +71,8 @@ Resuming
   whole entry is ignored, and a folder with only an unfinished first save counts as empty.
 - A job is forgotten if it was running, crashed, timed out or left an unusable model, or if its model
   is set aside. All others are remembered, with their groups, failed bridges and retries. That includes
-  a join that lost photographs, and a build that placed fewer than two.
+  a join that lost photographs, and an empty placed.txt that an older version recorded as that or as a
+  bad fit.
 - New jobs are numbered after the highest in jobs/ or in the record, so no number is used twice.
 - A model is set aside unless its photographs now have one recorded stage, its placed.txt can be
   read and lists just those, in any order, and its files are whole as README.md says. A link or a folder

@@ -81,7 +81,10 @@ test "a photograph that was tried with the wrong stage is built with the right o
 fn fit_badly(edit chance: random.Rng, given: Set<Photo>) -> Outcome {
   match chance.below(4) {
     0 => :failed(:bad_fit)
-    1 => :placed(given.filter(_ => chance.below(4) > 0))
+    1 => {
+      placed = given.filter(_ => chance.below(4) > 0)
+      if placed.is_empty() { :failed(:bad_fit) } else { :placed(placed) }
+    }
     else => :placed(given)
   }
 }

@@ -17,7 +17,7 @@ pub data Job { stage: Text, work: Work, memory: Size }
 pub data Rules { min_shared: Size, memory_limit: Size, max_jobs: Size }
 
 // Why the tool's model wasn't accepted.
-pub type Flaw = foreign_photo | too_few_placed | lost_photos
+pub type Flaw = nothing_placed | foreign_photo | too_few_placed | lost_photos
 
 pub type Ledger {
   pub readonly rules: Rules,
@@ -103,11 +103,12 @@ pub spec fn is_placed_in(pieces: Map<Id, Piece>, id: Id, photo: Photo) -> Bool {
   pieces.get(id) is some(piece) and piece.photos.has(photo)
 }
 
-// A build has to place two photographs, and a join has to keep all that its pieces had.
+// A build has to place two photographs, and a join has to keep all that its pieces had. No model is
+// empty.
 spec fn is_complete(job: Job, pieces: Map<Id, Piece>, placed: Set<Photo>) -> Bool {
   match job.work {
     :build(_) => placed.size >= 2
-    :join(_) => every id, piece in pieces {
+    :join(_) => not placed.is_empty() and every id, piece in pieces {
       if job.takes(id) {
         every photo in piece.photos { placed.has(photo) }
       }
@@ -211,6 +212,7 @@ pub fn Ledger.flaw(self, id: Id, placed: Set<Photo>) -> Flaw? {
   require @running.has(id)
   claim (result is none) == is_acceptable(@running[id], @pieces, placed)
 
+  if placed.is_empty() { return :nothing_placed }
   match @running[id].work {
     :build(group) => {
       if not group.has_all(placed) { return :foreign_photo }

@@ -196,7 +196,14 @@ test "a join that wrecks its input or hangs leaves both pieces intact" with scen
 }
 
 test "a model is unusable if it doesn't list known photographs" with scenarios {
-  Bench.set_quirk(each(Quirk.says_nothing, Quirk.says("p0\np1\nstranger\n")))
+  Bench.set_quirk(
+    each(
+      Quirk.says_nothing,
+      Quirk.says("p0\np1\nstranger\n"),
+      Quirk.says(""),
+      Quirk.says("\u{feff}\r\n \n"),
+    )
+  )
   with_trench(3, () => {
     expect excavate().stderr.contains("job 1: the tool's model was unusable")
   })

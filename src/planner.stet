@@ -479,6 +479,7 @@ fn enter_in_ledger(edit record: Ledger, id: Id, outcome: Outcome) -> Setback? {
 }
 
 table setback_for(flaw: Flaw) -> Setback {
+  :nothing_placed => :unusable
   :foreign_photo  => :unusable
   :too_few_placed => :bad_fit
   :lost_photos    => :lost_photos
