@@ -235,6 +235,74 @@ test "--clean changes no job and no result, however often the run is stopped and
   }
 }
 
+// Always makes the same of a group: it leaves out about one photograph in `odds`.
+fn build_patchily(group: Set<Photo>, odds: Int) -> Outcome {
+  var chance = random.new(u64(group.keys().sum()))
+  placed = Set.of(group.keys().sorted().filter(_ => chance.below(odds) > 0))
+  if placed.is_empty() { :failed(:bad_fit) } else { :placed(placed) }
+}
+
+test "whatever kept pieces from being joined, cleaning costs a resume no join" (
+  rough: RoughSite,
+  seed: u64,
+) {
+  site = rough.survey()
+  var chance = random.new(seed)
+  hard = Policy {
+    ..usual,
+    retries: u8(chance.below(4)),
+    min_shared: 1 + chance.below(3),
+    max_group_size: 6 + chance.below(7),
+    join_memory_per_photo: 1 + 60 * chance.below(2),
+  }
+
+  (odds, share) = (3 + chance.below(20), 1 + chance.below(3))
+  setbacks = Setback.all.filter(setback => setback.is_forgotten)
+  var folders = [Folder {}, Folder {}]
+  for at, edit folder in folders {
+    var own = copy chance
+    _ = folder.resume(site, hard, seed, cleans: at == 1, tool: (_, job, given) => {
+      if job.work is :build(_) { return build_patchily(given, odds) }
+      if own.below(share) == 0 {
+        :failed(setbacks[own.below(setbacks.size)])
+      } else {
+        :placed(given)
+      }
+    })
+  }
+
+  // The cleaned folder's resume may be stopped on the way, and has no retry to use.
+  easy = Policy {
+    ..hard,
+    retries: 0,
+    min_shared: 1 + chance.below(hard.min_shared),
+    join_memory_per_photo: 1,
+  }
+
+  var plans = List<Planner>()
+  for (at, stop_after) in [(0, 9999), (1, chance.below(30)), (1, 9999)] {
+    plans.push(
+      folders[at].resume(
+        site,
+        easy,
+        seed,
+        stop_after: stop_after,
+        cleans: at == 1,
+        tool: (_, job, given) => {
+          if job.work is :build(_) { build_patchily(given, odds) } else { :placed(given) }
+        },
+      )
+    )
+  }
+
+  for _, plain in plans[0].record.pieces {
+    expect plans[2].record.pieces.any((_, piece) => piece.photos.has_all(plain.photos))
+  }
+
+  again = folders[1].resume(site, easy, seed, (_, _, _) => panic("no job is run"))
+  expect results(site, again) == results(site, plans[2])
+}
+
 test "putting wrong stages back restores every model that they set aside" (
   rough: RoughSite,
   seed: u64,
