@@ -105,8 +105,13 @@ Cleaning
 - A removed model's job is still remembered while the model that it was joined into is sound. Otherwise
   it's set aside.
 - A piece that was removed because the report didn't list it is remembered too, while the models that
-  were listed are sound and have all of its photographs. It's set aside, so that it can be made again,
-  once there's memory for a join that it was waiting for.
+  were listed are sound and have all of its photographs. Otherwise it's set aside.
+- When no other job is left, and before it regroups, a resume makes such a piece again if it would now
+  try to join it to a piece, or to another like it. Its groups are built as they were, or in smaller ones
+  if they no longer fit or have been corrected. Its failed bridges count for what's built.
+- Of such pieces that share photographs, one is made at a time, as it may leave the others needless.
+  A group that has been built again isn't built a third time, unless that job is forgotten, or its piece
+  is removed in turn and could be joined.
 - The last step comes after the report, and is done even if no model could be built. A signal cuts it
   short.
 - Only jobs/N counts as a job's folder, where N is written as the program writes it. If that is itself

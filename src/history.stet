@@ -1,9 +1,9 @@
 // Turns jobs into entries for the record, and entries into what a resumed run goes on from.
 import ./counts
 import ./fates { Reason }
-import ./journal { Build, Cleaning, Entry, File, Spare }
+import ./journal { Build, Cleaning, Entry, File }
 import ./ledger { Id, Join, Piece, can_begin_with }
-import ./models { Judgment }
+import ./models { Judgment, Spare }
 import ./planner { Outcome, Planner }
 import ./regroup { Retry }
 import ./seams { FailedJoin, Sides }
@@ -21,10 +21,10 @@ pub data History {
   retries: List<Retry<Photo>> = [],
   crossings: List<Sides> = [],
   failed_joins: List<(Join, FailedJoin)> = [],
-  // For each model, the pieces that now stand for it.
+  // For each model, the pieces and spares that now stand for it.
   heirs: Map<Id, Set<Id>> = Map(),
   // The pieces that were removed as needless, and still are.
-  spares: List<Id> = [],
+  spares: Map<Id, Spare> = Map(),
   // The models that are set aside, and that cleaning has to keep.
   to_keep: Set<Id> = Set(),
   // A run has finished with just these pieces and spares, and neither it nor any that has finished
@@ -39,8 +39,8 @@ pub fn History.sides(self, left: Id, right: Id) -> Sides {
 // A model that's set aside may have many parts, and only those that the group reached count.
 fn History.sides_of_crossing(self, seam: (Id, Id), group: Set<Photo>) -> Sides {
   var sides = @sides(seam.0, seam.1)
-  sides.left.retain(id => @pieces[id].photos.has_any(group))
-  sides.right.retain(id => @pieces[id].photos.has_any(group))
+  sides.left.retain(id => @pieces.get(id) is some(piece) and piece.photos.has_any(group))
+  sides.right.retain(id => @pieces.get(id) is some(piece) and piece.photos.has_any(group))
   sides
 }
 
@@ -86,6 +86,7 @@ pub fn entry_for(
         seam: retry.seam,
         anchor: retry.anchor.map(photo => copy site.name(photo)),
       }),
+      remakes: plan.spare_for(group),
       files: if setback is none { files } else { none },
     })
     :join(join) => :join(journal.Join {
@@ -111,7 +112,7 @@ pub fn entry_for_sweep(plan: Planner, reported: Set<Id>, to_keep: Set<Id>, prese
   :cleaned(Cleaning {
     removed: present.filter(id => not reported.has(id) and not to_keep.has(id)),
     reported: reported.keys(),
-    spares: spares.map(id => Spare { id, awaited_join: plan.awaited_join(id) }),
+    spares: spares.map(id => journal.Spare { id }),
   })
 }
 
@@ -151,7 +152,7 @@ pub fn recall(site: Survey, entries: [Entry], judged: Judgment, highest: Id) -> 
   var last_id = highest
   for id, _ in past.pieces { last_id = max(last_id, id) }
   var forgotten = Set<List<Text>>()
-  kept = Set.of(judged.pieces.keys() + judged.spares)
+  kept = Set.of(judged.pieces.keys() + judged.spares.keys())
   for entry in entries {
     match entry {
       :began => forgotten.clear()

@@ -295,7 +295,8 @@ test "whatever kept pieces from being joined, cleaning costs a resume no join" (
     )
   }
 
-  for _, plain in plans[0].record.pieces {
+  for id in report.write(site, plans[0]).models {
+    plain = plans[0].record.pieces[id]
     expect plans[2].record.pieces.any((_, piece) => piece.photos.has_all(plain.photos))
   }
 
@@ -404,8 +405,84 @@ test "a removed piece that wasn't reported is made again only once it can be joi
   expect sizes(work_well(edit folder, chain(), roomy)) == [12] and folder.highest == 10
 }
 
+// The groups are 0..12, 8..20 and 16..28. The second only places what it shares with the others, so
+// it's removed unless it's joined.
+fn build_thinly(group: Set<Photo>) -> Outcome {
+  :placed(group.filter(photo => not (group.has(8) and group.has(19)) or photo is 8..=11 | 16..=19))
+}
+
+// The joins of the middle piece fail, on the left for one reason and on the right for another.
+fn folder_in_two(left: Setback, right: Setback) -> Folder {
+  var folder = Folder {}
+  plan = folder.resume(sites.trench(28), no_retries, 0, cleans: true, tool: (_, job, given) => {
+    if job.work is :build(_) {
+      build_thinly(given)
+    } else {
+      :failed(if given.has(0) { left } else { right })
+    }
+  })
+
+  expect sizes(plan) == [8, 12, 12] and folder.lists.size == 2
+  folder
+}
+
+// Returns the groups and the bridges that the tool was given.
+fn mend(edit folder: Folder, policy: Policy, joins_fit: Bool = true) -> List<List<Photo>> {
+  var jobs = List<List<Photo>>()
+  _ = folder.resume(sites.trench(28), policy, 0, cleans: true, tool: (_, job, given) => {
+    jobs.push((if job.work is :join(join) { copy join.bridge } else { copy given }).keys().sorted())
+    if job.work is :build(_) {
+      build_thinly(given)
+    } else if joins_fit {
+      :placed(given)
+    } else {
+      :failed(:bad_fit)
+    }
+  })
+
+  jobs
+}
+
+const middle: List<Photo> = [8, 9, 10, 11, 12, 13, 14, 15, 16, 17, 18, 19]
+
+test "a removed piece is made again for a forgotten join, and its bad fit isn't repeated" {
+  var folder = folder_in_two(:bad_fit, each(Setback.crashed, Setback.timed_out, Setback.unusable))
+  joins_fit = each(false, true)
+  jobs = mend(edit folder, no_retries, joins_fit)
+  expect jobs == [middle, [16, 17], [10, 11]]
+  expect mend(edit folder, no_retries).is_empty()
+}
+
+test "a removed piece that had bad fits is only made again for more retries" {
+  var folder = folder_in_two(:bad_fit, :bad_fit)
+  expect mend(edit folder, no_retries).is_empty()
+  expect mend(edit folder, Policy { ..no_retries, retries: 1 })[..3] == [middle, [18, 19], [10, 11]]
+}
+
+test "a removed piece is made again in each resume, for as long as its joins are forgotten" {
+  var folder = folder_in_two(:timed_out, :timed_out)
+  for _ in 0..3 {
+    before = folder.highest
+    _ = folder.resume(sites.trench(28), no_retries, 0, cleans: true, tool: (_, job, given) => {
+      if job.work is :build(_) { build_thinly(given) } else { :failed(:timed_out) }
+    })
+
+    expect folder.highest == before + 3
+  }
+
+  expect mend(edit folder, no_retries) == [middle, [16, 17], [8, 9]]
+}
+
+test "a removed piece whose group no longer fits is made again from smaller ones" {
+  var folder = folder_in_two(:timed_out, :timed_out)
+  (site, smaller) = (sites.trench(28), Policy { ..no_retries, max_group_size: each(4..12) })
+  _ = folder.resume(site, smaller, 0, (_, _, given) => :placed(given), stop_after: each(0..4))
+  expect sizes(work_well(edit folder, site, smaller)).has(28)
+  expect mend(edit folder, smaller).is_empty()
+}
+
 test "a removed piece is set aside with a model that had its photographs" {
   folder = folder_with_a_spare(0)
-  judged = folder.judge(chain(first_stage: ""), short_of_memory)
+  judged = folder.judge(chain(first_stage: ""))
   expect judged.spares.is_empty() and judged.set_aside[3] == :removed
 }

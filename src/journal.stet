@@ -30,6 +30,7 @@ pub data Build {
   group: List<Text>,
   placed: List<Text>,
   retry: Retry<Text>? = none,
+  remakes: Id? = none,  // The spare that it was to make again.
   files: List<File>? = none,
 }
 
@@ -48,9 +49,9 @@ pub data File { name: Text, size: Int }
 
 pub data Cleaning { removed: List<Id>, reported: List<Id>, spares: List<Spare> }
 
-// A piece that wasn't reported, as larger ones had all of its photographs. `awaited_join` is how
-// many photographs went into the smallest join that it only lacked the memory for.
-pub data Spare { id: Id, awaited_join: Size? }
+// A piece that wasn't reported, as larger ones had all of its photographs.
+pub data Spare { id: Id }
+pub Spare is Json { removed = ["awaited_join"] }
 
 // The jobs whose models may be removed once this entry is in the record. A stop can leave any part
 // of those, so no later run uses them.

@@ -51,6 +51,12 @@ test "a folder that has other things, and no record, is refused" {
   expect io.list_names("out") == ["report.txt"]
 }
 
+test "an older version's cleaning is read" {
+  line = `{"cleaned":{"removed":[2],"reported":[1],"spares":[{"id":2,"awaited_join":9}]}}`
+  expect json.decode_saved<Entry>(line) is :cleaned(cleaning)
+    and cleaning.spares == [Spare { id: 2 }]
+}
+
 test "a join that removes nothing is recorded as it was before there was --clean" {
   line = `{"join":{"id":3,"left":1,"right":2,"bridge":["a"]}}`
   entry = json.decode_saved<Entry>(line)

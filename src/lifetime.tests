@@ -53,10 +53,19 @@ fn Account.is_remembered(self, site: Survey, id: Id) -> Bool {
   }
 }
 
+// The last build of this group made a piece that has been removed, and so may be made again.
+fn Account.is_remake(self, site: Survey, job: Job) -> Bool {
+  last = @jobs.keys().last_where(id => {
+    @jobs[id].job.work == job.work and (@removed.has(id) or @is_remembered(site, id))
+  })
+
+  job.work is :build(_) and last is some(id) and not @is_remembered(site, id)
+}
+
 fn Account.expect_is_new(self, site: Survey, job: Job) {
   for id, ended in @jobs {
     if not @is_remembered(site, id) { continue }
-    expect ended.job.work != job.work
+    expect ended.job.work != job.work or @is_remake(site, job)
     if job.work is :join(join) and ended.job.work is :join(earlier) {
       if ended.job.takes(join.left) and ended.job.takes(join.right) {
         expect not join.bridge.has_any(earlier.bridge)
@@ -122,6 +131,27 @@ test "a set-aside model's failed join is reported the same by every run" {
 // A build that an earlier run had forgotten kept the gaps open after a later one had finished.
 test "a run that finishes settles what the stopped ones before it forgot" {
   live_through(RoughSite { size: 70, gaps: [9], strays: [], changes: [0, 1] }, 1)
+}
+
+// A piece that was removed passed its failed joins on to an earlier build of the same group, but
+// only in the next run.
+test "a removed piece's failed joins are reported the same by every run" {
+  live_through(
+    RoughSite { size: 33, gaps: [16, 18], strays: [], changes: [22] },
+    1,
+    may_clean: true,
+  )
+}
+
+// One of its builds was in another piece, which was then removed in turn.
+test "a removed piece isn't made again a second time" {
+  live_through(RoughSite { size: 22, gaps: [], strays: [], changes: [2, 0] }, 17, may_clean: true)
+}
+
+// Job 72 repeats job 16's group while that's set aside, and is removed before it's restored.
+test "a removed piece is made again even if an earlier build had its group" {
+  rough = RoughSite { size: 70, gaps: [2, 5], strays: [(16, 29, 86)], changes: [0, 8, 57, 53] }
+  live_through(rough, 4, may_clean: true)
 }
 
 fn live_through(rough: RoughSite, seed: u64, may_clean: Bool = false) {

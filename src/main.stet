@@ -171,13 +171,12 @@ fn begin(out: Path) -> (Journal, History) {
   (journal.begin(out), History {})
 }
 
-fn resume(out: Path, site: Survey, chosen: Policy) -> (Journal, History) {
+fn resume(out: Path, site: Survey) -> (Journal, History) {
   (record, entries) = journal.resume(out)
   folder = io.Folder.open_to_read(out)
   highest = tool.list_jobs(folder).keys().max() else 0
   judged = models.judge(
     site,
-    chosen,
     entries,
     id => tool.read_placed(folder, site, id),
     (id, name) => tool.file_size(folder, id, name),
@@ -190,11 +189,11 @@ fn resume(out: Path, site: Survey, chosen: Policy) -> (Journal, History) {
   (record, history.recall(site, entries, judged, highest))
 }
 
-fn open_record(options: Options, site: Survey, chosen: Policy) -> (Journal, History) {
+fn open_record(options: Options, site: Survey) -> (Journal, History) {
   claim if succeeds { result.1.fits(site) }
 
   out = options.out.path()
-  (if options.resume { resume(out, site, chosen) } else { begin(out) }) catch e {
+  (if options.resume { resume(out, site) } else { begin(out) }) catch e {
     message = match e {
       io.Error(error) => "{error.unquoted()}"
       Refusal(refusal) => "{out}: {refusal.description}"
@@ -233,7 +232,7 @@ fn run(options: Options) -> u8 {
 
   out = options.out.path()
   _lock = claim_folder(out)
-  var (record, past) = open_record(options, site, chosen)
+  var (record, past) = open_record(options, site)
   modeler = Tool { program: options.tool, out, time_limit: options.timeout else forever }
   var plan = Planner.new(site, chosen, past)
   var exit_code: u8 = 0

@@ -1,7 +1,6 @@
 // Judges the models that earlier runs made, by the survey as it's now given.
 import ./journal { Cleaning, Entry, File }
 import ./ledger { Id, Piece }
-import ./policy { Policy }
 import ./survey { Photo, Survey, all_from }
 
 // The survey lacks a photograph that a model has, so it's probably the wrong one.
@@ -34,8 +33,8 @@ pub fn Defect.description(self, site: Survey) -> Text {
 pub data Judgment {
   // The sound models that haven't been joined into a sound one. The run goes on from these.
   pieces: Map<Id, Piece> = Map(),
-  // The pieces that were removed as needless, and still are.
-  spares: List<Id> = [],
+  // The pieces that were removed because others had all of their photographs, and still have.
+  spares: Map<Id, Spare> = Map(),
   // The models that aren't sound or spare, and haven't been joined into one that is.
   set_aside: Map<Id, Defect> = Map(),
   // The models that aren't sound, even inside one that is, unless their removal has begun. A
@@ -43,10 +42,14 @@ pub data Judgment {
   to_keep: Set<Id> = Set(),
   // The stage of each build that's sound, or that was removed and isn't set aside.
   build_stages: Map<Id, Text> = Map(),
-  // For each model, the pieces that it is or has been joined into. One that's set aside has those
-  // of its parts.
+  // For each model, the pieces and spares that it is or has been joined into. One that's set aside
+  // has those of its parts, and a spare also has those of the builds that made it again.
   heirs: Map<Id, Set<Id>> = Map(),
 }
+
+// `parts` are the spare and all that was joined into it. `builds` has what each build among them
+// placed, but for any that's also in a piece or in a later spare.
+pub data Spare { piece: Piece, parts: Set<Id>, builds: Map<Id, Set<Photo>> }
 
 type Origin = built(Set<Photo>) | joined(Id, Id)
 
@@ -58,7 +61,6 @@ spec fn is_recorded(entries: [Entry], model: Id) -> Bool {
 // its files has now.
 pub fn judge<E>(
   site: Survey,
-  policy: Policy,
   entries: [Entry],
   read_placed: fn(Id) -> Set<Photo>? fails E,
   file_size: fn(Id, Str) -> Int? fails E,
@@ -125,7 +127,16 @@ pub fn judge<E>(
 
   // The models that cover a spare may have become spares later, so this goes backward too.
   for _, entry in reverse entries {
-    if entry is :cleaned(cleaning) { judged.keep_spares(site, policy, origins, removed, cleaning) }
+    if entry is :cleaned(cleaning) { judged.keep_spares(site, origins, removed, cleaning) }
+  }
+
+  // What's built in a spare's place stands for it too, and may be a spare in turn.
+  for _, entry in reverse entries {
+    if entry is :build(build)
+        and build.remakes is some(id)
+        and judged.spares.get(id) is some(spare) {
+      for part in spare.parts { inherit(edit judged.heirs, part, build.id) }
+    }
   }
 
   for id, origin in origins {
@@ -137,12 +148,11 @@ pub fn judge<E>(
   judged
 }
 
-// Setting a spare aside forgets its jobs, and lets them be run again. That's only worth it if the
-// spare would now be of use.
+// Setting a spare aside forgets its jobs, and lets them be run again. That's only needed once the
+// models that were reported no longer have all of its photographs.
 fn Judgment.keep_spares(
   edit self,
   site: Survey,
-  policy: Policy,
   origins: Map<Id, Origin>,
   removed: Set<Id>,
   cleaning: Cleaning,
@@ -158,13 +168,20 @@ fn Judgment.keep_spares(
   for spare in cleaning.spares {
     photos = photos_of(origins, spare.id)
     if @set_aside.get(spare.id) != :removed or not covered.has_all(photos) { continue }
-    if spare.awaited_join is some(size) and policy.join_memory(size) is not none { continue }
     :sound(stage) = check(site, photos, photos, []) else continue
-    @spares.push(spare.id)
-    for part in parts_of(origins, spare.id) {
+    parts = parts_of(origins, spare.id)
+    var builds = Map<Id, Set<Photo>>()
+    for part in parts {
       _ = @set_aside.swap_remove(part)
-      if removed.has(part) and origins[part] is :built(_) { @build_stages[part] = stage }
+      if origins[part] is :built(placed) {
+        if removed.has(part) { @build_stages[part] = stage }
+        if not @heirs.has(part) { builds[part] = placed }
+      }
+
+      @heirs.get_or_insert(part, Set()).add(spare.id)
     }
+
+    @spares[spare.id] = Spare { piece: Piece { stage, photos }, parts, builds }
   }
 }
 

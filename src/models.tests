@@ -1,5 +1,4 @@
 import ./journal { Build, Join }
-import ./rehearsal { usual }
 import ./sites
 
 fn build(id: Id, photos: [Int]) -> Entry {
@@ -25,7 +24,6 @@ fn judge_tree(stages: [Text], changed: [Id] = [], cleaning: [Id] = []) -> Judgme
   lists: List<List<Photo>> = [[1, 0], [1, 2], [2, 3], [0, 1, 2], [0, 1, 2, 3]]
   judge(
     sites.survey_of(stages, []),
-    usual,
     entries,
     id => Set.of(lists[id - 1][Int(changed.has(id))..]),
     (_, _) => panic("these entries record no files, like those of an older version"),

@@ -9,6 +9,7 @@ import ./ledger {
 }
 import ./policy { Policy }
 import ./regroup { Regrouper, Retry }
+import ./remakes { Remakes }
 import ./seams { FailedJoin, Seams }
 import ./survey { Photo, Survey }
 
@@ -30,6 +31,7 @@ pub type Planner {
   pub readonly seams: Seams,
   pub readonly is_finished: Bool = false,
   regrouper: Regrouper,
+  remakes: Remakes,
   waiting: Deque<Set<Photo>> = Deque(),
   // Jobs to run again with all of the memory. Nothing overtakes them, so their pieces stay free.
   reruns: Deque<Job> = Deque(),
@@ -50,6 +52,7 @@ pub type Planner {
   // The ledger will accept any job that's planned from these, once there's room for it.
   claim @regrouper.policy == @policy and @seams.bridge_size == @policy.min_shared
   claim every group in @waiting { is_buildable(@record.stages, group, @policy.group_size()) }
+  claim @remakes.fit(@record.stages, @policy.group_size())
   claim @seams.agree_with(@record.pieces)
   claim every job in @reruns {
     @record.is_free_to_run(job) and job.memory == @policy.memory_limit
@@ -107,7 +110,7 @@ pub spec fn Planner.work_left(self) -> (Int, Int, Int, Int, Int) {
   claim result.0 >= 0 and result.1 >= 0 and result.2 >= 0 and result.3 >= 0 and result.4 >= 0
 
   (
-    @regrouper.tries_left(@site.size()),
+    @regrouper.tries_left(@site.size()) + @remakes.left(),
     @builds_left(),
     @record.pieces.size,
     @seams.tries_left(),
@@ -143,15 +146,17 @@ pub fn Planner.new(site: Survey, policy: Policy, past: History = History {}) -> 
   var regrouper = Regrouper.new(policy, first_groups)
   known_seams.recall(past)
   regrouper.recall(past)
+  planned_remakes = Remakes.new(site, policy, past, group => regrouper.note_if_new(group))
 
   Planner {
     policy,
     record: Ledger.new(rules, site.stages, past.pieces, past.next_id),
     seams: known_seams,
     regrouper,
+    remakes: planned_remakes,
     waiting: Deque.of(first_groups),
     misses: past.misses,
-    spares: past.spares,
+    spares: past.spares.keys(),
     site: proof_only(site),
   }
 }
@@ -226,9 +231,19 @@ pub fn Planner.start_next(edit self, site: Survey) -> (Id, Job)? {
 
 fn Planner.regroup(edit self, site: Survey) {
   proved require identical(site, @site) and not @is_finished
-  claim identical(self, Planner { ..old self, regrouper: @regrouper, waiting: @waiting })
+  claim identical(self, Planner {
+    ..old self,
+    regrouper: @regrouper,
+    remakes: @remakes,
+    waiting: @waiting,
+  })
+
   claim @waiting.size >= old @waiting.size
   claim @work_left() <= (old self).work_left()
+
+  // A piece that --clean has removed would have been joined before any retry was used.
+  @queue_builds(@remakes.next_round(site, @policy, @record.pieces, @seams))
+  if not @waiting.is_empty() { return }
 
   all_fates = @fates(site)
   @queue_builds(@regrouper.cross_seams(site, @record.pieces, @seams, all_fates))
@@ -326,19 +341,13 @@ pub fn Planner.join_memory(self, left: Id, right: Id) -> Size? {
   @policy.join_memory(@size_of_both(left, right))
 }
 
-// How many photographs would go into the piece's smallest join that's still worth trying.
-pub fn Planner.awaited_join(self, piece: Id) -> Size? {
-  untried = @seams.between.keys().filter(((left, right)) => {
-    (left == piece or right == piece) and @seams.is_worth_trying(left, right)
-  })
-
-  untried.map(((left, right)) => @size_of_both(left, right)).min()
-}
-
 pub fn Planner.pieces_and_spares(self) -> List<Id> { @record.pieces.keys() + @spares }
 
 // Returns none for one of the first groups.
 pub fn Planner.retry_for(self, group: Set<Photo>) -> Retry<Photo>? { @regrouper.retry_for(group) }
+
+// Returns none unless the group is to make a removed piece again.
+pub fn Planner.spare_for(self, group: Set<Photo>) -> Id? { @remakes.spare_for(group) }
 
 // What `finish` will make of this outcome.
 pub fn Planner.verdict(self, id: Id, outcome: Outcome) -> Setback? {
@@ -428,6 +437,7 @@ pub fn Planner.finish(edit self, id: Id, outcome: Outcome) -> Setback? {
   match job.work {
     :build(group) => {
       note_misses(edit @misses, @record.pieces, id, group, setback)
+      if @spare_for(group) is some(spare) { @seams.note_remake(spare, id) }
       if setback is none { @seams.add_piece(@record.pieces, id, []) }
     }
     :join(join) => if setback is some(cause) {

@@ -133,7 +133,9 @@ fn Regrouper.leads(self, site: Survey, all_fates: [Fate], tries: Tries) -> List<
 }
 
 // Returns false if the very same group has been built, since the tool would do the same again.
-fn Regrouper.note_if_new(edit self, group: Set<Photo>) -> Bool { @built.put(group.keys().sorted()) }
+pub fn Regrouper.note_if_new(edit self, group: Set<Photo>) -> Bool {
+  @built.put(group.keys().sorted())
+}
 
 // Makes at most one group for each seam. It either bridges the two models, or takes photographs
 // over from a smaller one that fits nothing.

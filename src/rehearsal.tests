@@ -49,10 +49,9 @@ fn Folder.add(edit self, entry: Entry) {
 // Every model has this file.
 const mesh = File { name: "mesh.txt", size: 100 }
 
-pub fn Folder.judge(self, site: Survey, policy: Policy) -> models.Judgment {
+pub fn Folder.judge(self, site: Survey) -> models.Judgment {
   models.judge(
     site,
-    policy,
     @entries,
     id => Set.of((try @lists.get(id)).filter_map(name => site.find(name))),
     (id, _) => mesh.size - Int(@damaged.has(id)),
@@ -71,7 +70,7 @@ pub fn Folder.resume(
   stop_after: Int = Int.max_value(),
   cleans: Bool = false,
 ) -> Planner {
-  judged = @judge(site, policy)
+  judged = @judge(site)
   var planner = Planner.new(site, policy, history.recall(site, @entries, judged, @highest))
   var order = random.new(seed), ended = 0, running = List<(Id, Job)>()
   var made = Map.of_pairs(judged.pieces.map((id, piece) => (id, piece.photos)))

@@ -34,7 +34,7 @@ pub fn Sides.are(self, a: Id, b: Id) -> Bool {
 
 // A join that failed in an earlier run. If one of its pieces has been set aside, it counts for the
 // parts of that piece, once they have some of its bridge.
-data RecalledFailure { sides: Sides, bridge: Set<Photo>, failure: FailedJoin }
+data RecalledFailure { sides: Sides, join: Join, failure: FailedJoin }
 
 pub type Seams {
   pub readonly bridge_size: Size,
@@ -77,18 +77,32 @@ pub fn Seams.recall(edit self, past: History) {
   claim @agree_with(past.pieces)
 
   @recalled = past.failed_joins.map(((join, failure)) => {
-    RecalledFailure { sides: past.sides(join.left, join.right), bridge: join.bridge, failure }
+    RecalledFailure { sides: past.sides(join.left, join.right), join, failure }
   })
 
-  for id, _ in past.pieces { @add_piece(past.pieces, id, []) }
-  for (join, _) in past.failed_joins {
-    @assign_blame(join)
+  for (join, _) in past.failed_joins { @assign_blame(join) }
+  @add_earlier_pieces(past.pieces, Set.of(past.pieces.keys()))
+}
+
+// Finds the seams of those of `pieces` that are in `ids`, which earlier runs made.
+pub fn Seams.add_earlier_pieces(edit self, pieces: Map<Id, Piece>, ids: Set<Id>) {
+  proved require @agree_with(pieces) and every id in ids { pieces.has(id) }
+  claim @agree_with(pieces)
+
+  for id in ids { @add_piece(pieces, id, []) }
+  for RecalledFailure { join, .. } in @recalled {
+    if not ids.has(join.left) and not ids.has(join.right) { continue }
     if edit @between.get(pair(join.left, join.right)) is some(seam) {
       seam.tries = seam.tries.checked_add(1) else counts.overflow()
     }
   }
 
-  @close_inner_seams(past.pieces)
+  @close_inner_seams(pieces)
+}
+
+// The joins that a spare failed count for the piece `id`, which is built from one of its groups.
+pub fn Seams.note_remake(edit self, spare: Id, id: Id) {
+  for edit earlier in @recalled { earlier.sides.note_join([spare], id) }
 }
 
 // A model that's restored may cover all of those that were made in its place.
@@ -147,8 +161,8 @@ pub fn Seams.add_piece(edit self, pieces: Map<Id, Piece>, id: Id, parts: [Id]) {
     }
 
     for earlier in @recalled {
-      if earlier.sides.are(id, other_id) and seam.shared.has_any(earlier.bridge) {
-        seam.tried.add_all(earlier.bridge.intersection(seam.shared))
+      if earlier.sides.are(id, other_id) and seam.shared.has_any(earlier.join.bridge) {
+        seam.tried.add_all(earlier.join.bridge.intersection(seam.shared))
         seam.failures.push_unique(earlier.failure)
       }
     }
