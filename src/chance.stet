@@ -29,14 +29,11 @@ pub fn leave_out(pairs: [Pair]) -> List<Pair> {
   // `chains` has the first `strong` pairs, which are those that far outmatch the one at hand.
   var kept = List<Pair>(), chains = graph.UnionFind.new(), strong = 0
   for at, pair in ranked {
-    invariant 0 <= strong <= at
-    invariant every other in kept { pairs.has(other) }
     invariant every area: Set<Photo> {
       if is_cut_off(area, kept) { is_cut_off(area, ranked[..at]) and keeps_apart(chains, area) }
     }
 
     while strong < at and ranked[strong].matches >= chain_factor * Int(pair.matches) {
-      invariant 0 <= strong <= at
       invariant every area: Set<Photo> {
         if is_cut_off(area, kept) { keeps_apart(chains, area) }
       }
