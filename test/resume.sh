@@ -1,35 +1,7 @@
 #!/bin/sh
-# Resumes runs of the built program, $PROGRAM. The tool is sh, which runs the files build and join.
+# Resumes runs of the built program, $PROGRAM.
 set -eu
-
-# survey NAME:STAGE... lists these photographs. Each overlaps the next two of the alphabet.
-survey() {
-  echo photo,stage > photos.csv
-  echo first,second,matches > overlaps.csv
-  for photo; do echo "${photo%:*}.jpg,${photo#*:}" >> photos.csv; done
-  for pair in a,b,900 a,c,300 b,c,900 b,d,300 c,d,900 c,e,300 d,e,900 d,f,300 e,f,900 e,g,300 \
-    f,g,900 x,y,900; do
-    first=${pair%%,*} rest=${pair#*,}
-    if grep -q "^$first.jpg" photos.csv && grep -q "^${rest%,*}.jpg" photos.csv; then
-      echo "$first.jpg,${rest%,*}.jpg,${rest#*,}" >> overlaps.csv
-    fi
-  done
-}
-
-builds='cp "$1/photos.txt" "$1/model/placed.txt"'
-joins='sort -u "$1/left/placed.txt" "$1/right/placed.txt" > "$1/model/placed.txt"'
-tool() { echo "$1" > build; echo "$2" > join; }
-
-# excavate EXIT_CODE OPTIONS... expects the summary that's on its standard input.
-excavate() {
-  expected=$1 code=0
-  shift
-  "$PROGRAM" photos.csv overlaps.csv --tool sh --out site --jobs 1 --min-shared 2 --group-size 4 \
-    --base-memory 64M --build-memory 1M --join-memory 64M "$@" < /dev/null > out 2> err || code=$?
-  [ "$code" = "$expected" ] && diff - out || { echo "exited with $code: $(cat err)"; exit 1; }
-}
-
-snapshot() { find site -printf '%p %s %T@\n' | sort; }
+. "$(dirname "$0")/helpers.sh"
 
 # A missing folder begins a new run.
 survey a:I b:I c:I d:I e:I f:I
@@ -48,22 +20,12 @@ END
 # More memory, with the photographs in another order.
 survey f:I e:I d:I c:I b:I a:I
 tool 'exit 3' "$joins"
-excavate 0 --memory 1G --resume <<END
-Placed 6 of 6 photographs in 1 model.
-
-Model  Stage  Photographs  Folder
-    1  I                6  jobs/3/model
-END
+one_model 6 3 | excavate 0 --memory 1G --resume
 
 # A new photograph.
 survey g:I a:I b:I c:I d:I e:I f:I
 tool "$builds" "$joins"
-excavate 0 --memory 1G --retries 0 --resume <<END
-Placed 7 of 7 photographs in 1 model.
-
-Model  Stage  Photographs  Folder
-    1  I                7  jobs/5/model
-END
+one_model 7 5 | excavate 0 --memory 1G --retries 0 --resume
 
 # A corrected stage.
 survey a:I b:I c:I d:I e:I f:I g:II
@@ -86,10 +48,10 @@ END
 # The wrong survey.
 survey b:I c:I d:I e:I f:I g:I
 tool "$builds" "$joins"
-snapshot > before
+snapshot site > before
 excavate 2 --memory 1G --resume < /dev/null
 grep -q a.jpg err
-snapshot | cmp - before
+snapshot site | cmp - before
 
 # The stage is put back, and renamed.
 survey a:upper b:upper c:upper d:upper e:upper f:upper g:upper
@@ -129,15 +91,11 @@ survey a:I b:I
 odd=$(printf 'deep/\377"\n北')
 tool "$builds"'
 mkdir "$1/model/deep"; echo mesh > "$1/model/$(printf "deep/\377\"\n北")"' "$joins"
-one_model() {
-  printf 'Placed 2 of 2 photographs in 1 model.\n\nModel  Stage  Photographs  Folder\n'
-  printf '    1  I                2  jobs/%s/model\n' "$1"
-}
-one_model 1 | excavate 0 --memory 1G
-one_model 1 | excavate 0 --memory 1G --resume
+one_model 2 1 | excavate 0 --memory 1G
+one_model 2 1 | excavate 0 --memory 1G --resume
 mv "site/jobs/1/model/$odd" site/jobs/1/model/deep/other
 ln -s other "site/jobs/1/model/$odd"
-one_model 2 | excavate 0 --memory 1G --resume
+one_model 2 2 | excavate 0 --memory 1G --resume
 grep -q '^job 1: set aside, as its deep/.*北 is missing, or has changed size$' err
 
 # A wrapper that left placed.txt empty is mended.
@@ -151,9 +109,4 @@ Left out  Reason
        6  its build failed: the tool's model was unusable
 END
 tool "$builds" "$joins"
-excavate 0 --memory 1G --retries 0 --resume <<END
-Placed 6 of 6 photographs in 1 model.
-
-Model  Stage  Photographs  Folder
-    1  I                6  jobs/5/model
-END
+one_model 6 5 | excavate 0 --memory 1G --retries 0 --resume
