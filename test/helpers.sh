@@ -1,6 +1,14 @@
 # Helpers for the scripts that run the built program, $PROGRAM, on a few photographs. The tool is sh,
 # which runs the files build and join.
 
+top=$PWD
+
+# scene TITLE begins a test of its own, in an empty folder.
+scene() {
+  echo "$1"
+  cd "$(mktemp -d "$top/scene.XXXXXX")"
+}
+
 # survey NAME:STAGE... lists these photographs. Each overlaps the next two of the alphabet.
 survey() {
   echo photo,stage > photos.csv

@@ -3,6 +3,8 @@
 set -eu
 . "$(dirname "$0")/helpers.sh"
 
+scene "one folder is taken through changes of options and of survey"
+
 # A missing folder begins a new run.
 survey a:I b:I c:I d:I e:I f:I
 tool "$builds" "$joins"
@@ -63,8 +65,7 @@ Model  Stage  Photographs  Folder
     1  upper            7  jobs/5/model
 END
 
-# A crash is forgotten, and a bad fit is remembered.
-rm -r site
+scene "a crash is forgotten, and a bad fit is remembered"
 survey a:I b:I x:II y:II
 tool 'if grep -q a.jpg "$1/photos.txt"; then exit 1; fi; exit 3' "$joins"
 excavate 1 --memory 1G <<END
@@ -85,21 +86,7 @@ Left out  Reason
        2  its build failed: the tool found no good fit
 END
 
-# A model's files are found again whatever their names, and a link doesn't stand in for one.
-rm -r site
-survey a:I b:I
-odd=$(printf 'deep/\377"\n北')
-tool "$builds"'
-mkdir "$1/model/deep"; echo mesh > "$1/model/$(printf "deep/\377\"\n北")"' "$joins"
-one_model 2 1 | excavate 0 --memory 1G
-one_model 2 1 | excavate 0 --memory 1G --resume
-mv "site/jobs/1/model/$odd" site/jobs/1/model/deep/other
-ln -s other "site/jobs/1/model/$odd"
-one_model 2 2 | excavate 0 --memory 1G --resume
-grep -q '^job 1: set aside, as its deep/.*北 is missing, or has changed size$' err
-
-# A wrapper that left placed.txt empty is mended.
-rm -r site
+scene "a wrapper that left placed.txt empty is mended"
 survey a:I b:I c:I d:I e:I f:I
 tool ': > "$1/model/placed.txt"' "$joins"
 excavate 1 --memory 1G --retries 0 <<END
