@@ -39,3 +39,41 @@ grep -q '^job 2: removed its model' err
 tool "$patchy" "$joins"
 "$PROGRAM" "$@" --resume > out 2> err
 grep -q '^Placed 99 of 99 photographs in 1 model' out
+
+scene "a cleaned folder that an older version began, and a later one went on with, is resumed"
+survey a:I b:I c:I d:I e:I f:I g:I h:I
+tool "$builds" "$joins"
+mkdir -p site/jobs/1/model site/jobs/5/model
+printf '%s.jpg\n' a b c d > site/jobs/1/model/placed.txt
+printf '%s.jpg\n' e f g h > site/jobs/5/model/placed.txt
+for job in 1 5; do echo mesh > "site/jobs/$job/model/mesh.txt"; done
+cat > site/record.jsonl <<'END'
+"began"
+{"build":{"id":1,"group":["a.jpg","b.jpg","c.jpg","d.jpg"],"placed":["a.jpg","b.jpg","c.jpg","d.jpg"]}}
+{"build":{"id":2,"group":["c.jpg","d.jpg","e.jpg","f.jpg"],"placed":["d.jpg","e.jpg"]}}
+{"join":{"id":3,"setback":"crashed","left":1,"right":2,"bridge":["d.jpg"]}}
+{"join":{"id":4,"setback":"crashed","left":1,"right":2,"bridge":["d.jpg"]}}
+{"build":{"id":5,"group":["e.jpg","f.jpg","g.jpg","h.jpg"],"placed":["e.jpg","f.jpg","g.jpg","h.jpg"]}}
+{"join":{"id":6,"setback":"crashed","left":2,"right":5,"bridge":["e.jpg"]}}
+{"join":{"id":7,"setback":"crashed","left":2,"right":5,"bridge":["e.jpg"]}}
+{"finished":[1,2,5]}
+{"cleaned":{"removed":[2,3,4,6,7],"reported":[1,5],"spares":[{"id":2}]}}
+"began"
+{"build":{"id":8,"group":["c.jpg","d.jpg","e.jpg","f.jpg"],"placed":["d.jpg","e.jpg"],"remakes":2,"files":[{"name":"mesh.txt","size":5},{"name":"placed.txt","size":12}]}}
+{"join":{"id":9,"setback":"crashed","left":5,"right":8,"bridge":["e.jpg"]}}
+{"join":{"id":10,"setback":"crashed","left":5,"right":8,"bridge":["e.jpg"]}}
+{"join":{"id":11,"setback":"crashed","left":1,"right":8,"bridge":["d.jpg"]}}
+{"join":{"id":12,"setback":"crashed","left":1,"right":8,"bridge":["d.jpg"]}}
+{"finished":[5,1,8,2]}
+{"cleaned":{"removed":[8,9,10,11,12],"reported":[1,5],"spares":[{"id":8}]}}
+END
+printf '{"size":1287,"checksum":463033673}' > site/record.seal
+one_model 8 15 | excavate 0 --memory 1G --min-shared 1 --retries 0 --resume --clean
+expect_jobs '1 5 13 14' 15
+
+# It's refused once a name in its record has been changed.
+sed -i '2s/a\.jpg/z.jpg/g' site/record.jsonl
+snapshot site > before
+excavate 2 --memory 1G --min-shared 1 --retries 0 --resume --clean < /dev/null
+grep -q damaged err
+snapshot site | cmp - before
