@@ -1,6 +1,7 @@
 // Judges the models that earlier runs made, by the survey as it's now given.
 import ./journal { Cleaning, Entry, File }
 import ./ledger { Id, Piece }
+import ./soundness { Defect, check, check_stages }
 import ./survey { Photo, Survey, all_from }
 
 // The survey lacks a photograph that a model has, so it's probably the wrong one.
@@ -9,24 +10,6 @@ pub data Unlisted { name: Text, job: Id }
 Unlisted is Shown {
   fn text(self) -> Text {
     "{@name} is in job {@job}'s model, but isn't listed. To withdraw it, blank its stage"
-  }
-}
-
-// Why a model isn't sound.
-pub type Defect =
-  | no_stage(Photo)
-  | two_stages(Photo, Photo)
-  | list_changed
-  | file_changed(name: Text)
-  | removed
-
-pub fn Defect.description(self, site: Survey) -> Text {
-  match self {
-    :no_stage(photo) => "{site.name(photo)} now has no stage"
-    :two_stages(a, b) => "{site.name(a)} and {site.name(b)} are now of different stages"
-    :list_changed => "its placed.txt is missing, unreadable or changed"
-    :file_changed(name) => "its {name} is missing, or has changed size"
-    :removed => "--clean has removed its model"
   }
 }
 
@@ -93,8 +76,8 @@ pub fn judge<E>(
       judged.set_aside[id] = :removed
     } else if not removed.has(id) or origins[id] is :built(_) {
       photos = photos_of(origins, id)
-      soundness = if removed.has(id) {
-        check(site, photos, photos, [])
+      verdict = if removed.has(id) {
+        check_stages(site, photos)
       } else {
         recorded: [File] = files.get(id) else []
         check(
@@ -105,7 +88,7 @@ pub fn judge<E>(
         )
       }
 
-      match soundness {
+      match verdict {
         :sound(stage) => {
           if origins[id] is :built(_) { judged.build_stages[id] = stage }
           if not is_joined {
@@ -168,7 +151,7 @@ fn Judgment.keep_spares(
   for spare in cleaning.spares {
     photos = photos_of(origins, spare.id)
     if @set_aside.get(spare.id) != :removed or not covered.has_all(photos) { continue }
-    :sound(stage) = check(site, photos, photos, []) else continue
+    :sound(stage) = check_stages(site, photos) else continue
     parts = parts_of(origins, spare.id)
     var builds = Map<Id, Set<Photo>>()
     for part in parts {
@@ -239,35 +222,4 @@ fn parts_of(origins: Map<Id, Origin>, model: Id) -> Set<Id> {
   }
 
   parts
-}
-
-type Soundness = sound(stage: Text) | unsound(Defect)
-
-// `sizes` has each file that the model had when its job ended, with the size that it has now.
-fn check(
-  site: Survey,
-  photos: Set<Photo>,
-  listed: Set<Photo>?,
-  sizes: [(File, Int?)],
-) -> Soundness {
-  spec is_whole = listed == photos and every found in sizes { found.1 == found.0.size }
-  claim if result is :sound(stage) { all_from(site.stages, photos, stage) and is_whole }
-
-  // Nothing else sets a model aside.
-  claim every stage: Text {
-    if all_from(site.stages, photos, stage) and is_whole { result is :sound(_) }
-  }
-
-  first = photos.key_at(0)
-  for photo in photos {
-    if not site.has_stage(photo) { return :unsound(:no_stage(photo)) }
-    if site.stages[photo] != site.stages[first] { return :unsound(:two_stages(first, photo)) }
-  }
-
-  if listed != photos { return :unsound(:list_changed) }
-  for (file, size) in sizes {
-    if size != file.size { return :unsound(:file_changed(name: file.name)) }
-  }
-
-  :sound(stage: site.stages[first])
 }
