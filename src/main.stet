@@ -9,7 +9,8 @@ import tasks
 import ./cleaning
 import ./history { History }
 import ./journal { Journal, Refusal }
-import ./models { Unlisted }
+import ./lineage { Unlisted }
+import ./models
 import ./planner { Planner }
 import ./policy { Count, Memory, Policy }
 import ./report { Report }

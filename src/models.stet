@@ -1,17 +1,9 @@
 // Judges the models that earlier runs made, by the survey as it's now given.
 import ./journal { Cleaning, Entry, File }
 import ./ledger { Id, Piece }
+import ./lineage { Lineage, is_recorded }
 import ./soundness { Defect, check, check_stages }
 import ./survey { Photo, Survey, all_from }
-
-// The survey lacks a photograph that a model has, so it's probably the wrong one.
-pub data Unlisted { name: Text, job: Id }
-
-Unlisted is Shown {
-  fn text(self) -> Text {
-    "{@name} is in job {@job}'s model, but isn't listed. To withdraw it, blank its stage"
-  }
-}
 
 pub data Judgment {
   // The sound models that haven't been joined into a sound one. The run goes on from these.
@@ -33,12 +25,6 @@ pub data Judgment {
 // `parts` are the spare and all that was joined into it. `builds` has what each build among them
 // placed, but for any that's also in a piece or in a later spare.
 pub data Spare { piece: Piece, parts: Set<Id>, builds: Map<Id, Set<Photo>> }
-
-type Origin = built(Set<Photo>) | joined(Id, Id)
-
-spec fn is_recorded(entries: [Entry], model: Id) -> Bool {
-  any entry in entries { entry.is_model(model) }
-}
 
 // `read_placed` returns what a model's placed.txt lists now, and `file_size` the size that one of
 // its files has now.
@@ -64,22 +50,20 @@ pub fn judge<E>(
     }
   }
 
-  origins = find_origins(site, entries)
-  removed = Set.of(entries.flat_map(entry => entry.removals()))
-  files = find_files(entries)
+  made = Lineage(site, entries)
   var judged = Judgment {}
 
   // A join comes after its parts, so going backward settles it before them.
-  for _, id in reverse origins.keys() {
+  for _, id in reverse made.origins.keys() {
     is_joined = judged.heirs.has(id)
-    if removed.has(id) and not is_joined {
+    if made.removed.has(id) and not is_joined {
       judged.set_aside[id] = :removed
-    } else if not removed.has(id) or origins[id] is :built(_) {
-      photos = photos_of(origins, id)
-      verdict = if removed.has(id) {
+    } else if not made.removed.has(id) or made.origins[id] is :built(_) {
+      photos = made.photos_of(id)
+      verdict = if made.removed.has(id) {
         check_stages(site, photos)
       } else {
-        recorded: [File] = files.get(id) else []
+        recorded: [File] = made.files.get(id) else []
         check(
           site,
           photos,
@@ -90,27 +74,27 @@ pub fn judge<E>(
 
       match verdict {
         :sound(stage) => {
-          if origins[id] is :built(_) { judged.build_stages[id] = stage }
+          if made.origins[id] is :built(_) { judged.build_stages[id] = stage }
           if not is_joined {
             judged.pieces[id] = Piece { stage, photos }
             judged.heirs[id] = Set.of([id])
           }
         }
         :unsound(defect) => {
-          if not removed.has(id) { judged.to_keep.add(id) }
+          if not made.removed.has(id) { judged.to_keep.add(id) }
           if not is_joined { judged.set_aside[id] = defect }
         }
       }
     }
 
-    if origins[id] is :joined(left, right) {
+    if made.origins[id] is :joined(left, right) {
       for part in [left, right] { inherit(edit judged.heirs, part, id) }
     }
   }
 
   // The models that cover a spare may have become spares later, so this goes backward too.
   for _, entry in reverse entries {
-    if entry is :cleaned(cleaning) { judged.keep_spares(site, origins, removed, cleaning) }
+    if entry is :cleaned(cleaning) { judged.keep_spares(site, made, cleaning) }
   }
 
   // What's built in a spare's place stands for it too, and may be a spare in turn.
@@ -122,7 +106,7 @@ pub fn judge<E>(
     }
   }
 
-  for id, origin in origins {
+  for id, origin in made.origins {
     if origin is :joined(left, right) and judged.set_aside.has(id) {
       for part in [left, right] { inherit(edit judged.heirs, id, part) }
     }
@@ -133,31 +117,25 @@ pub fn judge<E>(
 
 // Setting a spare aside forgets its jobs, and lets them be run again. That's only needed once the
 // models that were reported no longer have all of its photographs.
-fn Judgment.keep_spares(
-  edit self,
-  site: Survey,
-  origins: Map<Id, Origin>,
-  removed: Set<Id>,
-  cleaning: Cleaning,
-) {
+fn Judgment.keep_spares(edit self, site: Survey, made: Lineage, cleaning: Cleaning) {
   claim identical(@pieces, old @pieces)
 
   if cleaning.spares.is_empty() { return }
   var covered = Set<Photo>()
   for id in cleaning.reported {
-    if not @set_aside.has(id) { covered.add_all(photos_of(origins, id)) }
+    if not @set_aside.has(id) { covered.add_all(made.photos_of(id)) }
   }
 
   for spare in cleaning.spares {
-    photos = photos_of(origins, spare.id)
+    photos = made.photos_of(spare.id)
     if @set_aside.get(spare.id) != :removed or not covered.has_all(photos) { continue }
     :sound(stage) = check_stages(site, photos) else continue
-    parts = parts_of(origins, spare.id)
+    parts = made.parts_of([spare.id])
     var builds = Map<Id, Set<Photo>>()
     for part in parts {
       _ = @set_aside.swap_remove(part)
-      if origins[part] is :built(placed) {
-        if removed.has(part) { @build_stages[part] = stage }
+      if made.origins[part] is :built(placed) {
+        if made.removed.has(part) { @build_stages[part] = stage }
         if not @heirs.has(part) { builds[part] = placed }
       }
 
@@ -171,55 +149,4 @@ fn Judgment.keep_spares(
 fn inherit(edit heirs: Map<Id, Set<Id>>, model: Id, from: Id) {
   pieces = copy (heirs.get(from) else return)
   heirs.get_or_insert(model, Set()).add_all(pieces)
-}
-
-// How each model was made, in the order in which their jobs ended.
-fn find_origins(site: Survey, entries: [Entry]) -> Map<Id, Origin> {
-  claim if succeeds {
-    every id, _ in result { is_recorded(entries, id) }
-  }
-
-  var origins = Map<Id, Origin>()
-  for entry in entries {
-    if entry is :build(build) and build.setback is none {
-      photos = build.placed.map(name => site.find(name) else fail Unlisted { name, job: build.id })
-      origins[build.id] = :built(Set.of(photos))
-    } else if entry is :join(join) and join.setback is none {
-      origins[join.id] = :joined(join.left, join.right)
-    }
-  }
-
-  origins
-}
-
-// The files that each model had when its job ended, where those were recorded.
-fn find_files(entries: [Entry]) -> Map<Id, List<File>> {
-  var files = Map<Id, List<File>>()
-  for entry in entries {
-    if entry is :build(build) and build.files is some(had) { files[build.id] = had }
-    if entry is :join(join) and join.files is some(had) { files[join.id] = had }
-  }
-
-  files
-}
-
-// A join was only accepted with exactly the photographs of its parts.
-fn photos_of(origins: Map<Id, Origin>, model: Id) -> Set<Photo> {
-  var photos = Set<Photo>()
-  for part in parts_of(origins, model) {
-    if origins[part] is :built(placed) { photos.add_all(placed) }
-  }
-
-  photos
-}
-
-// The model, and all that have been joined into it.
-fn parts_of(origins: Map<Id, Origin>, model: Id) -> Set<Id> {
-  var parts = Set.of([model]), searched = 0
-  while searched < parts.size {
-    if origins[parts.key_at(searched)] is :joined(left, right) { parts.extend([left, right]) }
-    searched += 1
-  }
-
-  parts
 }

@@ -1,4 +1,5 @@
 import ./journal { Build, Join }
+import ./lineage { Unlisted }
 import ./sites
 
 fn build(id: Id, photos: [Int]) -> Entry {
