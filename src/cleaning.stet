@@ -6,13 +6,14 @@ import tasks
 import ./history
 import ./journal { Entry, Journal }
 import ./ledger { Id }
+import ./models { Judgment }
 import ./planner { Planner }
 import ./tool
 
-// Removes the model of every job but those that a finished run has reported, or has set aside
-// `to_keep`. If this fails, it has removed nothing, and nothing more may be added to the record.
-pub fn sweep(out: Path, plan: Planner, reported: Set<Id>, to_keep: Set<Id>, edit record: Journal) {
-  claim every remove_model(_, id) returned _ { not reported.has(id) and not to_keep.has(id) }
+// Removes the model of every job but those that a finished run has reported, or has set aside.
+// If this fails, it has removed nothing, and nothing more may be added to the record.
+pub fn sweep(out: Path, plan: Planner, reported: Set<Id>, judged: Judgment, edit record: Journal) {
+  claim every remove_model(_, id) returned _ { not reported.has(id) and not judged.must_keep(id) }
   claim before remove_model(place, id) {
     place == out and any Journal.add(_, added) returned _ { added.removals().has(id) }
   }
@@ -21,10 +22,10 @@ pub fn sweep(out: Path, plan: Planner, reported: Set<Id>, to_keep: Set<Id>, edit
   present =
     tool.list_jobs(folder).keys().sorted().filter(id => id > 0 and may_have_model(folder, id))
   for id in present {
-    if to_keep.has(id) { Log.line("job {id}: kept its set-aside model") }
+    if judged.must_keep(id) { Log.line("job {id}: kept its set-aside model") }
   }
 
-  entry = history.entry_for_sweep(plan, reported, to_keep, present)
+  entry = history.entry_for_sweep(plan, reported, judged, present)
   if entry.removals().is_empty() { return }
   record.add(entry)
   carry_out(out, entry)

@@ -2,8 +2,8 @@
 import ./counts
 import ./fates { Reason }
 import ./journal { Build, Cleaning, Entry, File }
-import ./ledger { Id, Join, Piece, can_begin_with }
-import ./models { Judgment, Spare }
+import ./ledger { Id, Join, can_begin_with }
+import ./models { Judgment }
 import ./planner { Outcome, Planner }
 import ./regroup { Retry }
 import ./seams { FailedJoin, Sides }
@@ -11,7 +11,7 @@ import ./survey { Photo, Survey, all_from }
 
 // What's kept from earlier runs. It's empty for a new one.
 pub data History {
-  pieces: Map<Id, Piece> = Map(),
+  judged: Judgment = Judgment {},
   next_id: Id = 1,
   // For each photograph that a remembered build has left out, the latest reason.
   misses: Map<Photo, Reason> = Map(),
@@ -21,31 +21,25 @@ pub data History {
   retries: List<Retry<Photo>> = [],
   crossings: List<Sides> = [],
   failed_joins: List<(Join, FailedJoin)> = [],
-  // For each model, the pieces and spares that now stand for it.
-  heirs: Map<Id, Set<Id>> = Map(),
-  // The pieces that were removed as needless, and still are.
-  spares: Map<Id, Spare> = Map(),
-  // The models that are set aside, and that cleaning has to keep.
-  to_keep: Set<Id> = Set(),
   // A run has finished with just these pieces and spares, and neither it nor any that has finished
   // since has a group that's forgotten.
   is_settled: Bool = false,
 }
 
 pub fn History.sides(self, left: Id, right: Id) -> Sides {
-  Sides { left: @heirs.get(left) else Set(), right: @heirs.get(right) else Set() }
+  Sides { left: @judged.heirs.of(left), right: @judged.heirs.of(right) }
 }
 
 // A model that's set aside may have many parts, and only those that the group reached count.
 fn History.sides_of_crossing(self, seam: (Id, Id), group: Set<Photo>) -> Sides {
   var sides = @sides(seam.0, seam.1)
-  sides.left.retain(id => @pieces.get(id) is some(piece) and piece.photos.has_any(group))
-  sides.right.retain(id => @pieces.get(id) is some(piece) and piece.photos.has_any(group))
+  sides.left.retain(id => @judged.pieces.get(id) is some(piece) and piece.photos.has_any(group))
+  sides.right.retain(id => @judged.pieces.get(id) is some(piece) and piece.photos.has_any(group))
   sides
 }
 
 pub spec fn History.fits(self, site: Survey) -> Bool {
-  can_begin_with(site.stages, @pieces, @next_id) and are_misses(site, @misses)
+  can_begin_with(site.stages, @judged.pieces, @next_id) and are_misses(site, @misses)
 }
 
 spec fn are_misses(site: Survey, misses: Map<Photo, Reason>) -> Bool {
@@ -103,14 +97,15 @@ pub fn entry_for(
 
 // The entry for cleaning up after a finished run. `present` are the jobs that have models on the
 // disk.
-pub fn entry_for_sweep(plan: Planner, reported: Set<Id>, to_keep: Set<Id>, present: [Id]) -> Entry {
+pub fn entry_for_sweep(plan: Planner, reported: Set<Id>, judged: Judgment, present: [Id]) -> Entry {
   claim every id: Id {
-    result.removals().has(id) == (present.has(id) and not reported.has(id) and not to_keep.has(id))
+    result.removals().has(id)
+      == (present.has(id) and not reported.has(id) and not judged.must_keep(id))
   }
 
   spares = plan.record.pieces.keys().filter(id => not reported.has(id))
   :cleaned(Cleaning {
-    removed: present.filter(id => not reported.has(id) and not to_keep.has(id)),
+    removed: present.filter(id => not reported.has(id) and not judged.must_keep(id)),
     reported: reported.keys(),
     spares: spares.map(id => journal.Spare { id }),
   })
@@ -133,8 +128,7 @@ pub fn recall(site: Survey, entries: [Entry], judged: Judgment, highest: Id) -> 
     all_from(site.stages, piece.photos, piece.stage)
   }
 
-  claim result.fits(site) and identical(result.pieces, judged.pieces)
-  claim identical(result.to_keep, judged.to_keep)
+  claim result.fits(site) and identical(result.judged, judged)
 
   // No number is used twice.
   claim result.next_id > highest and every entry in entries {
@@ -142,15 +136,8 @@ pub fn recall(site: Survey, entries: [Entry], judged: Judgment, highest: Id) -> 
       and if entry is :join(join) { result.next_id > join.id }
   }
 
-  var past = History {
-    pieces: judged.pieces,
-    heirs: judged.heirs,
-    spares: judged.spares,
-    to_keep: judged.to_keep,
-  }
-
-  var last_id = highest
-  for id, _ in past.pieces { last_id = max(last_id, id) }
+  var past = History { judged }, last_id = highest
+  for id, _ in judged.pieces { last_id = max(last_id, id) }
   var forgotten = Set<List<Text>>()
   kept = Set.of(judged.pieces.keys() + judged.spares.keys())
   for entry in entries {
@@ -166,7 +153,7 @@ pub fn recall(site: Survey, entries: [Entry], judged: Judgment, highest: Id) -> 
         forgotten.swap_remove(build.group)
         if build.setback is some(setback) and setback.is_forgotten { forgotten.add(build.group) }
         last_id = max(last_id, build.id)
-        if is_remembered(build, judged) { past.recall_build(site, build, judged) }
+        if is_remembered(build, judged) { past.recall_build(site, build) }
       }
       :join(join) => {
         last_id = max(last_id, join.id)
@@ -183,13 +170,13 @@ pub fn recall(site: Survey, entries: [Entry], judged: Judgment, highest: Id) -> 
 }
 
 fn is_remembered(build: Build, judged: Judgment) -> Bool {
-  setback = build.setback else return judged.build_stages.has(build.id)
+  setback = build.setback else return not judged.set_aside.has(build.id)
   not setback.is_forgotten
 }
 
-fn History.recall_build(edit self, site: Survey, build: Build, judged: Judgment) {
+fn History.recall_build(edit self, site: Survey, build: Build) {
   proved require are_misses(site, @misses)
-  claim are_misses(site, @misses) and identical(@pieces, old @pieces)
+  claim are_misses(site, @misses) and identical(@judged, old @judged)
 
   group = listed(site, build.group)
   if build.retry is some(retry) {
@@ -210,10 +197,10 @@ fn History.recall_build(edit self, site: Survey, build: Build, judged: Judgment)
       @misses[photo] = :build_failed(job: build.id, setback: setback)
     }
   } else {
-    for photo in group.difference(listed(site, build.placed)) {
-      if site.stages[photo] == judged.build_stages[build.id] {
-        @misses[photo] = :not_placed(job: build.id)
-      }
+    placed = listed(site, build.placed)
+    stage = site.stages[placed.key_at(0)]
+    for photo in group.difference(placed) {
+      if site.stages[photo] == stage { @misses[photo] = :not_placed(job: build.id) }
     }
   }
 }

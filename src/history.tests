@@ -484,5 +484,5 @@ test "a removed piece whose group no longer fits is made again from smaller ones
 test "a removed piece is set aside with a model that had its photographs" {
   folder = folder_with_a_spare(0)
   judged = folder.judge(chain(first_stage: ""))
-  expect judged.spares.is_empty() and judged.set_aside[3] == :removed
+  expect judged.spares.is_empty() and judged.lost.has(3) and judged.set_aside[3] == :removed
 }

@@ -67,3 +67,33 @@ pub fn Lineage.parts_of(self, models: [Id]) -> Set<Id> {
 
   parts
 }
+
+// For each model, the pieces and spares that now stand for it. Its failed joins count for them.
+pub data Heirs { by_model: Map<Id, Set<Id>> = Map() }
+
+// Each of `holders` stands for itself, and for all that have been joined into it.
+pub fn Heirs.of_parts(made: Lineage, holders: [Id]) -> Heirs {
+  var heirs = Heirs {}
+  for holder in holders {
+    for part in made.parts_of([holder]) { heirs.by_model.get_or_insert(part, Set()).add(holder) }
+  }
+
+  heirs
+}
+
+pub fn Heirs.of(self, model: Id) -> Set<Id> { @by_model.get(model) else Set() }
+
+// Whatever stands for `other` now stands for `model` too.
+pub fn Heirs.share(edit self, model: Id, other: Id) {
+  theirs = @of(other)
+  @by_model.get_or_insert(model, Set()).add_all(theirs)
+}
+
+// What's left of the parts of a model that's `lost` stands for it.
+pub fn Heirs.fall_back_on_parts(edit self, made: Lineage, lost: Set<Id>) {
+  for id, origin in made.origins {
+    if origin is :joined(left, right) and lost.has(id) {
+      for part in [left, right] { @share(id, part) }
+    }
+  }
+}

@@ -182,7 +182,7 @@ fn resume(out: Path, site: Survey) -> (Journal, History) {
     id => tool.read_placed(folder, site, id),
     (id, name) => tool.file_size(folder, id, name),
   )
-  for id in judged.set_aside.keys().sorted() {
+  for id in judged.lost.keys().sorted() {
     why = judged.set_aside[id].description(site)
     Log.line("job {id}: set aside, as {system.unquoted_line(why)}")
   }
@@ -221,8 +221,8 @@ fn run(options: Options) -> u8 {
   }
 
   // The last step is told which models the resume has set aside.
-  claim before cleaning.sweep(_, _, _, to_keep, _) {
-    last open_record returned opened and identical(opened.1.to_keep, to_keep)
+  claim before cleaning.sweep(_, _, _, judged, _) {
+    last open_record returned opened and identical(opened.1.judged, judged)
   }
 
   chosen = choose_policy(options)
@@ -249,7 +249,7 @@ fn run(options: Options) -> u8 {
   }
 
   if options.clean and plan.is_finished and exit_code == 0 and not tasks.is_canceled() {
-    cleaning.sweep(out, plan, results.models, past.to_keep, edit record) catch e {
+    cleaning.sweep(out, plan, results.models, past.judged, edit record) catch e {
       Log.line("couldn't remove the models that aren't reported: {e}")
     }
   }

@@ -1,30 +1,27 @@
 // Judges the models that earlier runs made, by the survey as it's now given.
-import ./journal { Cleaning, Entry, File }
+import ./journal { Entry, File }
 import ./ledger { Id, Piece }
-import ./lineage { Lineage, is_recorded }
-import ./soundness { Defect, check, check_stages }
+import ./lineage { Heirs, Lineage, is_recorded }
+import ./soundness { Defect }
+import ./spares { Spare }
 import ./survey { Photo, Survey, all_from }
 
 pub data Judgment {
   // The sound models that haven't been joined into a sound one. The run goes on from these.
   pieces: Map<Id, Piece> = Map(),
-  // The pieces that were removed because others had all of their photographs, and still have.
   spares: Map<Id, Spare> = Map(),
-  // The models that aren't sound or spare, and haven't been joined into one that is.
+  // The models that aren't sound, but for the removed ones that are in a piece or a spare. Their
+  // jobs are forgotten.
   set_aside: Map<Id, Defect> = Map(),
-  // The models that aren't sound, even inside one that is, unless their removal has begun. A
-  // correction may restore them, so cleaning leaves them alone.
-  to_keep: Set<Id> = Set(),
-  // The stage of each build that's sound, or that was removed and isn't set aside.
-  build_stages: Map<Id, Text> = Map(),
-  // For each model, the pieces and spares that it is or has been joined into. One that's set aside
-  // has those of its parts, and a spare also has those of the builds that made it again.
-  heirs: Map<Id, Set<Id>> = Map(),
+  // Those of the set-aside models that no piece or spare has taken in. The log says why.
+  lost: Set<Id> = Set(),
+  heirs: Heirs = Heirs {},
 }
 
-// `parts` are the spare and all that was joined into it. `builds` has what each build among them
-// placed, but for any that's also in a piece or in a later spare.
-pub data Spare { piece: Piece, parts: Set<Id>, builds: Map<Id, Set<Photo>> }
+// A correction may restore a set-aside model, so cleaning keeps it unless its removal has begun.
+pub fn Judgment.must_keep(self, model: Id) -> Bool {
+  @set_aside.get(model) is some(defect) and defect is not :removed
+}
 
 // `read_placed` returns what a model's placed.txt lists now, and `file_size` the size that one of
 // its files has now.
@@ -51,102 +48,47 @@ pub fn judge<E>(
   }
 
   made = Lineage(site, entries)
-  var judged = Judgment {}
+  (pieces, defects) = inspect(site, made, read_placed, file_size)
+  found = spares.find(site, entries, made, pieces.keys())
+  holders = pieces.keys() + found.keys()
+  held = made.parts_of(holders)
+  set_aside = defects.filter((id, defect) => defect is not :removed or not held.has(id))
+  lost = Set.of(set_aside.keys()).difference(held)
+
+  var heirs = Heirs.of_parts(made, holders)
+  spares.add_heirs(edit heirs, entries, made, found)
+  heirs.fall_back_on_parts(made, lost)
+  Judgment { pieces, spares: found, set_aside, lost, heirs }
+}
+
+// Returns the sound models that haven't been joined into a sound one, and the defect of each model
+// that isn't sound.
+fn inspect<E>(
+  site: Survey,
+  made: Lineage,
+  read_placed: fn(Id) -> Set<Photo>? fails E,
+  file_size: fn(Id, Str) -> Int? fails E,
+) -> (Map<Id, Piece>, Map<Id, Defect>) {
+  var pieces = Map<Id, Piece>(), defects = Map<Id, Defect>(), in_pieces = Set<Id>()
 
   // A join comes after its parts, so going backward settles it before them.
   for _, id in reverse made.origins.keys() {
-    is_joined = judged.heirs.has(id)
-    if made.removed.has(id) and not is_joined {
-      judged.set_aside[id] = :removed
-    } else if not made.removed.has(id) or made.origins[id] is :built(_) {
-      photos = made.photos_of(id)
-      verdict = if made.removed.has(id) {
-        check_stages(site, photos)
-      } else {
-        recorded: [File] = made.files.get(id) else []
-        check(
-          site,
-          photos,
-          read_placed(id),
-          recorded.map(file => (copy file, file_size(id, file.name))),
-        )
-      }
+    if made.removed.has(id) {
+      defects[id] = :removed
+      continue
+    }
 
-      match verdict {
-        :sound(stage) => {
-          if made.origins[id] is :built(_) { judged.build_stages[id] = stage }
-          if not is_joined {
-            judged.pieces[id] = Piece { stage, photos }
-            judged.heirs[id] = Set.of([id])
-          }
-        }
-        :unsound(defect) => {
-          if not made.removed.has(id) { judged.to_keep.add(id) }
-          if not is_joined { judged.set_aside[id] = defect }
-        }
+    (photos, listed) = (made.photos_of(id), read_placed(id))
+    files: [File] = made.files.get(id) else []
+    sizes = files.map(file => (copy file, file_size(id, file.name)))
+    match soundness.check(site, photos, listed, sizes) {
+      :unsound(defect) => defects[id] = defect
+      :sound(stage) => if not in_pieces.has(id) {
+        pieces[id] = Piece { stage, photos }
+        in_pieces.add_all(made.parts_of([id]))
       }
     }
-
-    if made.origins[id] is :joined(left, right) {
-      for part in [left, right] { inherit(edit judged.heirs, part, id) }
-    }
   }
 
-  // The models that cover a spare may have become spares later, so this goes backward too.
-  for _, entry in reverse entries {
-    if entry is :cleaned(cleaning) { judged.keep_spares(site, made, cleaning) }
-  }
-
-  // What's built in a spare's place stands for it too, and may be a spare in turn.
-  for _, entry in reverse entries {
-    if entry is :build(build)
-        and build.remakes is some(id)
-        and judged.spares.get(id) is some(spare) {
-      for part in spare.parts { inherit(edit judged.heirs, part, build.id) }
-    }
-  }
-
-  for id, origin in made.origins {
-    if origin is :joined(left, right) and judged.set_aside.has(id) {
-      for part in [left, right] { inherit(edit judged.heirs, id, part) }
-    }
-  }
-
-  judged
-}
-
-// Setting a spare aside forgets its jobs, and lets them be run again. That's only needed once the
-// models that were reported no longer have all of its photographs.
-fn Judgment.keep_spares(edit self, site: Survey, made: Lineage, cleaning: Cleaning) {
-  claim identical(@pieces, old @pieces)
-
-  if cleaning.spares.is_empty() { return }
-  var covered = Set<Photo>()
-  for id in cleaning.reported {
-    if not @set_aside.has(id) { covered.add_all(made.photos_of(id)) }
-  }
-
-  for spare in cleaning.spares {
-    photos = made.photos_of(spare.id)
-    if @set_aside.get(spare.id) != :removed or not covered.has_all(photos) { continue }
-    :sound(stage) = check_stages(site, photos) else continue
-    parts = made.parts_of([spare.id])
-    var builds = Map<Id, Set<Photo>>()
-    for part in parts {
-      _ = @set_aside.swap_remove(part)
-      if made.origins[part] is :built(placed) {
-        if made.removed.has(part) { @build_stages[part] = stage }
-        if not @heirs.has(part) { builds[part] = placed }
-      }
-
-      @heirs.get_or_insert(part, Set()).add(spare.id)
-    }
-
-    @spares[spare.id] = Spare { piece: Piece { stage, photos }, parts, builds }
-  }
-}
-
-fn inherit(edit heirs: Map<Id, Set<Id>>, model: Id, from: Id) {
-  pieces = copy (heirs.get(from) else return)
-  heirs.get_or_insert(model, Set()).add_all(pieces)
+  (pieces, defects)
 }

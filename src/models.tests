@@ -41,6 +41,7 @@ test "renaming a whole stage loses nothing" {
 test "a wrong stage costs only the models with that photograph" {
   judged = judge_tree(["I", "I", "I", "II"])
   expect pieces(judged) == [4] and judged.set_aside.keys() == [5, 3]
+  expect judged.lost.keys() == [5, 3]
   expect judged.set_aside[3] == :two_stages(2, 3)
   expect pieces(judge_tree(["", "I", "I", "I"])) == [2, 3]
   expect pieces(judge_tree(["", "", "", ""])).is_empty()
@@ -49,9 +50,10 @@ test "a wrong stage costs only the models with that photograph" {
 test "a model whose list has changed is set aside, silently if it's inside a sound one" {
   stages: List<Text> = ["I", "I", "I", "I"]
   judged = judge_tree(stages, [1, 4])
-  expect pieces(judged) == [5] and judged.set_aside.is_empty() and not judged.build_stages.has(1)
-  expect pieces(judge_tree(stages, [1, 5])) == [3, 4]
-  expect judge_tree(stages, [1, 5]).set_aside == Map.of_pairs([(Id(5), Defect.list_changed)])
+  expect pieces(judged) == [5] and judged.lost.is_empty() and judged.set_aside.keys() == [4, 1]
+  apart = judge_tree(stages, [1, 5])
+  expect pieces(apart) == [3, 4]
+  expect apart.lost.keys() == [5] and apart.set_aside[5] == :list_changed
 }
 
 test "a survey that lacks a model's photograph is refused" {
@@ -60,13 +62,14 @@ test "a survey that lacks a model's photograph is refused" {
 
 test "a build that was removed still counts while it's inside a sound model" {
   judged = judge_tree(["I", "I", "I", "I"], changed: [1, 2, 3, 4], cleaning: [4, 5])
-  expect pieces(judged) == [5] and judged.set_aside.is_empty() and judged.build_stages.size == 3
+  expect pieces(judged) == [5] and judged.set_aside.is_empty()
 }
 
 test "a model whose removal was recorded is never used, even if its list is still there" {
   corrected: List<Text> = ["I", "I", "I", "II"]
   judged = judge_tree(corrected, cleaning: [4, 5])
-  expect pieces(judged).is_empty() and judged.build_stages.is_empty()
+  expect pieces(judged).is_empty() and judged.lost.keys() == [5, 4, 3, 2, 1]
+  expect judged.set_aside.keys().filter(id => judged.must_keep(id)) == [5]
   expect judged.set_aside[4] == :removed and judged.set_aside[5] == :two_stages(2, 3)
   expect pieces(judge_tree(corrected, cleaning: [5])) == [1, 2]
 }

@@ -137,7 +137,8 @@ pub fn Planner.new(site: Survey, policy: Policy, past: History = History {}) -> 
   claim never panics except [counts.overflow]
   claim terminates
   claim result.policy == policy and identical(result.site, site)
-  claim identical(result.record.pieces, past.pieces) and identical(result.misses, past.misses)
+  claim identical(result.record.pieces, past.judged.pieces)
+    and identical(result.misses, past.misses)
 
   Policy { min_shared, memory_limit, max_jobs, .. } = policy
   rules = Rules { min_shared, memory_limit, max_jobs }
@@ -150,13 +151,13 @@ pub fn Planner.new(site: Survey, policy: Policy, past: History = History {}) -> 
 
   Planner {
     policy,
-    record: Ledger.new(rules, site.stages, past.pieces, past.next_id),
+    record: Ledger.new(rules, site.stages, past.judged.pieces, past.next_id),
     seams: known_seams,
     regrouper,
     remakes: planned_remakes,
     waiting: Deque.of(first_groups),
     misses: past.misses,
-    spares: past.spares.keys(),
+    spares: past.judged.spares.keys(),
     site: proof_only(site),
   }
 }
@@ -165,7 +166,7 @@ pub fn Planner.new(site: Survey, policy: Policy, past: History = History {}) -> 
 fn plan_groups(site: Survey, policy: Policy, past: History) -> List<Set<Photo>> {
   proved require policy.is_workable() and past.fits(site)
 
-  models = past.pieces.values().map(piece => piece.photos)
+  models = past.judged.pieces.values().map(piece => piece.photos)
   left_out = Set.of(past.misses.keys())
   new_groups = groups.divide(site, policy.group_size(), policy.anchor_size(), models, left_out)
   if models.is_empty() or (past.is_settled and new_groups.is_empty()) { return new_groups }

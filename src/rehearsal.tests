@@ -90,7 +90,7 @@ pub fn Folder.resume(
       @entries.push(:finished(pieces: planner.pieces_and_spares()))
       if cleans {
         reported = report.write(site, planner).models
-        @add(history.entry_for_sweep(planner, reported, judged.to_keep, @lists.keys()))
+        @add(history.entry_for_sweep(planner, reported, judged, @lists.keys()))
       }
     }
 

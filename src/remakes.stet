@@ -38,7 +38,7 @@ pub fn Remakes.new(
 
   var remakes = Remakes {}
   latest = Map.of_pairs(past.groups.map((id, group) => (group.keys().sorted(), id)))
-  for id, spare in past.spares {
+  for id, spare in past.judged.spares {
     var planned = List<Set<Photo>>()
     for build, placed in spare.builds {
       invariant are_buildable(site.stages, planned, policy.group_size())

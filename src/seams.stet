@@ -73,15 +73,15 @@ pub fn Seams.new(bridge_size: Size, max_tries: Size) -> Seams { Seams { bridge_s
 // Finds the seams between the pieces of earlier runs, with the joins that are remembered to have
 // failed there.
 pub fn Seams.recall(edit self, past: History) {
-  proved require @agree_with(past.pieces)
-  claim @agree_with(past.pieces)
+  proved require @agree_with(past.judged.pieces)
+  claim @agree_with(past.judged.pieces)
 
   @recalled = past.failed_joins.map(((join, failure)) => {
     RecalledFailure { sides: past.sides(join.left, join.right), join, failure }
   })
 
   for (join, _) in past.failed_joins { @assign_blame(join) }
-  @add_earlier_pieces(past.pieces, Set.of(past.pieces.keys()))
+  @add_earlier_pieces(past.judged.pieces, Set.of(past.judged.pieces.keys()))
 }
 
 // Finds the seams of those of `pieces` that are in `ids`, which earlier runs made.
