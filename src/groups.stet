@@ -9,6 +9,12 @@ pub spec fn is_buildable(stages: [Text], group: Set<Photo>, max_size: Int) -> Bo
   }
 }
 
+// Two groups have the same key if they're the very same group: they have the same photographs, in
+// any order. The tool would make the same of both.
+pub type GroupKey { photos: List<Photo> }
+
+pub fn GroupKey.new(group: Set<Photo>) -> GroupKey { GroupKey { photos: group.keys().sorted() } }
+
 // A group that's being gathered. Each addition is the photograph that overlaps the rest the most,
 // which keeps the group compact.
 pub type Group {

@@ -1,7 +1,7 @@
 // Makes new groups once the builds and joins have gone as far as they can. A group is anchored in a
 // model, and reaches from there into a smaller one, or to strays: photographs that were left out.
 import ./fates { Fate }
-import ./groups { Group, is_buildable }
+import ./groups { Group, GroupKey, is_buildable }
 import ./history { History }
 import ./ledger { Id, Piece }
 import ./policy { Policy }
@@ -18,9 +18,9 @@ pub type Regrouper {
   crossings: List<Sides> = [],
   // For each stray, a photograph of the model that it was last tried with.
   last_anchors: Map<Photo, Photo> = Map(),
-  built: Set<List<Photo>> = Set(),
+  built: Set<GroupKey> = Set(),
   // What each of this run's new groups has used, which counts in later runs once it's been built.
-  retries: Map<List<Photo>, Retry<Photo>> = Map(),
+  retries: Map<GroupKey, Retry<Photo>> = Map(),
 }
   claim @policy.is_workable()
   claim every method { @policy == old @policy }
@@ -77,7 +77,7 @@ data Lead { seed: Photo, neighbor: Photo, base: Id, matches: u32 }
 pub fn Regrouper.new(policy: Policy, first_groups: [Set<Photo>]) -> Regrouper {
   proved require policy.is_workable()
 
-  Regrouper { policy, built: Set.of(first_groups.map(group => group.keys().sorted())) }
+  Regrouper { policy, built: Set.of(first_groups.map(group => GroupKey(group))) }
 }
 
 pub fn Regrouper.note_join(edit self, parts: [Id], joined: Id) {
@@ -87,11 +87,11 @@ pub fn Regrouper.note_join(edit self, parts: [Id], joined: Id) {
 }
 
 pub fn Regrouper.retry_for(self, group: Set<Photo>) -> Retry<Photo>? {
-  @retries.get(group.keys().sorted())
+  @retries.get(GroupKey(group))
 }
 
 fn Regrouper.note_retry(edit self, group: Set<Photo>, take retry: Retry<Photo>) {
-  @retries[group.keys().sorted()] = retry
+  @retries[GroupKey(group)] = retry
 }
 
 // Takes over the groups that earlier runs are remembered to have built, and the tries that they
@@ -133,9 +133,7 @@ fn Regrouper.leads(self, site: Survey, all_fates: [Fate], tries: Tries) -> List<
 }
 
 // Returns false if the very same group has been built, since the tool would do the same again.
-pub fn Regrouper.note_if_new(edit self, group: Set<Photo>) -> Bool {
-  @built.put(group.keys().sorted())
-}
+pub fn Regrouper.note_if_new(edit self, group: Set<Photo>) -> Bool { @built.put(GroupKey(group)) }
 
 // Makes at most one group for each seam. It either bridges the two models, or takes photographs
 // over from a smaller one that fits nothing.

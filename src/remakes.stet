@@ -1,6 +1,6 @@
 // A spare is a piece that --clean removed because larger ones had all of its photographs. A later
 // run may be able to join it after all, and then builds its groups again, which uses no retry.
-import ./groups { is_buildable }
+import ./groups { GroupKey, is_buildable }
 import ./history { History }
 import ./ledger { Id, Piece }
 import ./policy { Policy }
@@ -13,7 +13,7 @@ data Remake { piece: Piece, groups: List<Set<Photo>> }
 pub type Remakes {
   waiting: Map<Id, Remake> = Map(),
   // For each of those groups that this run has begun, the spare that it's for.
-  begun: Map<List<Photo>, Id> = Map(),
+  begun: Map<GroupKey, Id> = Map(),
 }
 
 pub spec fn Remakes.fit(self, stages: [Text], group_size: Int) -> Bool {
@@ -37,7 +37,7 @@ pub fn Remakes.new(
   claim result.fit(site.stages, policy.group_size())
 
   var remakes = Remakes {}
-  latest = Map.of_pairs(past.groups.map((id, group) => (group.keys().sorted(), id)))
+  latest = Map.of_pairs(past.groups.map((id, group) => (GroupKey(group), id)))
   for id, spare in past.judged.spares {
     var planned = List<Set<Photo>>()
     for build, placed in spare.builds {
@@ -45,7 +45,7 @@ pub fn Remakes.new(
 
       // A group that has been built again since is done, however that went.
       group = past.groups.get(build) else placed
-      if latest.get(group.keys().sorted()) is some(later) and later != build { continue }
+      if latest.get(GroupKey(group)) is some(later) and later != build { continue }
       if past.groups.has(build) and can_build(site, policy, group) {
         planned.push(group)
       } else {
@@ -96,7 +96,7 @@ pub fn Remakes.next_round(
   for id in @joinable(policy, pieces, known) {
     if @waiting.get(id) is some(other) and taken.has_any(other.piece.photos) { continue }
     remake = @waiting.swap_remove(id) else continue
-    for group in remake.groups { @begun[group.keys().sorted()] = id }
+    for group in remake.groups { @begun[GroupKey(group)] = id }
     round.extend(remake.groups)
     taken.add_all(remake.piece.photos)
   }
@@ -124,4 +124,4 @@ fn Remakes.joinable(self, policy: Policy, pieces: Map<Id, Piece>, known: Seams) 
 }
 
 // The spare that this group is being built again for.
-pub fn Remakes.spare_for(self, group: Set<Photo>) -> Id? { @begun.get(group.keys().sorted()) }
+pub fn Remakes.spare_for(self, group: Set<Photo>) -> Id? { @begun.get(GroupKey(group)) }
