@@ -107,85 +107,156 @@ pub fn divide(
     placed.add_all(model)
   }
 
-  var groups = List<Set<Photo>>(), grouped = placed.union(left_out)
-  spec earlier = grouped
-  prove every photo in earlier {
-    photo < site.size() and (left_out.has(photo) or any model in models { model.has(photo) })
-  }
-
-  for seed in 0..site.size() {
-    invariant every group in groups { is_buildable(site.stages, group, group_size) }
-    invariant every photo in grouped { is_covered(earlier, groups, photo) and photo < site.size() }
-
-    is_beside_model = site.overlaps_of(seed).any(overlap => placed.has(overlap.other))
-    if grouped.has(seed) or not is_beside_model { continue }
-    model = models[largest_beside(site, models, seed) else continue]
-    var group = Group.around(site, seed)
-    group.grow_to(site, 1 + anchor_size, photo => model.has(photo))
-    group.grow_to(site, group_size, photo => not grouped.has(photo))
-
-    // If the new photographs lie between two models, this may spare a group to close the gap.
-    size = min(group_size, group.photos.size + anchor_size)
-    group.grow_to(site, size, photo => placed.has(photo) and not model.has(photo))
-    grouped.add_all(group.photos)
-    groups.push(group.photos)
-  }
-
-  var parent = 0
-  for start in 0..site.size() {
-    invariant every group in groups { is_buildable(site.stages, group, group_size) }
-    invariant every photo in grouped { is_covered(earlier, groups, photo) and photo < site.size() }
-    invariant every photo in 0..start { site.overlaps_of(photo).is_empty() or grouped.has(photo) }
-
-    // Spreads outward, by surrounding each group in turn.
-    while parent < groups.size {
-      invariant every group in groups { is_buildable(site.stages, group, group_size) }
-      invariant every photo in grouped { is_covered(earlier, groups, photo) }
-      invariant every photo in 0..start { site.overlaps_of(photo).is_empty() or grouped.has(photo) }
-      invariant every photo in grouped { photo < site.size() }
-      invariant grouped.size <= site.size() by {
-        pigeonhole_in_range(grouped.keys(), photo => photo, 0, site.size())
-      }
-
-      decreases (site.size() - grouped.size, groups.size - parent)
-
-      seed = closest_neighbor(site, groups[parent], grouped) else {
-        parent += 1
-        continue
-      }
-
-      var group = Group.around(site, seed)
-      group.grow_to(site, 1 + anchor_size, photo => groups[parent].has(photo))
-      group.grow_to(site, group_size, photo => not grouped.has(photo))
-      spec before = grouped
-      grouped.add_all(group.photos)
-      prove grouped.has(seed) and not before.has(seed)
-      prove grouped.size > before.size by {
-        pigeonhole(before.keys(), photo => photo, grouped.keys())
-      }
-
-      groups.push(group.photos)
-    }
-
-    if grouped.has(start) or site.overlaps_of(start).is_empty() { continue }
-    var first = Group.around(site, start)
-    first.grow_to(site, group_size, photo => not grouped.has(photo))
-
-    // A new photograph can't be built alone, even if all of those around it were left out.
-    if first.photos.size == 1 { first.grow_to(site, 1 + anchor_size, _ => true) }
-    grouped.add_all(first.photos)
-    groups.push(first.photos)
+  var wanted = Set<Photo>()
+  for photo in 0..site.size() {
+    if not placed.has(photo) and not left_out.has(photo) { wanted.add(photo) }
   }
 
   prove every photo in 0..site.size() {
-    site.overlaps_of(photo).is_empty() or is_covered(earlier, groups, photo)
+    wanted.has(photo) or left_out.has(photo) or any model in models { model.has(photo) }
   }
 
-  groups
+  var division = Division(site, group_size, anchor_size, wanted)
+  division.grow_from_models(site, models, placed)
+  division.cover_the_rest(site)
+  prove every photo in wanted { division.wanted.has(photo) }
+  division.groups
 }
 
-spec fn is_covered(earlier: Set<Photo>, groups: [Set<Photo>], photo: Photo) -> Bool {
-  earlier.has(photo) or any group in groups { group.has(photo) }
+// Divides just these photographs, as if no model had been made yet.
+pub fn divide_only(
+  site: Survey,
+  group_size: Size,
+  anchor_size: Size,
+  photos: Set<Photo>,
+) -> List<Set<Photo>> {
+  require anchor_size < group_size
+  claim terminates
+  claim every group in result { is_buildable(site.stages, group, group_size) }
+
+  var division = Division(site, group_size, anchor_size, photos)
+  division.cover_the_rest(site)
+  division.groups
+}
+
+// The groups that have been made so far of the `wanted` photographs.
+type Division {
+  group_size: Size,
+  anchor_size: Size,
+  groups: List<Set<Photo>> = [],
+  ungrouped: Set<Photo>,
+  // How many of the groups are known to have no ungrouped neighbor.
+  surrounded: Size = 0,
+  wanted: ProofOnly<Set<Photo>>,
+  stages: ProofOnly<List<Text>>,
+}
+  claim @anchor_size < @group_size
+  claim every group in @groups { is_buildable(@stages, group, @group_size) }
+  claim every photo in @wanted {
+    @ungrouped.has(photo) or any group in @groups { group.has(photo) }
+  }
+  claim every method {
+    @group_size == old @group_size and @stages == old @stages and identical(@wanted, old @wanted)
+  }
+
+  claim every method {
+    every photo in @ungrouped { (old @ungrouped).has(photo) }
+  }
+
+fn Division.new(site: Survey, group_size: Size, anchor_size: Size, wanted: Set<Photo>) -> Division {
+  proved require anchor_size < group_size
+
+  Division {
+    group_size,
+    anchor_size,
+    ungrouped: wanted,
+    wanted: proof_only(wanted),
+    stages: proof_only(site.stages),
+  }
+}
+
+fn Division.add(edit self, group: Set<Photo>) {
+  proved require is_buildable(@stages, group, @group_size)
+  claim every photo in group { not @ungrouped.has(photo) }
+  claim if any photo in group { (old @ungrouped).has(photo) } {
+    @ungrouped.size < old @ungrouped.size
+  }
+
+  for photo in group {
+    invariant @ungrouped.size <= old @ungrouped.size
+    invariant identical(@ungrouped, old @ungrouped) or @ungrouped.size < old @ungrouped.size
+
+    @ungrouped.swap_remove(photo)
+  }
+
+  @groups.push(group)
+}
+
+// Gathers a group around `seed` that borrows from `base`, so that the two can be joined.
+fn Division.gather(self, site: Survey, seed: Photo, base: Set<Photo>) -> Group {
+  proved require @stages == site.stages and seed < site.size() and site.has_stage(seed)
+  claim result.stages == @stages and result.photos.has(seed) and result.photos.size <= @group_size
+
+  var group = Group.around(site, seed)
+  group.grow_to(site, 1 + @anchor_size, photo => base.has(photo))
+  group.grow_to(site, @group_size, photo => @ungrouped.has(photo))
+  group
+}
+
+// Groups the photographs that are next to earlier runs' models, which have `placed` between them.
+fn Division.grow_from_models(edit self, site: Survey, models: [Set<Photo>], placed: Set<Photo>) {
+  proved require @stages == site.stages
+
+  for seed in 0..site.size() {
+    if not @ungrouped.has(seed) { continue }
+    if not site.overlaps_of(seed).any(overlap => placed.has(overlap.other)) { continue }
+    model = models[largest_beside(site, models, seed) else continue]
+    var group = @gather(site, seed, model)
+
+    // If the new photographs lie between two models, this may spare a group to close the gap.
+    size = min(@group_size, group.photos.size + @anchor_size)
+    group.grow_to(site, size, photo => placed.has(photo) and not model.has(photo))
+    @add(group.photos)
+  }
+}
+
+// Spreads from the groups that there are, and then begins each area that they don't reach.
+fn Division.cover_the_rest(edit self, site: Survey) {
+  proved require @stages == site.stages
+  claim every photo in 0..site.size() {
+    site.overlaps_of(photo).is_empty() or not @ungrouped.has(photo)
+  }
+
+  for start in 0..site.size() {
+    @spread(site)
+    if @ungrouped.has(start) and not site.overlaps_of(start).is_empty() { @begin_area(site, start) }
+  }
+}
+
+// Spreads outward, by surrounding each group in turn.
+fn Division.spread(edit self, site: Survey) {
+  proved require @stages == site.stages
+
+  while @surrounded < @groups.size {
+    decreases (@ungrouped.size, @groups.size - @surrounded)
+
+    if closest_neighbor(site, @groups[@surrounded], @ungrouped) is some(seed) {
+      @add(@gather(site, seed, @groups[@surrounded]).photos)
+    } else {
+      @surrounded += 1
+    }
+  }
+}
+
+fn Division.begin_area(edit self, site: Survey, start: Photo) {
+  proved require @stages == site.stages and start < site.size() and site.has_stage(start)
+  claim not @ungrouped.has(start)
+
+  var group = @gather(site, start, base: Set())
+
+  // A new photograph can't be built alone, even if all of those around it were left out.
+  if group.photos.size == 1 { group.grow_to(site, 1 + @anchor_size, _ => true) }
+  @add(group.photos)
 }
 
 // Finds the largest model that has placed a neighbor of this photograph.
@@ -204,16 +275,16 @@ fn largest_beside(site: Survey, models: [Set<Photo>], photo: Photo) -> Size? {
 }
 
 // Returns the ungrouped photograph that has the strongest overlap with one of `group`.
-fn closest_neighbor(site: Survey, group: Set<Photo>, grouped: Set<Photo>) -> Photo? {
+fn closest_neighbor(site: Survey, group: Set<Photo>, ungrouped: Set<Photo>) -> Photo? {
   proved require every photo in group { photo < site.size() }
   claim if result is some(seed) {
-    seed < site.size() and site.has_stage(seed) and not grouped.has(seed)
+    seed < site.size() and site.has_stage(seed) and ungrouped.has(seed)
   }
 
   var best: Photo? = none, most_matches: u32 = 0
   for photo in group {
     for overlap in site.overlaps_of(photo) {
-      if overlap.matches > most_matches and not grouped.has(overlap.other) {
+      if overlap.matches > most_matches and ungrouped.has(overlap.other) {
         (best, most_matches) = (overlap.other, overlap.matches)
       }
     }

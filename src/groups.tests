@@ -57,3 +57,7 @@ test "photographs that were left out are only taken by a new one that has no oth
   expect divide(sites.trench(6), 6, 2, [], stretch(0, 4)) == [stretch(4, 6)]
   expect divide(sites.trench(5), 6, 2, [], stretch(0, 4)) == [stretch(2, 5)]
 }
+
+test "part of a site can be divided by itself" {
+  expect divide_only(sites.trench(20), 6, 2, stretch(5, 15)) == [stretch(5, 11), stretch(9, 15)]
+}

@@ -49,7 +49,8 @@ pub fn Remakes.new(
       if past.groups.has(build) and can_build(site, policy, group) {
         planned.push(group)
       } else {
-        planned.extend(divide(site, policy, group).filter(smaller => note_if_new(smaller)))
+        smaller = groups.divide_only(site, policy.group_size(), policy.anchor_size(), group)
+        planned.extend(smaller.filter(part => note_if_new(part)))
       }
     }
 
@@ -67,15 +68,6 @@ fn can_build(site: Survey, policy: Policy, group: Set<Photo>) -> Bool {
   1 <= group.size <= policy.group_size()
     and group.all(photo => photo < site.size() and site.has_stage(photo))
     and group.all(photo => site.stages[photo] == site.stages[group.key_at(0)])
-}
-
-// Makes groups of just these photographs, for a group that can't be built as it was.
-fn divide(site: Survey, policy: Policy, photos: Set<Photo>) -> List<Set<Photo>> {
-  proved require policy.is_workable()
-  claim every group in result { is_buildable(site.stages, group, policy.group_size()) }
-
-  others = List<Photo>.filled_by(site.size(), photo => photo).filter(photo => not photos.has(photo))
-  groups.divide(site, policy.group_size(), policy.anchor_size(), left_out: Set.of(others))
 }
 
 // Returns the groups of the spares that could be joined now, if they were still there. Of those
