@@ -7,6 +7,7 @@ import ./models { Judgment }
 import ./planner { Outcome, Planner }
 import ./regroup { Retry }
 import ./seams { FailedJoin, Sides }
+import ./spares
 import ./survey { Photo, Survey, all_from }
 
 // What's kept from earlier runs. It's empty for a new one.
@@ -80,7 +81,7 @@ pub fn entry_for(
         seam: retry.seam,
         anchor: retry.anchor.map(photo => copy site.name(photo)),
       }),
-      remakes: plan.spare_for(group),
+      remakes: plan.spares.remade_by(group),
       files: if setback is none { files } else { none },
     })
     :join(join) => :join(journal.Join {
@@ -103,11 +104,10 @@ pub fn entry_for_sweep(plan: Planner, reported: Set<Id>, judged: Judgment, prese
       == (present.has(id) and not reported.has(id) and not judged.must_keep(id))
   }
 
-  spares = plan.record.pieces.keys().filter(id => not reported.has(id))
   :cleaned(Cleaning {
     removed: present.filter(id => not reported.has(id) and not judged.must_keep(id)),
     reported: reported.keys(),
-    spares: spares.map(id => journal.Spare { id }),
+    spares: spares.among(plan.record.pieces, reported),
   })
 }
 

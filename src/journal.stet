@@ -47,11 +47,11 @@ pub data Join {
 // A file that a model had when its job ended. `name` is its path within the model's folder.
 pub data File { name: Text, size: Int }
 
-pub data Cleaning { removed: List<Id>, reported: List<Id>, spares: List<Spare> }
+pub data Cleaning { removed: List<Id>, reported: List<Id>, spares: List<SavedId> }
 
-// A piece that wasn't reported, as larger ones had all of its photographs.
-pub data Spare { id: Id }
-pub Spare is Json { removed = ["awaited_join"] }
+// Just a number, in the form that every version's record has for a spare's.
+pub data SavedId { id: Id }
+pub SavedId is Json { removed = ["awaited_join"] }
 
 // The jobs whose models may be removed once this entry is in the record. A stop can leave any part
 // of those, so no later run uses them.

@@ -54,7 +54,7 @@ test "a folder that has other things, and no record, is refused" {
 test "an older version's cleaning is read" {
   line = `{"cleaned":{"removed":[2],"reported":[1],"spares":[{"id":2,"awaited_join":9}]}}`
   expect json.decode_saved<Entry>(line) is :cleaned(cleaning)
-    and cleaning.spares == [Spare { id: 2 }]
+    and cleaning.spares == [SavedId { id: 2 }]
 }
 
 test "a join that removes nothing is recorded as it was before there was --clean" {

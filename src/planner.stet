@@ -2,15 +2,15 @@
 import ./counts
 import ./fates { Fate, Reason }
 import ./gaps
-import ./groups { is_buildable }
+import ./groups { GroupKey, is_buildable }
 import ./history { History }
 import ./ledger {
   Flaw, Id, Job, Join, Ledger, Piece, Rules, are_apart, is_acceptable, is_placed, is_placed_in,
 }
 import ./policy { Policy }
 import ./regroup { Regrouper, Retry }
-import ./remakes { Remakes }
 import ./seams { FailedJoin, Seams }
+import ./spares { Spares }
 import ./survey { Photo, Survey }
 
 // How a run of the tool ended.
@@ -30,15 +30,13 @@ pub type Planner {
   pub readonly record: Ledger,
   pub readonly seams: Seams,
   pub readonly is_finished: Bool = false,
+  pub readonly spares: Spares,
   regrouper: Regrouper,
-  remakes: Remakes,
   waiting: Deque<Set<Photo>> = Deque(),
   // Jobs to run again with all of the memory. Nothing overtakes them, so their pieces stay free.
   reruns: Deque<Job> = Deque(),
   // For each photograph that a build has left out, the latest reason.
   pub readonly misses: Map<Photo, Reason> = Map(),
-  // Pieces of earlier runs that were removed as needless, and still count as having been made.
-  spares: List<Id> = [],
   // The survey that the plan was made for, which every later call has to pass.
   pub readonly site: ProofOnly<Survey>,
 }
@@ -52,7 +50,7 @@ pub type Planner {
   // The ledger will accept any job that's planned from these, once there's room for it.
   claim @regrouper.policy == @policy and @seams.bridge_size == @policy.min_shared
   claim every group in @waiting { is_buildable(@record.stages, group, @policy.group_size()) }
-  claim @remakes.fit(@record.stages, @policy.group_size())
+  claim @spares.fit(@record.stages, @policy.group_size())
   claim @seams.agree_with(@record.pieces)
   claim every job in @reruns {
     @record.is_free_to_run(job) and job.memory == @policy.memory_limit
@@ -110,7 +108,7 @@ pub spec fn Planner.work_left(self) -> (Int, Int, Int, Int, Int) {
   claim result.0 >= 0 and result.1 >= 0 and result.2 >= 0 and result.3 >= 0 and result.4 >= 0
 
   (
-    @regrouper.tries_left(@site.size()) + @remakes.left(),
+    @regrouper.tries_left(@site.size()) + @spares.left(),
     @builds_left(),
     @record.pieces.size,
     @seams.tries_left(),
@@ -144,20 +142,21 @@ pub fn Planner.new(site: Survey, policy: Policy, past: History = History {}) -> 
   rules = Rules { min_shared, memory_limit, max_jobs }
   first_groups = plan_groups(site, policy, past)
   var known_seams = Seams.new(min_shared, 1 + Int(policy.retries))
-  var regrouper = Regrouper.new(policy, first_groups)
   known_seams.recall(past)
+  var known_groups = Set.of(first_groups.map(group => GroupKey(group)))
+  for _, group in past.groups { known_groups.add(GroupKey(group)) }
+  known_spares = Spares.new(site, policy, past, edit known_groups)
+  var regrouper = Regrouper.new(policy, known_groups)
   regrouper.recall(past)
-  planned_remakes = Remakes.new(site, policy, past, group => regrouper.note_if_new(group))
 
   Planner {
     policy,
     record: Ledger.new(rules, site.stages, past.judged.pieces, past.next_id),
     seams: known_seams,
+    spares: known_spares,
     regrouper,
-    remakes: planned_remakes,
     waiting: Deque.of(first_groups),
     misses: past.misses,
-    spares: past.judged.spares.keys(),
     site: proof_only(site),
   }
 }
@@ -212,8 +211,10 @@ pub fn Planner.start_next(edit self, site: Survey) -> (Id, Job)? {
   if @is_finished { return none }
 
   // Regrouping waits until all else is done, as two pieces may yet be joined by way of a third.
+  // That may be a spare, so those come first.
   if @record.running.is_empty() and @propose() is none {
-    @regroup(site)
+    @remake_spares(site)
+    if @waiting.is_empty() { @regroup(site) }
     @is_finished = @waiting.is_empty()
     if @is_finished { return none }
   }
@@ -230,21 +231,20 @@ pub fn Planner.start_next(edit self, site: Survey) -> (Id, Job)? {
   (id, job)
 }
 
-fn Planner.regroup(edit self, site: Survey) {
+fn Planner.remake_spares(edit self, site: Survey) {
   proved require identical(site, @site) and not @is_finished
-  claim identical(self, Planner {
-    ..old self,
-    regrouper: @regrouper,
-    remakes: @remakes,
-    waiting: @waiting,
-  })
-
+  claim identical(self, Planner { ..old self, spares: @spares, waiting: @waiting })
   claim @waiting.size >= old @waiting.size
   claim @work_left() <= (old self).work_left()
 
-  // A piece that --clean has removed would have been joined before any retry was used.
-  @queue_builds(@remakes.next_round(site, @policy, @record.pieces, @seams))
-  if not @waiting.is_empty() { return }
+  @queue_builds(@spares.next_round(site, @policy, @record.pieces, @seams))
+}
+
+fn Planner.regroup(edit self, site: Survey) {
+  proved require identical(site, @site) and not @is_finished
+  claim identical(self, Planner { ..old self, regrouper: @regrouper, waiting: @waiting })
+  claim @waiting.size >= old @waiting.size
+  claim @work_left() <= (old self).work_left()
 
   all_fates = @fates(site)
   @queue_builds(@regrouper.cross_seams(site, @record.pieces, @seams, all_fates))
@@ -342,13 +342,10 @@ pub fn Planner.join_memory(self, left: Id, right: Id) -> Size? {
   @policy.join_memory(@size_of_both(left, right))
 }
 
-pub fn Planner.pieces_and_spares(self) -> List<Id> { @record.pieces.keys() + @spares }
+pub fn Planner.pieces_and_spares(self) -> List<Id> { @record.pieces.keys() + @spares.ids() }
 
 // Returns none for one of the first groups.
 pub fn Planner.retry_for(self, group: Set<Photo>) -> Retry<Photo>? { @regrouper.retry_for(group) }
-
-// Returns none unless the group is to make a removed piece again.
-pub fn Planner.spare_for(self, group: Set<Photo>) -> Id? { @remakes.spare_for(group) }
 
 // What `finish` will make of this outcome.
 pub fn Planner.verdict(self, id: Id, outcome: Outcome) -> Setback? {
@@ -438,7 +435,7 @@ pub fn Planner.finish(edit self, id: Id, outcome: Outcome) -> Setback? {
   match job.work {
     :build(group) => {
       note_misses(edit @misses, @record.pieces, id, group, setback)
-      if @spare_for(group) is some(spare) { @seams.note_remake(spare, id) }
+      @spares.note_build(id, group, edit @seams)
       if setback is none { @seams.add_piece(@record.pieces, id, []) }
     }
     :join(join) => if setback is some(cause) {

@@ -74,10 +74,11 @@ fn Tries.use_one(edit self, group: Set<Photo>, base: Set<Photo>) {
 // A place to begin a group: `seed` overlaps `neighbor`, whose home is the piece `base`.
 data Lead { seed: Photo, neighbor: Photo, base: Id, matches: u32 }
 
-pub fn Regrouper.new(policy: Policy, first_groups: [Set<Photo>]) -> Regrouper {
+// `built` has the groups that have been built or planned already.
+pub fn Regrouper.new(policy: Policy, take built: Set<GroupKey>) -> Regrouper {
   proved require policy.is_workable()
 
-  Regrouper { policy, built: Set.of(first_groups.map(group => GroupKey(group))) }
+  Regrouper { policy, built }
 }
 
 pub fn Regrouper.note_join(edit self, parts: [Id], joined: Id) {
@@ -94,10 +95,8 @@ fn Regrouper.note_retry(edit self, group: Set<Photo>, take retry: Retry<Photo>) 
   @retries[GroupKey(group)] = retry
 }
 
-// Takes over the groups that earlier runs are remembered to have built, and the tries that they
-// used.
+// Takes over the tries that earlier runs are remembered to have used.
 pub fn Regrouper.recall(edit self, past: History) {
-  for _, group in past.groups { _ = @note_if_new(group) }
   @crossings.extend(past.crossings)
   for retry in past.retries {
     edit tries = if retry.seam is none { @stray_tries } else { @seam_tries }
@@ -133,7 +132,7 @@ fn Regrouper.leads(self, site: Survey, all_fates: [Fate], tries: Tries) -> List<
 }
 
 // Returns false if the very same group has been built, since the tool would do the same again.
-pub fn Regrouper.note_if_new(edit self, group: Set<Photo>) -> Bool { @built.put(GroupKey(group)) }
+fn Regrouper.note_if_new(edit self, group: Set<Photo>) -> Bool { @built.put(GroupKey(group)) }
 
 // Makes at most one group for each seam. It either bridges the two models, or takes photographs
 // over from a smaller one that fits nothing.

@@ -100,9 +100,9 @@ pub fn Seams.add_earlier_pieces(edit self, pieces: Map<Id, Piece>, ids: Set<Id>)
   @close_inner_seams(pieces)
 }
 
-// The joins that a spare failed count for the piece `id`, which is built from one of its groups.
-pub fn Seams.note_remake(edit self, spare: Id, id: Id) {
-  for edit earlier in @recalled { earlier.sides.note_join([spare], id) }
+// The joins of earlier runs that count against any of `parts` now count against `heir` too.
+pub fn Seams.pass_on_failures(edit self, parts: [Id], heir: Id) {
+  for edit earlier in @recalled { earlier.sides.note_join(parts, heir) }
 }
 
 // A model that's restored may cover all of those that were made in its place.
@@ -138,7 +138,7 @@ pub fn Seams.add_piece(edit self, pieces: Map<Id, Piece>, id: Id, parts: [Id]) {
     }
   }
 
-  for edit earlier in @recalled { earlier.sides.note_join(parts, id) }
+  @pass_on_failures(parts, id)
   photos = pieces[id].photos
   for other_id, other in pieces {
     invariant every sides, seam in @between {
