@@ -11,7 +11,7 @@ fn work_well(edit folder: Folder, site: Survey, policy: Policy = no_retries) -> 
 }
 
 fn largest(plan: Planner) -> Int {
-  plan.record.pieces.map((_, piece) => piece.photos.size).max() else 0
+  plan.ledger.pieces.map((_, piece) => piece.photos.size).max() else 0
 }
 
 // The groups are 0..8, 4..12 and 8..16, so no photograph is missing without the second.
@@ -48,7 +48,7 @@ test "new photographs between two models are joined to both, with no retries" {
 fn is_whole(site: Survey, plan: Planner) -> Bool {
   site.stages.size == List<Photo>.filled_by(site.size(), photo => photo).count(photo => {
     area = graph.reachable([photo], at => site.overlaps_of(at).map(overlap => overlap.other))
-    area.size == 1 or plan.record.pieces.any((_, piece) => piece.photos.has_all(area))
+    area.size == 1 or plan.ledger.pieces.any((_, piece) => piece.photos.has_all(area))
   })
 }
 

@@ -66,11 +66,11 @@ pub fn entry_for(
   // With --clean, a join that succeeds removes its two pieces. No other job removes anything.
   claim every piece: Id {
     result.removals().has(piece)
-      == (cleans and plan.verdict(id, outcome) is none and plan.record.running[id].takes(piece))
+      == (cleans and plan.verdict(id, outcome) is none and plan.ledger.running[id].takes(piece))
   }
 
   setback = plan.verdict(id, outcome)
-  match plan.record.running[id].work {
+  match plan.ledger.running[id].work {
     :build(group) => :build(Build {
       id,
       setback,
@@ -107,7 +107,7 @@ pub fn entry_for_sweep(plan: Planner, reported: Set<Id>, judged: Judgment, prese
   :cleaned(Cleaning {
     removed: present.filter(id => not reported.has(id) and not judged.must_keep(id)),
     reported: reported.keys(),
-    spares: spares.among(plan.record.pieces, reported),
+    spares: spares.among(plan.ledger.pieces, reported),
   })
 }
 

@@ -8,7 +8,7 @@ import ./sites { RoughSite }
 const no_retries = Policy { ..usual, retries: 0, max_jobs: 1 }
 
 fn sizes(plan: Planner) -> List<Int> {
-  plan.record.pieces.map((_, piece) => Int(piece.photos.size)).sorted()
+  plan.ledger.pieces.map((_, piece) => Int(piece.photos.size)).sorted()
 }
 
 fn work_well(edit folder: Folder, site: Survey, policy: Policy = no_retries) -> Planner {
@@ -296,8 +296,8 @@ test "whatever kept pieces from being joined, cleaning costs a resume no join" (
   }
 
   for id in report.write(site, plans[0]).models {
-    plain = plans[0].record.pieces[id]
-    expect plans[2].record.pieces.any((_, piece) => piece.photos.has_all(plain.photos))
+    plain = plans[0].ledger.pieces[id]
+    expect plans[2].ledger.pieces.any((_, piece) => piece.photos.has_all(plain.photos))
   }
 
   again = folders[1].resume(site, easy, seed, (_, _, _) => panic("no job is run"))
@@ -335,7 +335,7 @@ test "putting wrong stages back restores every model that they set aside" (
   restored = folder.resume(site, usual, seed, (_, _, given) => :placed(given), stop_after: 0)
   for id, names in spoiled {
     expect folder.lists.get(id) == names
-    expect restored.record.pieces.any((_, piece) => piece.photos.has_all(listed(site, names)))
+    expect restored.ledger.pieces.any((_, piece) => piece.photos.has_all(listed(site, names)))
   }
 }
 
@@ -345,7 +345,7 @@ test "putting a blank stage column back costs no job" (rough: RoughSite, seed: u
 
 // The run with no stages finished with no pieces, which had the next one look for gaps again.
 test "a run that a slip left with nothing to do unsettles no gap" {
-  blank_and_put_back(RoughSite { size: 37, gaps: [], strays: [(36, 0, 1)], changes: [] }, 2)
+  blank_and_put_back(RoughSite { size: 37, gaps: [], extra_overlaps: [(36, 0, 1)], changes: [] }, 2)
 }
 
 fn blank_and_put_back(rough: RoughSite, seed: u64) {
@@ -387,7 +387,7 @@ fn folder_with_a_spare(retries: u8) -> Folder {
   for seed in 0..100 {
     var folder = Folder {}
     plan = folder.resume(chain(), policy, u64(seed), (_, _, given) => :placed(given), cleans: true)
-    if plan.record.pieces.has(3) and not folder.lists.has(3) { return folder }
+    if plan.ledger.pieces.has(3) and not folder.lists.has(3) { return folder }
   }
 
   panic("in some order, job 3 ends too late to be joined")

@@ -18,7 +18,7 @@ pub type Entry =
   | build(Build)
   | join(Join)
   | finished(pieces: List<Id>)  // A run had nothing left to do.
-  | cleaned(Cleaning)           // It then removed the models that its report didn't list.
+  | cleaned(Cleaning)           // It then removed all models but those reported or set aside.
 
 pub Entry is Json { is_saved = true }
 

@@ -1,4 +1,4 @@
-// The record of finished pieces and running jobs. Every job starts and ends here, so the rules hold
+// The ledger of finished pieces and running jobs. Every job starts and ends here, so the rules hold
 // whatever the planner proposes and whatever the tool answers.
 import ./counts
 import ./survey { Photo, all_from }

@@ -76,8 +76,8 @@ fn Account.expect_is_new(self, site: Survey, job: Job) {
 
 fn Account.expect_is_true(self, site: Survey, plan: Planner) {
   tops = @jobs.keys().filter(id => @is_sound(site, id) and not @is_inside_sound(site, id))
-  expect Set.of(plan.record.pieces.keys()) == Set.of(tops)
-  for id, piece in plan.record.pieces { expect @jobs[id].model() == piece.photos }
+  expect Set.of(plan.ledger.pieces.keys()) == Set.of(tops)
+  for id, piece in plan.ledger.pieces { expect @jobs[id].model() == piece.photos }
   for photo, fate in plan.fates(site) {
     :left_out(reason) = fate else continue
     expect not (plan.is_finished and reason is :not_reached)
@@ -125,19 +125,19 @@ test "the rules hold when some of the runs have --clean" (rough: RoughSite, seed
 // The failed bridge of a model that was set aside came back onto a seam as the parts grew. That run
 // didn't count it, and the next one did.
 test "a set-aside model's failed join is reported the same by every run" {
-  live_through(RoughSite { size: 70, gaps: [], strays: [], changes: [] }, 0)
+  live_through(RoughSite { size: 70, gaps: [], extra_overlaps: [], changes: [] }, 0)
 }
 
 // A build that an earlier run had forgotten kept the gaps open after a later one had finished.
 test "a run that finishes settles what the stopped ones before it forgot" {
-  live_through(RoughSite { size: 70, gaps: [9], strays: [], changes: [0, 1] }, 1)
+  live_through(RoughSite { size: 70, gaps: [9], extra_overlaps: [], changes: [0, 1] }, 1)
 }
 
 // A piece that was removed passed its failed joins on to an earlier build of the same group, but
 // only in the next run.
 test "a removed piece's failed joins are reported the same by every run" {
   live_through(
-    RoughSite { size: 33, gaps: [16, 18], strays: [], changes: [22] },
+    RoughSite { size: 33, gaps: [16, 18], extra_overlaps: [], changes: [22] },
     1,
     may_clean: true,
   )
@@ -145,12 +145,22 @@ test "a removed piece's failed joins are reported the same by every run" {
 
 // One of its builds was in another piece, which was then removed in turn.
 test "a removed piece isn't made again a second time" {
-  live_through(RoughSite { size: 22, gaps: [], strays: [], changes: [2, 0] }, 17, may_clean: true)
+  live_through(
+    RoughSite { size: 22, gaps: [], extra_overlaps: [], changes: [2, 0] },
+    17,
+    may_clean: true,
+  )
 }
 
 // Job 72 repeats job 16's group while that's set aside, and is removed before it's restored.
 test "a removed piece is made again even if an earlier build had its group" {
-  rough = RoughSite { size: 70, gaps: [2, 5], strays: [(16, 29, 86)], changes: [0, 8, 57, 53] }
+  rough = RoughSite {
+    size: 70,
+    gaps: [2, 5],
+    extra_overlaps: [(16, 29, 86)],
+    changes: [0, 8, 57, 53],
+  }
+
   live_through(rough, 4, may_clean: true)
 }
 

@@ -30,13 +30,13 @@ spec fn share(pieces: Map<Id, Piece>, all_fates: [Fate], models: (Id, Id), photo
 }
 
 pub fn find(site: Survey, plan: Planner, all_fates: [Fate]) -> List<WeakLink> {
-  proved require all_fates.size == site.size() and fates.agree_with(plan.record.pieces, all_fates)
+  proved require all_fates.size == site.size() and fates.agree_with(plan.ledger.pieces, all_fates)
   claim never panics
   claim every link in result { is_contact(all_fates, link.models, link.near) }
 
   // There's a link for any two listed models that have placed the same photograph.
   claim every a: Id, b: Id, photo: Photo {
-    if share(plan.record.pieces, all_fates, (a, b), photo) {
+    if share(plan.ledger.pieces, all_fates, (a, b), photo) {
       any link in result { link.models == (a, b) }
     }
   }
@@ -52,7 +52,7 @@ pub fn find(site: Survey, plan: Planner, all_fates: [Fate]) -> List<WeakLink> {
     }
   }
 
-  sharing = shared_contacts(plan.record.pieces, all_fates)
+  sharing = shared_contacts(plan.ledger.pieces, all_fates)
   for models, near in sharing {
     invariant every pair, link in found {
       link.models == pair and is_contact(all_fates, pair, link.near)
@@ -140,7 +140,7 @@ fn contacts_through_left_out(
   plan: Planner,
   all_fates: [Fate],
 ) -> Map<(Id, Id), Photo> {
-  proved require all_fates.size == site.size() and fates.agree_with(plan.record.pieces, all_fates)
+  proved require all_fates.size == site.size() and fates.agree_with(plan.ledger.pieces, all_fates)
   claim never panics
   claim every models, near in result { is_contact(all_fates, models, near) }
 
@@ -158,7 +158,7 @@ fn contacts_through_left_out(
     }
 
     prove every model, near in around {
-      all_fates.has(:placed(model)) and near < site.size() and plan.record.pieces.has(model)
+      all_fates.has(:placed(model)) and near < site.size() and plan.ledger.pieces.has(model)
     }
 
     largest = around.keys().max_by(model => plan.size_of(model)) else continue
@@ -191,7 +191,7 @@ fn patch_around(site: Survey, all_fates: [Fate], start: Photo) -> Set<Photo> {
 }
 
 fn explain(plan: Planner, models: (Id, Id), near: Photo, is_direct: Bool) -> WeakLink {
-  proved require plan.record.pieces.has(models.0) and plan.record.pieces.has(models.1)
+  proved require plan.ledger.pieces.has(models.0) and plan.ledger.pieces.has(models.1)
 
   seam = plan.seams.between.get(models)
   shared = seam?.shared.size else 0

@@ -67,8 +67,8 @@ test "models that touch have a link, which tells what the tool did" (rough: Roug
 
   all_fates = plan.fates(site)
   found = find(site, plan, all_fates)
-  for a, first in plan.record.pieces {
-    for b, second in plan.record.pieces {
+  for a, first in plan.ledger.pieces {
+    for b, second in plan.ledger.pieces {
       if a >= b or not all_fates.has(:placed(a)) or not all_fates.has(:placed(b)) { continue }
       shared = first.photos.intersection(second.photos).size
       do_overlap = first.photos.any(photo => {
@@ -126,6 +126,6 @@ test "a failed join is a weak link, even if its photographs are listed under a t
   })
 
   found = find(site, plan, plan.fates(site))
-  expect plan.record.pieces.size == 3 and found.size == 3
+  expect plan.ledger.pieces.size == 3 and found.size == 3
   expect found.all(link => link.shared == 4 and link.obstacle is :joins_failed(1, _))
 }

@@ -59,10 +59,10 @@ claim never uses io.Folder.remove_tree except [cleaning.remove_model]
 claim never uses io.remove_tree except [Tool.remove_copies]
 
 spec fn is_as_asked(plan: Planner, site: Survey, options: Options) -> Bool {
-  plan.record.rules.min_shared == options.min_shared
-    and plan.record.rules.memory_limit == options.memory.bytes
-    and plan.record.rules.max_jobs == options.jobs
-    and plan.record.stages == site.stages
+  plan.ledger.rules.min_shared == options.min_shared
+    and plan.ledger.rules.memory_limit == options.memory.bytes
+    and plan.ledger.rules.max_jobs == options.jobs
+    and plan.ledger.stages == site.stages
     and any read_survey(photos, overlaps) returned surveyed {
       photos == options.photos.path()
         and overlaps == options.overlaps.path()

@@ -27,7 +27,7 @@ pub table Setback | description: Str                    | is_forgotten: Bool {
 
 pub type Planner {
   pub readonly policy: Policy,
-  pub readonly record: Ledger,
+  pub readonly ledger: Ledger,
   pub readonly seams: Seams,
   pub readonly is_finished: Bool = false,
   pub readonly spares: Spares,
@@ -41,32 +41,32 @@ pub type Planner {
   pub readonly site: ProofOnly<Survey>,
 }
   // The ledger goes by the survey's stages and the operator's limits.
-  claim @record.stages == @site.stages
-  claim @record.rules.min_shared == @policy.min_shared
-  claim @record.rules.memory_limit == @policy.memory_limit
-  claim @record.rules.max_jobs == @policy.max_jobs
+  claim @ledger.stages == @site.stages
+  claim @ledger.rules.min_shared == @policy.min_shared
+  claim @ledger.rules.memory_limit == @policy.memory_limit
+  claim @ledger.rules.max_jobs == @policy.max_jobs
   claim every method { @policy == old @policy and identical(@site, old @site) }
 
   // The ledger will accept any job that's planned from these, once there's room for it.
   claim @regrouper.policy == @policy and @seams.bridge_size == @policy.min_shared
-  claim every group in @waiting { is_buildable(@record.stages, group, @policy.group_size()) }
-  claim @spares.fit(@record.stages, @policy.group_size())
-  claim @seams.agree_with(@record.pieces)
+  claim every group in @waiting { is_buildable(@ledger.stages, group, @policy.group_size()) }
+  claim @spares.fit(@ledger.stages, @policy.group_size())
+  claim @seams.agree_with(@ledger.pieces)
   claim every job in @reruns {
-    @record.is_free_to_run(job) and job.memory == @policy.memory_limit
+    @ledger.is_free_to_run(job) and job.memory == @policy.memory_limit
   }
   claim every at, job in @reruns.items() {
     every other_at, other in @reruns.items() { at == other_at or are_apart(job, other) }
   }
 
   // A job that's to be run again keeps its place, and a finished run has no job left.
-  claim @record.running.size + @reruns.size <= @policy.max_jobs
+  claim @ledger.running.size + @reruns.size <= @policy.max_jobs
   claim if @is_finished {
-    @record.running.is_empty() and @reruns.is_empty() and @waiting.is_empty()
+    @ledger.running.is_empty() and @reruns.is_empty() and @waiting.is_empty()
   }
 
   // Every join that hasn't ended is on a seam that has a try left for it.
-  claim every _, job in @record.running { has_try_left(@seams, job) }
+  claim every _, job in @ledger.running { has_try_left(@seams, job) }
   claim every job in @reruns { has_try_left(@seams, job) }
 
   // No photograph that could be built is forgotten.
@@ -74,9 +74,9 @@ pub type Planner {
   claim every photo in 0..@site.size() {
     not @site.has_overlap(photo)
       or @misses.has(photo)
-      or is_placed(@record.pieces, photo)
+      or is_placed(@ledger.pieces, photo)
       or is_waiting(@waiting, photo)
-      or is_being_built(@record.running, photo)
+      or is_being_built(@ledger.running, photo)
       or is_to_be_rerun(@reruns, photo)
   }
 
@@ -95,10 +95,10 @@ spec fn is_to_be_rerun(reruns: Deque<Job>, photo: Photo) -> Bool {
   any job in reruns { job.builds(photo) }
 }
 
-spec fn has_try_left(history: Seams, job: Job) -> Bool {
+spec fn has_try_left(known_seams: Seams, job: Job) -> Bool {
   if job.work is :join(join) {
-    history.between.get(seams.pair(join.left, join.right)) is some(seam)
-      and seam.tries < history.max_tries
+    known_seams.between.get(seams.pair(join.left, join.right)) is some(seam)
+      and seam.tries < known_seams.max_tries
   }
 }
 
@@ -110,7 +110,7 @@ pub spec fn Planner.work_left(self) -> (Int, Int, Int, Int, Int) {
   (
     @regrouper.tries_left(@site.size()) + @spares.left(),
     @builds_left(),
-    @record.pieces.size,
+    @ledger.pieces.size,
     @seams.tries_left(),
     3 * @policy.max_jobs - @steps_taken(),
   )
@@ -118,16 +118,16 @@ pub spec fn Planner.work_left(self) -> (Int, Int, Int, Int, Int) {
 
 spec fn Planner.builds_left(self) -> Int {
   @waiting.size
-    + @record.running.values().count(job => job.work is :build(_))
+    + @ledger.running.values().count(job => job.work is :build(_))
     + @reruns.items().count(job => job.work is :build(_))
 }
 
 // A job takes at most three steps before it's settled: it starts, crashes, and starts again with
 // all of the memory.
 spec fn Planner.steps_taken(self) -> Int {
-  @record.running.size
+  @ledger.running.size
     + 2 * @reruns.size
-    + 2 * @record.running.values().count(job => job.memory >= @policy.memory_limit)
+    + 2 * @ledger.running.values().count(job => job.memory >= @policy.memory_limit)
 }
 
 pub fn Planner.new(site: Survey, policy: Policy, past: History = History {}) -> Planner {
@@ -135,7 +135,7 @@ pub fn Planner.new(site: Survey, policy: Policy, past: History = History {}) -> 
   claim never panics except [counts.overflow]
   claim terminates
   claim result.policy == policy and identical(result.site, site)
-  claim identical(result.record.pieces, past.judged.pieces)
+  claim identical(result.ledger.pieces, past.judged.pieces)
     and identical(result.misses, past.misses)
 
   Policy { min_shared, memory_limit, max_jobs, .. } = policy
@@ -151,7 +151,7 @@ pub fn Planner.new(site: Survey, policy: Policy, past: History = History {}) -> 
 
   Planner {
     policy,
-    record: Ledger.new(rules, site.stages, past.judged.pieces, past.next_id),
+    ledger: Ledger.new(rules, site.stages, past.judged.pieces, past.next_id),
     seams: known_seams,
     spares: known_spares,
     regrouper,
@@ -175,7 +175,7 @@ fn plan_groups(site: Survey, policy: Policy, past: History) -> List<Set<Photo>> 
 fn Planner.queue_builds(edit self, take new_groups: List<Set<Photo>>) {
   proved require not @is_finished
   proved require every group in new_groups {
-    is_buildable(@record.stages, group, @policy.group_size())
+    is_buildable(@ledger.stages, group, @policy.group_size())
   }
 
   claim identical(@waiting.items(), old @waiting.items() + old new_groups)
@@ -193,10 +193,10 @@ pub fn Planner.start_next(edit self, site: Survey) -> (Id, Job)? {
   proved require identical(site, @site)
   claim never panics except [counts.overflow]
   claim terminates
-  claim identical(@record.pieces, old @record.pieces) and identical(@misses, old @misses)
-  claim if result is some((id, job)) { identical(@record.running.get(id), some(job)) }
+  claim identical(@ledger.pieces, old @ledger.pieces) and identical(@misses, old @misses)
+  claim if result is some((id, job)) { identical(@ledger.running.get(id), some(job)) }
   claim every id: Id {
-    if (old @record).is_gone(id) { @record.is_gone(id) }
+    if (old @ledger).is_gone(id) { @ledger.is_gone(id) }
   }
 
   claim if result is none {
@@ -206,13 +206,13 @@ pub fn Planner.start_next(edit self, site: Survey) -> (Id, Job)? {
   }
 
   // The run never waits for a job when none is running.
-  claim result is not none or @is_finished or not @record.running.is_empty()
+  claim result is not none or @is_finished or not @ledger.running.is_empty()
 
   if @is_finished { return none }
 
   // Regrouping waits until all else is done, as two pieces may yet be joined by way of a third.
   // That may be a spare, so those come first.
-  if @record.running.is_empty() and @propose() is none {
+  if @ledger.running.is_empty() and @propose() is none {
     @remake_spares(site)
     if @waiting.is_empty() { @regroup(site) }
     @is_finished = @waiting.is_empty()
@@ -220,14 +220,14 @@ pub fn Planner.start_next(edit self, site: Survey) -> (Id, Job)? {
   }
 
   job = try @propose()
-  if not @record.has_room(job.memory) { return none }
+  if not @ledger.has_room(job.memory) { return none }
   if not @reruns.is_empty() {
     _ = @reruns.pop_front()
   } else if job.work is :build(_) {
     _ = @waiting.pop_front()
   }
 
-  id = @record.start(job) else panic("the planner proposed a job that breaks a rule")
+  id = @ledger.start(job) else panic("the planner proposed a job that breaks a rule")
   (id, job)
 }
 
@@ -237,7 +237,7 @@ fn Planner.remake_spares(edit self, site: Survey) {
   claim @waiting.size >= old @waiting.size
   claim @work_left() <= (old self).work_left()
 
-  @queue_builds(@spares.next_round(site, @policy, @record.pieces, @seams))
+  @queue_builds(@spares.next_round(site, @policy, @ledger.pieces, @seams))
 }
 
 fn Planner.regroup(edit self, site: Survey) {
@@ -247,12 +247,12 @@ fn Planner.regroup(edit self, site: Survey) {
   claim @work_left() <= (old self).work_left()
 
   all_fates = @fates(site)
-  @queue_builds(@regrouper.cross_seams(site, @record.pieces, @seams, all_fates))
-  @queue_builds(@regrouper.rescue_strays(site, @record.pieces, all_fates))
+  @queue_builds(@regrouper.cross_seams(site, @ledger.pieces, @seams, all_fates))
+  @queue_builds(@regrouper.rescue_strays(site, @ledger.pieces, all_fates))
 }
 
 spec fn Planner.is_fit(self, job: Job) -> Bool {
-  @record.is_free_to_run(job) and job.memory <= @policy.memory_limit and has_try_left(@seams, job)
+  @ledger.is_free_to_run(job) and job.memory <= @policy.memory_limit and has_try_left(@seams, job)
 }
 
 fn Planner.propose(self) -> Job? {
@@ -270,7 +270,7 @@ fn Planner.next_build(self) -> Job? {
 
   group = try @waiting.first()
   memory = @policy.build_memory(group.size) else panic("groups are sized to fit")
-  Job { stage: @record.stages[group.key_at(0)], work: :build(group), memory }
+  Job { stage: @ledger.stages[group.key_at(0)], work: :build(group), memory }
 }
 
 // The smallest join goes first, so that pieces merge upward like a tournament.
@@ -280,7 +280,7 @@ fn Planner.next_join(self) -> Job? {
   claim if result is some(job) { @is_fit(job) and job.work is :join(_) }
 
   prove every sides in @seams.between.keys() {
-    @record.pieces.has(sides.0) and @record.pieces.has(sides.1)
+    @ledger.pieces.has(sides.0) and @ledger.pieces.has(sides.1)
   }
 
   ready = @seams.between.keys().filter(((left, right)) => @is_ready_to_join(left, right))
@@ -288,28 +288,28 @@ fn Planner.next_join(self) -> Job? {
   (left, right) = try ready.min_by(((left, right)) => @size_of_both(left, right))
   prove @seams.between.has((left, right)) and @can_try(left, right)
   bridge = @seams.choose_bridge(left, right)
-  prove is_placed_in(@record.pieces, left, bridge.key_at(0))
-    and is_placed_in(@record.pieces, right, bridge.key_at(0))
-  prove @record.pieces[left].stage == @record.pieces[right].stage
+  prove is_placed_in(@ledger.pieces, left, bridge.key_at(0))
+    and is_placed_in(@ledger.pieces, right, bridge.key_at(0))
+  prove @ledger.pieces[left].stage == @ledger.pieces[right].stage
   memory = @join_memory(left, right) else panic("a join that's ready fits")
-  Job { stage: @record.pieces[left].stage, work: :join(Join { left, right, bridge }), memory }
+  Job { stage: @ledger.pieces[left].stage, work: :join(Join { left, right, bridge }), memory }
 }
 
 spec fn Planner.can_try(self, left: Id, right: Id) -> Bool {
   @seams.has_bridge_left(left, right)
     and @can_afford(left, right)
-    and every _, job in @record.running { not job.takes(left) and not job.takes(right) }
+    and every _, job in @ledger.running { not job.takes(left) and not job.takes(right) }
 }
 
 spec fn Planner.can_afford(self, left: Id, right: Id) -> Bool {
-  @record.pieces.get(left) is some(a)
-    and @record.pieces.get(right) is some(b)
+  @ledger.pieces.get(left) is some(a)
+    and @ledger.pieces.get(right) is some(b)
     and @policy.base_memory + (a.photos.size + b.photos.size) * @policy.join_memory_per_photo
       <= @policy.memory_limit
 }
 
 fn Planner.is_ready_to_join(self, left: Id, right: Id) -> Bool {
-  proved require @record.pieces.has(left) and @record.pieces.has(right)
+  proved require @ledger.pieces.has(left) and @ledger.pieces.has(right)
   claim never panics
   claim if result { @can_try(left, right) }
 
@@ -321,77 +321,77 @@ fn Planner.is_ready_to_join(self, left: Id, right: Id) -> Bool {
 
   @seams.is_worth_trying(left, right)
     and @join_memory(left, right) is not none
-    and not @record.is_busy(left)
-    and not @record.is_busy(right)
+    and not @ledger.is_busy(left)
+    and not @ledger.is_busy(right)
 }
 
-pub fn Planner.size_of(self, piece: Id) -> Size { @record.pieces[piece].photos.size }
+pub fn Planner.size_of(self, piece: Id) -> Size { @ledger.pieces[piece].photos.size }
 
 fn Planner.size_of_both(self, left: Id, right: Id) -> Size {
-  require @record.pieces.has(left) and @record.pieces.has(right)
+  require @ledger.pieces.has(left) and @ledger.pieces.has(right)
   claim never panics
 
   @size_of(left) + @size_of(right)
 }
 
 pub fn Planner.join_memory(self, left: Id, right: Id) -> Size? {
-  require @record.pieces.has(left) and @record.pieces.has(right)
+  require @ledger.pieces.has(left) and @ledger.pieces.has(right)
   claim never panics
   claim (result is not none) == @can_afford(left, right)
 
   @policy.join_memory(@size_of_both(left, right))
 }
 
-pub fn Planner.pieces_and_spares(self) -> List<Id> { @record.pieces.keys() + @spares.ids() }
+pub fn Planner.pieces_and_spares(self) -> List<Id> { @ledger.pieces.keys() + @spares.ids() }
 
-// Returns none for one of the first groups.
+// Returns none if the group uses no retry: it's one of the first, or is to make a spare again.
 pub fn Planner.retry_for(self, group: Set<Photo>) -> Retry<Photo>? { @regrouper.retry_for(group) }
 
 // What `finish` will make of this outcome.
 pub fn Planner.verdict(self, id: Id, outcome: Outcome) -> Setback? {
-  require @record.running.has(id)
+  require @ledger.running.has(id)
 
   // A model is only held against its photographs for good if it names one. A build that places just
   // one is a bad fit.
   claim if outcome is :placed(photos) and photos.is_empty() { result == :unusable }
   claim if outcome is :placed(photos)
       and photos.size == 1
-      and @record.running[id].builds(photos.key_at(0)) {
+      and @ledger.running[id].builds(photos.key_at(0)) {
     result == :bad_fit
   }
 
   match outcome {
-    :placed(photos) => setback_for(try @record.flaw(id, photos))
+    :placed(photos) => setback_for(try @ledger.flaw(id, photos))
     :failed(setback) => setback
   }
 }
 
 // Ends a running job. Returns what went wrong, or none if the job made a piece.
 pub fn Planner.finish(edit self, id: Id, outcome: Outcome) -> Setback? {
-  require @record.running.has(id)
+  require @ledger.running.has(id)
   claim never panics
   claim terminates
   claim @work_left() < (old self).work_left()
-  spec ending = old @record.running[id]
+  spec ending = old @ledger.running[id]
 
   claim result == (old self).verdict(id, outcome)
 
   // A job that went wrong changes no piece, and one that didn't makes the tool's model a piece.
   claim if result is none {
-    outcome is :placed(photos) and @record.pieces.get(id) is some(made) and made.photos == photos
+    outcome is :placed(photos) and @ledger.pieces.get(id) is some(made) and made.photos == photos
   } else {
-    identical(@record.pieces, old @record.pieces)
+    identical(@ledger.pieces, old @ledger.pieces)
   }
 
   claim match outcome {
-    :placed(photos) => (result is none) == is_acceptable(ending, old @record.pieces, photos)
+    :placed(photos) => (result is none) == is_acceptable(ending, old @ledger.pieces, photos)
     :failed(setback) => result == setback
   }
 
   // The pieces of a join that succeeded are gone, like those of earlier ones.
   claim every other: Id {
-    if (old @record).is_gone(other) or (result is none and ending.takes(other)) {
-      @record.is_gone(other)
+    if (old @ledger).is_gone(other) or (result is none and ending.takes(other)) {
+      @ledger.is_gone(other)
     }
   }
 
@@ -402,22 +402,22 @@ pub fn Planner.finish(edit self, id: Id, outcome: Outcome) -> Setback? {
     } else if result is some(setback) {
       @misses.get(photo) == :build_failed(job: id, setback: setback)
     } else {
-      is_placed_in(@record.pieces, id, photo) or @misses.get(photo) == :not_placed(job: id)
+      is_placed_in(@ledger.pieces, id, photo) or @misses.get(photo) == :not_placed(job: id)
     }
   }
 
-  job = copy @record.running[id]
-  setback = enter_in_ledger(edit @record, id, outcome)
-  prove every _, other in @record.running { are_apart(other, job) and has_try_left(@seams, other) }
+  job = copy @ledger.running[id]
+  setback = enter_in_ledger(edit @ledger, id, outcome)
+  prove every _, other in @ledger.running { are_apart(other, job) and has_try_left(@seams, other) }
   prove every other in @reruns { are_apart(other, job) }
   prove every photo: Photo {
-    if is_being_built(old @record.running, photo) {
-      job.builds(photo) or is_being_built(@record.running, photo)
+    if is_being_built(old @ledger.running, photo) {
+      job.builds(photo) or is_being_built(@ledger.running, photo)
     }
   }
 
   prove every photo: Photo {
-    if is_placed(old @record.pieces, photo) { is_placed(@record.pieces, photo) }
+    if is_placed(old @ledger.pieces, photo) { is_placed(@ledger.pieces, photo) }
   }
 
   // The memory that a job needs is only an estimate, and a tool that runs out of it just crashes.
@@ -434,14 +434,14 @@ pub fn Planner.finish(edit self, id: Id, outcome: Outcome) -> Setback? {
 
   match job.work {
     :build(group) => {
-      note_misses(edit @misses, @record.pieces, id, group, setback)
+      note_misses(edit @misses, @ledger.pieces, id, group, setback)
       @spares.note_build(id, group, edit @seams)
-      if setback is none { @seams.add_piece(@record.pieces, id, []) }
+      if setback is none { @seams.add_piece(@ledger.pieces, id, []) }
     }
     :join(join) => if setback is some(cause) {
       @seams.record_failure(join, FailedJoin { job: id, setback: cause })
     } else {
-      @seams.add_piece(@record.pieces, id, [join.left, join.right])
+      @seams.add_piece(@ledger.pieces, id, [join.left, join.right])
       @regrouper.note_join([join.left, join.right], id)
     }
   }
@@ -476,11 +476,11 @@ fn note_misses(
   }
 }
 
-fn enter_in_ledger(edit record: Ledger, id: Id, outcome: Outcome) -> Setback? {
+fn enter_in_ledger(edit ledger: Ledger, id: Id, outcome: Outcome) -> Setback? {
   match outcome {
-    :placed(photos) => setback_for(try record.complete(id, photos))
+    :placed(photos) => setback_for(try ledger.complete(id, photos))
     :failed(setback) => {
-      record.abandon(id)
+      ledger.abandon(id)
       setback
     }
   }
@@ -495,13 +495,13 @@ table setback_for(flaw: Flaw) -> Setback {
 
 pub fn Planner.fates(self, site: Survey) -> List<Fate> {
   proved require identical(site, @site)
-  claim result.size == site.size() and fates.agree_with(@record.pieces, result)
-  claim every photo, fate in result { fates.is_true(site, @record.pieces, @misses, photo, fate) }
+  claim result.size == site.size() and fates.agree_with(@ledger.pieces, result)
+  claim every photo, fate in result { fates.is_true(site, @ledger.pieces, @misses, photo, fate) }
 
   // A run that has finished never says that it stopped before a photograph was built.
   claim if @is_finished {
     every fate in result { fate != :left_out(:not_reached) }
   }
 
-  fates.list(site, @record.pieces, @misses)
+  fates.list(site, @ledger.pieces, @misses)
 }

@@ -4,7 +4,7 @@ import ./rehearsal { misbehave, rehearse, usual }
 import ./sites { RoughSite, Spot }
 
 fn piece_sizes(planner: Planner) -> List<Size> {
-  planner.record.pieces.map((_, piece) => Size(piece.photos.size)).sorted().reversed()
+  planner.ledger.pieces.map((_, piece) => Size(piece.photos.size)).sorted().reversed()
 }
 
 test "a perfect tool gives one model for each connected area" (rough: RoughSite, seed: u64) {
@@ -12,7 +12,7 @@ test "a perfect tool gives one model for each connected area" (rough: RoughSite,
   planner = rehearse(site, usual, seed, (_, _, given) => :placed(given))
   for photo in 0..site.size() {
     area = graph.reachable([Photo(photo)], at => site.overlaps_of(at).map(overlap => overlap.other))
-    holders = planner.record.pieces.filter_map((_, piece) => if piece.photos.has(photo) {
+    holders = planner.ledger.pieces.filter_map((_, piece) => if piece.photos.has(photo) {
       piece.photos
     } else {
       none

@@ -140,7 +140,7 @@ pub fn Regrouper.cross_seams(
   edit self,
   site: Survey,
   pieces: Map<Id, Piece>,
-  history: Seams,
+  known_seams: Seams,
   all_fates: [Fate],
 ) -> List<Set<Photo>> {
   proved require all_fates.size == site.size() and fates.agree_with(pieces, all_fates)
@@ -156,7 +156,9 @@ pub fn Regrouper.cross_seams(
     :placed(home) = all_fates[lead.seed] else continue
     seam = seams.pair(lead.base, home)
     if fates.outranks(pieces, home, lead.base) or round.has(seam) { continue }
-    if history.has_given_up_on(home, lead.base) or not @is_worth_crossing(pieces, seam) { continue }
+    if known_seams.has_given_up_on(home, lead.base) or not @is_worth_crossing(pieces, seam) {
+      continue
+    }
 
     // Half of the group is anchor, so that it reaches past the photographs whose bridges failed.
     base = pieces[lead.base].photos

@@ -3,7 +3,7 @@ import ./rehearsal { rehearse, usual }
 import ./sites { RoughSite }
 
 fn largest(plan: Planner) -> Int {
-  plan.record.pieces.map((_, piece) => piece.photos.size).max() else 0
+  plan.ledger.pieces.map((_, piece) => piece.photos.size).max() else 0
 }
 
 // The first groups of a trench are 0..12, 8..20, 16..28 and so on.

@@ -116,8 +116,8 @@ pub fn Folder.resume(
       }
     }
 
-    expect planner.record.pieces.size == made.size
-    expect made.all((piece, photos) => planner.record.pieces[piece].photos == photos)
+    expect planner.ledger.pieces.size == made.size
+    expect made.all((piece, photos) => planner.ledger.pieces[piece].photos == photos)
   }
 }
 

@@ -21,10 +21,10 @@ pub fn write(site: Survey, plan: Planner) -> Report {
   claim are_true(result.rows, site, plan) and spells(result.photographs_csv, result.rows)
 
   // The models are pieces, and include each one that a photograph is listed under.
-  claim every id in result.models { plan.record.pieces.has(id) }
+  claim every id in result.models { plan.ledger.pieces.has(id) }
   claim every photo: Photo, id: Id {
     if photo < site.size()
-        and fates.is_true(site, plan.record.pieces, plan.misses, photo, :placed(id)) {
+        and fates.is_true(site, plan.ledger.pieces, plan.misses, photo, :placed(id)) {
       result.models.has(id)
     }
   }
@@ -49,7 +49,7 @@ pub fn write(site: Survey, plan: Planner) -> Report {
 
 // The pieces that are some photograph's home, largest first. Any other adds nothing to these.
 fn rank_models(plan: Planner, all_fates: [Fate]) -> Set<Id> {
-  proved require fates.agree_with(plan.record.pieces, all_fates)
+  proved require fates.agree_with(plan.ledger.pieces, all_fates)
   claim never panics
   claim every id: Id { result.has(id) == all_fates.has(:placed(id)) }
 
@@ -75,13 +75,13 @@ fn totals(site: Survey, all_fates: [Fate], model_count: Size) -> Text {
 }
 
 fn model_table(plan: Planner, models: Set<Id>) -> Text {
-  proved require every id in models { plan.record.pieces.has(id) }
+  proved require every id in models { plan.ledger.pieces.has(id) }
   claim never panics
 
   if models.is_empty() { return "" }
   var rows: List<List<Text>> = [["Model", "Stage", "Photographs", "Folder"]]
   for id in models {
-    piece = plan.record.pieces[id]
+    piece = plan.ledger.pieces[id]
     rows.push([
       "{model_number(models, id)}",
       piece.stage,
@@ -150,7 +150,7 @@ const header: List<Text> = ["photo", "stage", "status", "model", "reason", "job"
 pub spec fn are_true(rows: [List<Text>], site: Survey, plan: Planner) -> Bool {
   rows.size == 1 + site.size() and rows[0] == header and every photo in 0..site.size() {
     any fate: Fate {
-      fates.is_true(site, plan.record.pieces, plan.misses, photo, fate)
+      fates.is_true(site, plan.ledger.pieces, plan.misses, photo, fate)
         and tells(rows[1 + photo], site, photo, fate)
     }
   }

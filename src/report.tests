@@ -55,9 +55,9 @@ test "every photograph has one true row, whatever the tool does" (rough: RoughSi
   for photo, row in rows[1..] {
     [name, stage, status, model, reason, job] = row else panic("a row has six cells")
     expect name == "p{photo}" and stage == site.stages[photo]
-    if plan.record.pieces.any((_, piece) => piece.photos.has(photo)) {
+    if plan.ledger.pieces.any((_, piece) => piece.photos.has(photo)) {
       expect status == "placed" and model != "" and reason == ""
-      expect plan.record.pieces.any((id, piece) => job == "{id}" and piece.photos.has(photo))
+      expect plan.ledger.pieces.any((id, piece) => job == "{id}" and piece.photos.has(photo))
 
       // The summary gives that model the same number.
       expect summary.any(

@@ -33,11 +33,11 @@ pub fn walk(size: Int) -> List<(Int, Int, Int)> {
 
 pub fn trench(size: Size) -> Survey { survey_of(List<Text>.filled(size, "I"), walk(size)) }
 
-// An irregular site for generated tests: a walk with gaps, stray overlaps and changes of stage.
+// An irregular site for generated tests: a walk with gaps, extra overlaps and changes of stage.
 pub data RoughSite {
   size: Spot,
   gaps: List<Spot>,
-  strays: List<(Spot, Spot, u8)>,
+  extra_overlaps: List<(Spot, Spot, u8)>,
   changes: List<Spot>,
 }
 
@@ -53,7 +53,7 @@ pub fn RoughSite.overlaps(self) -> List<(Int, Int, Int)> {
   var overlaps = walk(@size).filter(((a, b, _)) => not @gaps.any(gap => a < gap <= b))
 
   // Beside the walk's 300 matches, up to 15 would be ignored, and leave the site regular.
-  for (a, b, matches) in @strays {
+  for (a, b, matches) in @extra_overlaps {
     if a < @size and b < @size { overlaps.push((a, b, 15 + Int(matches))) }
   }
 

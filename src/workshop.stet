@@ -24,7 +24,7 @@ pub fn work(edit plan: Planner, site: Survey, modeler: Tool, edit record: Journa
       and any Journal.add(_, entry) returned _ { entry.removals().has(id) }
   }
 
-  claim every cleaning.remove_model(_, id) returned _ { plan.record.is_gone(id) }
+  claim every cleaning.remove_model(_, id) returned _ { plan.ledger.is_gone(id) }
 
   // Each worker is a task, and more of them than there are photographs would be idle.
   workers = Size(min(plan.policy.max_jobs, site.size()))
@@ -77,7 +77,7 @@ fn direct(
       and identical(how, outcome)
   }
 
-  claim every cleaning.remove_model(_, id) returned _ { plan.record.is_gone(id) }
+  claim every cleaning.remove_model(_, id) returned _ { plan.ledger.is_gone(id) }
 
   keep(edit record, :began)
 
@@ -85,7 +85,7 @@ fn direct(
   // that here, since the waits have no limit.
   spec var earlier = (plan.work_left().0 + 1, 0, 0, 0, 0)
   loop {
-    invariant every cleaning.remove_model(_, id) returned _ { plan.record.is_gone(id) }
+    invariant every cleaning.remove_model(_, id) returned _ { plan.ledger.is_gone(id) }
 
     must_hold(proof_only(plan.work_left() < earlier))
     spec earlier = plan.work_left()
@@ -101,14 +101,14 @@ fn direct(
       return keep(edit record, :finished(pieces: plan.pieces_and_spares()))
     }
 
-    must_hold(proof_only(not plan.record.running.is_empty()))  // So a result will come.
+    must_hold(proof_only(not plan.ledger.running.is_empty()))  // So a result will come.
     :ok((id, outcome, files)) = next_result() else return
     ending = history.entry_for(site, plan, id, outcome, files, cleans)
     keep(edit record, ending)
     if plan.finish(id, outcome) is some(setback) {
       Log.line("job {id}: {system.unquoted_line(setback.description)}")
     } else {
-      Log.line("job {id}: placed {plan.record.pieces[id].photos.size} photographs")
+      Log.line("job {id}: placed {plan.ledger.pieces[id].photos.size} photographs")
     }
 
     as_cleanup(() => cleaning.carry_out(out, ending))
