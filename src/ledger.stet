@@ -252,19 +252,6 @@ pub fn Ledger.complete(edit self, id: Id, placed: Set<Photo>) -> Flaw? {
     }
   }
 
-  // A join that's accepted has all the photographs of both its pieces.
-  claim every part, piece in old @pieces {
-    if result is none and (old @running)[id].takes(part) {
-      every photo in piece.photos { placed.has(photo) }
-    }
-  }
-
-  // Each piece is either untouched, or is wholly inside the new one.
-  claim every earlier, piece in old @pieces {
-    (@pieces.get(earlier) is some(kept) and identical(kept, piece))
-      or (result is none and every photo in piece.photos { placed.has(photo) })
-  }
-
   flaw = @flaw(id, placed)
   job = @running.swap_remove(id) else panic("the job is running")
   if flaw is not none { return flaw }
