@@ -288,6 +288,11 @@ fn Planner.next_join(self) -> Job? {
   (left, right) = try ready.min_by(((left, right)) => @size_of_both(left, right))
   prove @seams.between.has((left, right)) and @can_try(left, right)
   bridge = @seams.choose_bridge(left, right)
+  prove seams.is_true_of(@ledger.pieces, (left, right), @seams.between[(left, right)])
+  prove every photo in bridge {
+    is_placed_in(@ledger.pieces, left, photo) and is_placed_in(@ledger.pieces, right, photo)
+  }
+
   prove is_placed_in(@ledger.pieces, left, bridge.key_at(0))
     and is_placed_in(@ledger.pieces, right, bridge.key_at(0))
   prove @ledger.pieces[left].stage == @ledger.pieces[right].stage
