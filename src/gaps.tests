@@ -1,18 +1,8 @@
 import graph
 import random
 import ./planner { Planner }
-import ./rehearsal { Folder, usual }
+import ./rehearsal { Folder, largest, no_retries, usual, work_well }
 import ./sites { RoughSite }
-
-const no_retries = Policy { ..usual, retries: 0, max_jobs: 1 }
-
-fn work_well(edit folder: Folder, site: Survey, policy: Policy = no_retries) -> Planner {
-  folder.resume(site, policy, 0, (_, _, given) => :placed(given))
-}
-
-fn largest(plan: Planner) -> Int {
-  plan.ledger.pieces.map((_, piece) => piece.photos.size).max() else 0
-}
 
 // The groups are 0..8, 4..12 and 8..16, so no photograph is missing without the second.
 test "the models on each side of a forgotten group are joined, with no retries" {

@@ -1,19 +1,9 @@
 import random
 import ./planner { Setback }
 import ./policy { Policy }
-import ./rehearsal { Folder, usual }
+import ./rehearsal { Folder, fit_badly, no_retries, piece_sizes, results, usual, work_well }
 import ./report
 import ./sites { RoughSite }
-
-const no_retries = Policy { ..usual, retries: 0, max_jobs: 1 }
-
-fn sizes(plan: Planner) -> List<Int> {
-  plan.ledger.pieces.map((_, piece) => Int(piece.photos.size)).sorted()
-}
-
-fn work_well(edit folder: Folder, site: Survey, policy: Policy = no_retries) -> Planner {
-  folder.resume(site, policy, 0, (_, _, given) => :placed(given))
-}
 
 // A trench in which one photograph is said to be of another stage.
 fn trench_but(size: Size, odd: Photo, stage: Str) -> Survey {
@@ -24,15 +14,15 @@ fn trench_but(size: Size, odd: Photo, stage: Str) -> Survey {
 
 test "new photographs are built and joined to the existing model, with no retries" {
   var folder = Folder {}
-  expect sizes(work_well(edit folder, sites.trench(20))) == [20] and folder.highest == 3
-  expect sizes(work_well(edit folder, sites.trench(36))) == [36] and folder.highest == 7
+  expect piece_sizes(work_well(edit folder, sites.trench(20))) == [20] and folder.highest == 3
+  expect piece_sizes(work_well(edit folder, sites.trench(36))) == [36] and folder.highest == 7
 }
 
 test "a join that now fits in memory is tried" {
   var folder = Folder {}
   tight = Policy { ..no_retries, join_memory_per_photo: 50 }
-  expect sizes(work_well(edit folder, sites.trench(20), tight)) == [12, 12]
-  expect sizes(work_well(edit folder, sites.trench(20))) == [20] and folder.highest == 3
+  expect piece_sizes(work_well(edit folder, sites.trench(20), tight)) == [12, 12]
+  expect piece_sizes(work_well(edit folder, sites.trench(20))) == [20] and folder.highest == 3
 }
 
 test "changed overlaps undo nothing" {
@@ -48,16 +38,17 @@ test "a build is tried again unless it had a bad fit" {
   _ = folder.resume(sites.trench(5), no_retries, 0, (_, _, _) => :failed(setback))
   plan = work_well(edit folder, sites.trench(5))
   if setback is :bad_fit {
-    expect sizes(plan).is_empty() and plan.misses[0] == :build_failed(job: 1, setback: setback)
+    expect piece_sizes(plan).is_empty()
+      and plan.misses[0] == :build_failed(job: 1, setback: setback)
   } else {
-    expect sizes(plan) == [5]
+    expect piece_sizes(plan) == [5]
   }
 }
 
 test "what a set-aside model had is built again, and putting the stage back restores it" {
   var folder = Folder {}
   _ = work_well(edit folder, sites.trench(20))
-  expect sizes(work_well(edit folder, trench_but(20, 19, each("", "II")))) == [19]
+  expect piece_sizes(work_well(edit folder, trench_but(20, 19, each("", "II")))) == [19]
   plan = work_well(edit folder, sites.trench(20))
   expect folder.highest == 5 and plan.fates(sites.trench(20)).all(fate => fate == :placed(3))
 }
@@ -66,7 +57,7 @@ test "a group that a wrong photograph spoiled is built again without it" {
   var folder = Folder {}
   _ = folder.resume(sites.trench(5), no_retries, 0, (_, _, _) => :failed(:bad_fit))
   corrected = [trench_but(5, 4, "II"), trench_but(5, 4, ""), sites.trench(4)]
-  expect sizes(work_well(edit folder, corrected[each(0..3)])) == [4]
+  expect piece_sizes(work_well(edit folder, corrected[each(0..3)])) == [4]
 }
 
 test "a photograph that was tried with the wrong stage is built with the right one" {
@@ -75,23 +66,6 @@ test "a photograph that was tried with the wrong stage is built with the right o
   _ = folder.resume(mistyped, usual, 0, (_, _, given) => :placed(given.filter(photo => photo != 2)))
   corrected = sites.survey_of(["I", "I", "II", "II", "II", "II"], sites.walk(6))
   expect work_well(edit folder, corrected).fates(corrected).all(fate => fate is :placed(_))
-}
-
-// A tool that often goes wrong, but only in ways that are remembered.
-fn fit_badly(edit chance: random.Rng, given: Set<Photo>) -> Outcome {
-  match chance.below(4) {
-    0 => :failed(:bad_fit)
-    1 => {
-      placed = given.filter(_ => chance.below(4) > 0)
-      if placed.is_empty() { :failed(:bad_fit) } else { :placed(placed) }
-    }
-    else => :placed(given)
-  }
-}
-
-fn results(site: Survey, plan: Planner) -> Text {
-  written = report.write(site, plan)
-  written.summary + written.photographs_csv
 }
 
 test "a finished run, resumed unchanged, runs no job and gives the same results" (
@@ -157,7 +131,7 @@ test "a forgotten retry isn't counted" {
     if id == 1 { :placed(given.filter(photo => photo != 3)) } else { :failed(:timed_out) }
   })
 
-  expect sizes(work_well(edit folder, sites.trench(10), policy)) == [10]
+  expect piece_sizes(work_well(edit folder, sites.trench(10), policy)) == [10]
 }
 
 test "a failed bridge isn't repeated when its model is set aside and made again" {
@@ -172,7 +146,7 @@ test "a failed bridge isn't repeated when its model is set aside and made again"
     :placed(given)
   })
 
-  expect sizes(work_well(edit folder, sites.trench(28))) == [28]
+  expect piece_sizes(work_well(edit folder, sites.trench(28))) == [28]
 }
 
 // Groups are 0..12, 8..20 and so on. Each seam that's at fault needs one group across it.
@@ -190,14 +164,14 @@ test "a set-aside model's crossing only counts where it was made" {
     if is_bad { :failed(:bad_fit) } else { :placed(given) }
   })
 
-  expect sizes(plan) == [44]
+  expect piece_sizes(plan) == [44]
 }
 
 test "pieces that a restored model has made needless aren't joined" {
   var folder = Folder {}
   _ = work_well(edit folder, sites.trench(20))
   tight = Policy { ..no_retries, join_memory_per_photo: 100, max_group_size: 6 }
-  expect sizes(work_well(edit folder, trench_but(20, 19, ""), tight)).size >= 3
+  expect piece_sizes(work_well(edit folder, trench_but(20, 19, ""), tight)).size >= 3
   _ = folder.resume(sites.trench(20), usual, 0, (_, _, _) => panic("no job is run"))
 }
 
@@ -398,11 +372,11 @@ test "a removed piece that wasn't reported is made again only once it can be joi
   var folder = folder_with_a_spare(retries)
   for _ in 0..each(0..3) {
     plan = work_well(edit folder, chain(), Policy { ..short_of_memory, retries })
-    expect sizes(plan) == [6, 6] and folder.highest == 7
+    expect piece_sizes(plan) == [6, 6] and folder.highest == 7
   }
 
   roomy = Policy { ..short_of_memory, retries, join_memory_per_photo: 1 }
-  expect sizes(work_well(edit folder, chain(), roomy)) == [12] and folder.highest == 10
+  expect piece_sizes(work_well(edit folder, chain(), roomy)) == [12] and folder.highest == 10
 }
 
 // The groups are 0..12, 8..20 and 16..28. The second only places what it shares with the others, so
@@ -422,7 +396,7 @@ fn folder_in_two(left: Setback, right: Setback) -> Folder {
     }
   })
 
-  expect sizes(plan) == [8, 12, 12] and folder.lists.size == 2
+  expect piece_sizes(plan) == [8, 12, 12] and folder.lists.size == 2
   folder
 }
 
@@ -477,7 +451,7 @@ test "a removed piece whose group no longer fits is made again from smaller ones
   var folder = folder_in_two(:timed_out, :timed_out)
   (site, smaller) = (sites.trench(28), Policy { ..no_retries, max_group_size: each(4..12) })
   _ = folder.resume(site, smaller, 0, (_, _, given) => :placed(given), stop_after: each(0..4))
-  expect sizes(work_well(edit folder, site, smaller)).has(28)
+  expect piece_sizes(work_well(edit folder, site, smaller)).has(28)
   expect mend(edit folder, smaller).is_empty()
 }
 

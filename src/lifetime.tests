@@ -5,8 +5,7 @@ import ./fates { Fate }
 import ./ledger { Id, Job }
 import ./planner { Outcome, Planner }
 import ./policy { Policy }
-import ./rehearsal { Folder, misbehave, usual }
-import ./report
+import ./rehearsal { Folder, misbehave, results, usual }
 import ./sites { RoughSite }
 import ./survey { Photo, Survey }
 
@@ -107,11 +106,6 @@ fn choose_policy(edit chance: random.Rng) -> Policy {
     retries: u8(chance.below(3)),
     join_memory_per_photo: 1 + 40 * chance.below(2),
   }
-}
-
-fn results(site: Survey, plan: Planner) -> Text {
-  written = report.write(site, plan)
-  written.summary + written.photographs_csv
 }
 
 test "the rules hold through any stops, corrections and options" (rough: RoughSite, seed: u64) {

@@ -2,10 +2,8 @@ import graph
 import random
 import ./ledger { Job }
 import ./policy { Policy }
-import ./rehearsal { misbehave, rehearse, usual }
+import ./rehearsal { misbehave, no_retries, rehearse, usual }
 import ./sites { RoughSite }
-
-const no_retries = Policy { ..usual, retries: 0, max_jobs: 1 }
 
 // The trench's two groups are 0..12 and 8..20.
 fn only_link(policy: Policy, unplaceable: [Photo]) -> WeakLink {

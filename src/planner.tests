@@ -1,11 +1,7 @@
 import graph
 import random
-import ./rehearsal { misbehave, rehearse, usual }
+import ./rehearsal { largest, misbehave, piece_sizes, rehearse, usual }
 import ./sites { RoughSite, Spot }
-
-fn piece_sizes(planner: Planner) -> List<Size> {
-  planner.ledger.pieces.map((_, piece) => Size(piece.photos.size)).sorted().reversed()
-}
 
 test "a perfect tool gives one model for each connected area" (rough: RoughSite, seed: u64) {
   site = rough.survey()
@@ -91,7 +87,7 @@ test "joins begin before the builds end, and merge upward evenly" {
 test "a join that wouldn't fit in memory isn't tried" {
   policy = Policy { ..usual, memory_limit: 250, join_memory_per_photo: 6 }
   planner = rehearse(sites.trench(60), policy, 0, (_, _, given) => :placed(given))
-  expect piece_sizes(planner).size >= 2 and piece_sizes(planner)[0] <= 40
+  expect piece_sizes(planner).size >= 2 and largest(planner) <= 40
 }
 
 test "after a bad fit, the same two pieces are tried by another bridge" {
@@ -117,7 +113,7 @@ test "a bridge that failed isn't tried again when its pieces have grown" (seed: 
     :placed(given)
   })
 
-  expect piece_sizes(planner) == [36, 28]
+  expect piece_sizes(planner) == [28, 36]
 }
 
 test "a job that runs out of memory is run again with all of it" (seed: u64) {

@@ -1,10 +1,6 @@
 import ./planner { Planner }
-import ./rehearsal { rehearse, usual }
+import ./rehearsal { largest, rehearse, usual }
 import ./sites { RoughSite }
-
-fn largest(plan: Planner) -> Int {
-  plan.ledger.pieces.map((_, piece) => piece.photos.size).max() else 0
-}
 
 // The first groups of a trench are 0..12, 8..20, 16..28 and so on.
 test "when every bridge on a seam is bad, a new group crosses it" (seed: u64) {

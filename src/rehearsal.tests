@@ -21,6 +21,8 @@ pub const usual = Policy {
   join_memory_per_photo: 1,
 }
 
+pub const no_retries = Policy { ..usual, retries: 0, max_jobs: 1 }
+
 // `tool` is given each job with all of the photographs that go into it. `seed` decides the order in
 // which jobs end.
 pub fn rehearse(
@@ -121,6 +123,11 @@ pub fn Folder.resume(
   }
 }
 
+// Resumes with a tool that never goes wrong.
+pub fn work_well(edit folder: Folder, site: Survey, policy: Policy = no_retries) -> Planner {
+  folder.resume(site, policy, 0, (_, _, given) => :placed(given))
+}
+
 fn photos_given(job: Job, made: Map<Id, Set<Photo>>, policy: Policy) -> Set<Photo> {
   match job.work {
     :build(group) => {
@@ -149,4 +156,29 @@ pub fn misbehave(edit chance: random.Rng, site: Survey, given: Set<Photo>) -> Ou
     5 => :placed(given.union(Set.of([Photo(chance.below(site.size()))])))
     else => :placed(given)
   }
+}
+
+// A tool that often goes wrong, but only in ways that are remembered.
+pub fn fit_badly(edit chance: random.Rng, given: Set<Photo>) -> Outcome {
+  match chance.below(4) {
+    0 => :failed(:bad_fit)
+    1 => {
+      placed = given.filter(_ => chance.below(4) > 0)
+      if placed.is_empty() { :failed(:bad_fit) } else { :placed(placed) }
+    }
+    else => :placed(given)
+  }
+}
+
+// From the smallest to the largest.
+pub fn piece_sizes(plan: Planner) -> List<Int> {
+  plan.ledger.pieces.map((_, piece) => Int(piece.photos.size)).sorted()
+}
+
+pub fn largest(plan: Planner) -> Int { piece_sizes(plan).last() else 0 }
+
+// All that a run writes for its user.
+pub fn results(site: Survey, plan: Planner) -> Text {
+  written = report.write(site, plan)
+  written.summary + written.photographs_csv
 }
