@@ -1,139 +1,15 @@
-// These tests run the real main on a simulated machine, with a pretend tool.
+// Plain runs of the real main. Its resumes are in resuming.tests, and --clean is in cleaning.tests.
 import crc
-import file_details
-import io
-import system
 import tasks
 import unix
 import server/scenarios { CommandResult, read_file, run_command, start_command, wait, write_file }
-import ./sites
-
-// What the pretend tool does, besides its work.
-type Quirk =
-  | none_at_all
-  | wrecks_joins
-  | hangs_in_joins
-  | says(Text)
-  | says_nothing
-  | spoils(Mess)
-  | moves_into_place(Text)
-
-// Harm that the tool does to one path in one job's folder, once its work is done.
-data Mess { job: Int, path: Text, harm: Harm }
-type Harm = removed | made_a_file | made_a_folder | made_a_link | read_only | unreadable
-
-shared port Bench = BenchState { quirk, set_quirk, enter, leave, peak }
-
-type BenchState { chosen: Quirk = :none_at_all, memory: Int = 0, most_memory: Int = 0 }
-
-fn BenchState.quirk(self) -> Quirk { @chosen }
-fn BenchState.set_quirk(edit self, take quirk: Quirk) { @chosen = quirk }
-fn BenchState.leave(edit self, memory: Int) { @memory -= memory }
-fn BenchState.peak(self) -> Int { @most_memory }
-
-fn BenchState.enter(edit self, memory: Int) {
-  @memory += memory
-  @most_memory = max(@most_memory, @memory)
+import ./pretend { Bench, BenchState, Harm, Mess, Quirk, job_paths }
+import ./scenes {
+  excavate, is_whole, placed_jobs, refusal, remove_tree, resuming, size_options, usual_args,
+  with_trench,
 }
 
 with Bench = BenchState {}
-
-fn pretend_tool() -> u8 {
-  [action, folder, allowance] = Env.args() else panic("the tool takes three arguments")
-  memory = allowance.to_int() else panic("the third is a number")
-  Bench.enter(memory)
-  _ = tasks.sleep(1m)
-  Bench.leave(memory)
-  exit_code = {
-    if action == "build" { pretend_build("{folder}") } else { pretend_join("{folder}") }
-  } catch _ {
-    1
-  }
-
-  if Bench.quirk() is :spoils(mess) and folder.ends_with("/{mess.job}") {
-    spoil(system.any_path("{folder}{mess.path}"), mess.harm) catch e { panic("{e}") }
-  }
-
-  if Bench.quirk() is :moves_into_place(path) {
-    move_into_place(system.any_path("{folder}{path}")) catch e { panic("{e}") }
-  }
-
-  exit_code
-}
-
-// Leaves things as if `path` had been written under another name, and then moved as `mv` does.
-fn move_into_place(path: Path) {
-  if not io.exists(path) { return }
-  io.rename(path, "{path}.draft")
-  io.rename("{path}.draft", path, durable: false)
-}
-
-fn spoil(path: Path, harm: Harm) {
-  if not io.exists(path) { return }
-  if harm is not :read_only | :unreadable { io.remove_tree(path) }
-  match harm {
-    :removed => {}
-    :made_a_file => io.save(path, "")
-    :made_a_folder => io.make_folders(path)
-    :made_a_link => file_details.make_symlink("/tmp", path)
-    :read_only => file_details.chmod(path, 0o555)
-    :unreadable => file_details.chmod(path, 0)
-  }
-}
-
-fn pretend_build(folder: Path) -> u8 {
-  io.make_folders("{folder}/model/mesh")
-  io.save("{folder}/model/mesh/points", "points")
-  match Bench.quirk() {
-    :says_nothing => {}
-    :says(text) => io.save("{folder}/model/placed.txt", text)
-    else => io.copy_file("{folder}/photos.txt", "{folder}/model/placed.txt")
-  }
-
-  0
-}
-
-fn pretend_join(folder: Path) -> u8 {
-  match Bench.quirk() {
-    :wrecks_joins => {
-      io.save("{folder}/left/placed.txt", "")
-      io.remove_tree("{folder}/right/mesh")
-      return 3
-    }
-    :hangs_in_joins => _ = tasks.sleep(24h)
-    else => {}
-  }
-
-  left = io.read_text("{folder}/left/placed.txt")
-  right = io.read_text("{folder}/right/placed.txt")
-  for name in io.read_text("{folder}/bridge.txt").lines() {
-    expect left.lines().has(name) and right.lines().has(name)
-  }
-
-  io.make_folders("{folder}/model/mesh")
-  io.copy_file("{folder}/right/mesh/points", "{folder}/model/mesh/points")
-  io.save("{folder}/model/placed.txt", left + right)
-  0
-}
-
-// Runs a scene with the files of a trench of this many photographs.
-fn with_trench(size: Size, scene: fn()) {
-  photos = sites.photos_csv(List<Text>.filled(size, "I"))
-  overlaps = sites.overlaps_csv(sites.walk(size))
-  scenarios.run(
-    main,
-    autostart: false,
-    files: [("photos", photos), ("overlaps", overlaps)],
-    other_programs: _ => pretend_tool(),
-    scene,
-  )
-}
-
-// A full group is 12 photographs, and needs 130 bytes.
-const sizes = "--group-size 12 --min-shared 2 --base-memory 10 --build-memory 10 --join-memory 1"
-const usual = "photos overlaps --tool modeler --out out {sizes}"
-
-fn excavate(options: Str = "--memory 1000") -> CommandResult { run_command("{usual} {options}") }
 
 test "a trench becomes one model, and the copies for joins are removed" with scenarios {
   with_trench(20, () => {
@@ -227,11 +103,6 @@ test "one job's mess doesn't stop the run" with scenarios {
   })
 }
 
-const job_paths: List<Text> = [
-  "", "/log.txt", "/model", "/model/placed.txt", "/model/mesh", "/model/mesh/points", "/left",
-  "/right/mesh", "/right/mesh/points",
-]
-
 test "whatever a job does to its own folder, the run finishes" with scenarios {
   path = job_paths[each(0..job_paths.size)]
   Bench.set_quirk(:spoils(Mess { job: each(1, 3), path, harm: each(Harm.all) }))
@@ -253,10 +124,6 @@ test "a model that the report names outlasts a power cut" with scenarios {
     expect read_file("out/{model}/placed.txt") == names
     expect read_file("out/{model}/mesh/points") == "points"
   })
-}
-
-fn refusal(message: Str) -> CommandResult {
-  CommandResult { exit_code: 2, stderr: "excavate: {message}\n" }
 }
 
 test "files from a spreadsheet are read, with names of any length" with scenarios {
@@ -308,7 +175,7 @@ test "two runs never share a folder" with scenarios {
 
 test "Ctrl-C stops the tools, and reports what has been achieved" with scenarios {
   with_trench(40, () => {
-    process = start_command("{usual} --memory 1000 --jobs 2")
+    process = start_command("{usual_args} --memory 1000 --jobs 2")
     wait(90s)
     expect read_file("out/jobs/4/left/placed.txt") is not none
     process.signal(:int)
@@ -356,12 +223,6 @@ test "whatever fails, a report lists every photograph and names only whole model
   })
 }
 
-const resuming = "--memory 1000 --retries 0 --resume"
-
-fn placed_jobs(log: Str) -> List<Text> {
-  log.lines().filter(line => line.contains(": placed ")).map(line => copy line.words().list()[1])
-}
-
 test "however a run is stopped, no logged model is lost or made again" with scenarios {
   set_time_limit(120s)
   with_trench(20, () => {
@@ -391,7 +252,7 @@ test "however a resume is stopped, it can be resumed in turn" with scenarios {
 
 test "a job that was running is forgotten, even if it left a whole model" with scenarios {
   with_trench(3, () => {
-    process = start_command("{usual} --memory 1000")
+    process = start_command("{usual_args} --memory 1000")
     wait(30s)
     process.signal(each(unix.SignalKind.kill, unix.SignalKind.int))
     _ = process.wait_for_exit(1m)
@@ -403,19 +264,10 @@ test "a job that was running is forgotten, even if it left a whole model" with s
 test "a job's number isn't used again, even if its folder is gone" with scenarios {
   with_trench(3, () => {
     expect excavate().exit_code == 0
-    scenarios.remove_file("out/jobs/1/model/placed.txt")
-    scenarios.main_host()
-      .edit_disk(disk => disk.files.retain((path, _) => not path.contains("jobs")))
+    remove_tree("out/jobs")
     resumed = excavate(resuming)
     expect resumed.stderr.starts_with("job 1: set aside, as its placed.txt is missing")
     expect resumed.stdout.ends_with("3  jobs/2/model\n")
-  })
-}
-
-fn remove_tree(folder: Str) {
-  scenarios.main_host().edit_disk(disk => {
-    disk.files.retain((path, _) => not "{path}/".contains("{folder}/"))
-    disk.folders.retain((path, _) => not "{path}/".contains("{folder}/"))
   })
 }
 
@@ -522,15 +374,10 @@ fn jobs_with_models() -> List<Int> {
   jobs
 }
 
-fn is_whole(job: Str) -> Bool {
-  read_file("out/jobs/{job}/model/placed.txt") is not none
-    and read_file("out/jobs/{job}/model/mesh/points") == "points"
-}
-
 test "--clean removes a join's pieces as soon as it succeeds, and keeps their lists"
     with scenarios {
   with_trench(28, () => {
-    process = start_command("{usual} {with_clean} --jobs 1")
+    process = start_command("{usual_args} {with_clean} --jobs 1")
     wait(210s)
     expect jobs_with_models() == [3] and process.stderr().contains("job 4: building")
     expect process.wait_for_exit(1h) == 0
@@ -617,7 +464,7 @@ test "--clean keeps a set-aside model, and logs it for as long as it's there" wi
 
 test "a run that's stopped only removes the pieces that it joined" with scenarios {
   with_trench(28, () => {
-    process = start_command("{usual} {with_clean} --jobs 1")
+    process = start_command("{usual_args} {with_clean} --jobs 1")
     wait(210s)
     write_file("out/jobs/4/model/half", "")
     process.signal(:int)
@@ -631,11 +478,7 @@ test "a removed job's number isn't used again, even if it never ended" with scen
     expect excavate().exit_code == 0
     write_file("out/jobs/2/model/half", "")
     expect excavate("{resuming} --clean").stderr == "job 2: removed its model\n"
-    scenarios.main_host().edit_disk(disk => {
-      disk.files.retain((path, _) => not path.contains("jobs"))
-      disk.folders.retain((path, _) => not path.contains("jobs"))
-    })
-
+    remove_tree("out/jobs")
     expect excavate(resuming).stdout.ends_with("3  jobs/3/model\n")
   })
 }
@@ -645,7 +488,7 @@ test "whatever a job does to its own folder, --clean changes no result" with sce
   path = job_paths[each(0..job_paths.size)]
   Bench.set_quirk(:spoils(Mess { job: each(1, 3), path, harm: each(Harm.all) }))
   with_trench(20, () => {
-    plain = run_command("photos overlaps --tool modeler --out plain {sizes} --memory 1000")
+    plain = run_command("photos overlaps --tool modeler --out plain {size_options} --memory 1000")
     cleaned = excavate("--memory 1000 --clean")
     expect cleaned.exit_code == plain.exit_code and cleaned.stdout == plain.stdout
     expect read_file("out/photographs.csv") == read_file("plain/photographs.csv")
