@@ -35,8 +35,8 @@ Builds and joins
 - Neighboring groups share twice `--min-shared` photographs, or half a group if that's fewer.
 - A bridge is exactly `--min-shared` photographs. One that was in a failed bridge isn't used between
   those pieces again, even after they've grown.
-- The smallest join goes first. While builds are waiting, a piece isn't joined to one that's less
-  than half its size.
+- The smallest join goes first, and a piece is in one join at a time. While builds are waiting, a piece
+  isn't joined to one that's less than half its size.
 - Two pieces aren't joined if one has all of the other's photographs, or if they're from earlier runs
   and a third has all of theirs.
 - A join that wouldn't fit in the memory limit isn't tried, and is reported as a weak link.
@@ -48,7 +48,6 @@ Builds and joins
   bad fit.
 - Nothing that a job does to its own folder stops the run. If a join's copies can't be removed, that's
   logged, and they stay on the disk.
-- A job counts as crashed if a process that it started is still running 3 seconds after it exits.
 
 Retries, where N is `--retries`
 - Two pieces are tried by at most N + 1 bridges, and not at all once each has failed 2(N + 1) joins.
@@ -84,7 +83,6 @@ Resuming
   no new group.
 - Until a resumed run ends, report.txt and photographs.csv are those of the run before. With
   `--clean`, they may name models that have since been joined and removed.
-- A killed join's copies stay on the disk, even with `--clean`.
 
 Cleaning
 - The last step comes after the report, and is done even if no model could be built. A run that couldn't
@@ -108,6 +106,9 @@ Output
   size, and is listed under the largest. A piece with no photograph listed under it isn't reported.
 - Two models have a weak link if they share a photograph, or if photographs listed under them overlap.
   A patch of photographs that were left out links each model around it to the largest of them.
+- photographs.csv is in the survey's order. A photograph that's left out has the first reason that
+  applies: it has no stage, it has no overlap, what the last build to leave it out did, or that the run
+  stopped.
 - In photographs.csv, `job` is the job that made the model, or the last that tried the photograph.
   A build doesn't count if the run was stopped during it, or before it could be run again.
 - photographs.csv is meant for a spreadsheet. A cell that could run as a formula gets a ' in front,

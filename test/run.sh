@@ -23,9 +23,14 @@ excavate() {
   [ "$code" = "$expected" ] || { echo "expected exit code $expected, got $code: $(cat err)"; exit 1; }
 }
 
-# The example in README.md.
+# The example in README.md prints exactly what's shown there, with the options that it gives.
 "$demo/survey.sh"
 write_tool ''
+readme=$demo/../README.md
+excavate 0 $(sed -n 's/^    \.\/main photos.csv overlaps.csv --tool [^ ]* --out site //p' "$readme")
+sed -n '/^    Placed /,/^[^ ]/p' "$readme" | sed '$d' | sed '$d; s/^    //' | diff - out
+
+# It places as much with several jobs at once.
 excavate 0 --memory 8G
 expect_text out '^Placed 394 of 400 photographs in 3 models'
 expect_text out '^2 and 3 .* they share too few placed photographs'
