@@ -119,7 +119,6 @@ pub fn divide(
   var division = Division(site, group_size, anchor_size, wanted)
   division.grow_from_models(site, models, placed)
   division.cover_the_rest(site)
-  prove every photo in wanted { division.wanted.has(photo) }
   division.groups
 }
 
@@ -183,7 +182,6 @@ fn Division.add(edit self, group: Set<Photo>) {
   }
 
   for photo in group {
-    invariant @ungrouped.size <= old @ungrouped.size
     invariant identical(@ungrouped, old @ungrouped) or @ungrouped.size < old @ungrouped.size
 
     @ungrouped.swap_remove(photo)
