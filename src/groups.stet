@@ -211,7 +211,7 @@ fn Division.grow_from_models(edit self, site: Survey, models: [Set<Photo>], plac
     model = models[largest_beside(site, models, seed) else continue]
     var group = @gather(site, seed, model)
 
-    // If the new photographs lie between two models, this may spare a group to close the gap.
+    // If the new photographs lie between two models, this may save a group to close the gap.
     size = min(@group_size, group.photos.size + @anchor_size)
     group.grow_to(site, size, photo => placed.has(photo) and not model.has(photo))
     @add(group.photos)

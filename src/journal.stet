@@ -49,7 +49,7 @@ pub data File { name: Text, size: Int }
 
 pub data Cleaning { removed: List<Id>, reported: List<Id>, spares: List<SavedId> }
 
-// Just a number, in the form that every version's record has for a spare's.
+// A spare's number. The record wraps it in an object, where older versions had a second field.
 pub data SavedId { id: Id }
 pub SavedId is Json { removed = ["awaited_join"] }
 

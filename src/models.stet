@@ -10,10 +10,11 @@ pub data Judgment {
   // The sound models that haven't been joined into a sound one. The run goes on from these.
   pieces: Map<Id, Piece> = Map(),
   spares: Map<Id, Spare> = Map(),
-  // The models that aren't sound, but for the removed ones that are in a piece or a spare. Their
-  // jobs are forgotten.
+  // The models that aren't sound, whose jobs are forgotten. One that has been removed is only set
+  // aside if it isn't a spare, and isn't part of a piece or a spare.
   set_aside: Map<Id, Defect> = Map(),
-  // Those of the set-aside models that no piece or spare has taken in. The log says why.
+  // The set-aside models that aren't part of a piece or a spare. Only these cost the run anything,
+  // so only for these does the log say why.
   lost: Set<Id> = Set(),
   heirs: Heirs = Heirs {},
 }
